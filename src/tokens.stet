@@ -1,0 +1,164 @@
+// Splits a message into words, details and punctuation.
+//
+// Later passes keep or drop whole tokens, and never look inside one. That's what keeps a path, a
+// number or a quoted value unchanged, so where text can be read two ways, the longer token wins.
+
+import unicode
+import ./quotes
+
+// A detail has to reach the full wording.
+pub table Kind | is_detail: Bool | is_punctuation: Bool {
+  word         | false           | false
+  name         | false           | false  // An identifier, such as user_id or IOException.
+  code         | true            | false  // An identifier with a digit or a quote in it, such as E1001.
+  number       | true            | false
+  path         | true            | false  // Also a file's name, a URL or an address.
+  quoted       | true            | false
+  separator    | false           | true  // A colon or a line break.
+  pause        | false           | true  // A comma, a stop, a dash or the like.
+  open         | false           | true
+  close        | false           | true
+}
+
+// `gap` is the space before the token, and `start` is the token's position in its message.
+pub data Token { text: Text, kind: Kind, gap: Text, start: Size }
+
+const whitespace = ascii_set(" \t\r\n")
+const openers = ascii_set("([\{")
+const closers = ascii_set(")]}")
+const trailing_marks = ascii_set(")]}.,;:!")
+const slashes = ascii_set("/\\")
+const name_marks = ascii_set("_.:@=")
+const numeral_marks = ascii_set("0123456789+-#$.,")
+const dashes: List<Text> = ["-", "--", "–", "—", "->", "-->", "--->", "=>", "*", "|"]
+
+pub fn tokenize(message: Str) -> List<Token> {
+  var tokens = List<Token>(), at = 0
+  text = message.trim_end_chars(whitespace)
+  while at < text.size {
+    decreases text.size - at
+
+    start = text.bytes.skip(at, whitespace)
+    var gap: Text = text[at..start]
+    if gap.has('\n') or gap.has('\r') {
+      if tokens.last() is some(last) and last.kind != :separator {
+        tokens.push(Token { text: "", kind: :separator, gap: "", start: at })
+      }
+
+      gap = " "
+    }
+
+    at = chunk_end(text, start)
+    first = tokens.size
+    push_chunk(edit tokens, text[start..at], start)
+    tokens[first].gap = gap
+  }
+
+  tokens
+}
+
+// A chunk runs to the next space that isn't in quotes.
+fn chunk_end(text: Str, start: Size) -> Size {
+  require start < text.size
+  claim start < result <= text.size
+
+  var at = start
+  loop {
+    decreases text.size - at
+
+    at = quotes.quote_at(text, at)?.end else { at + 1 }
+    if at >= text.size or whitespace.has(text[at]) { return at }
+  }
+}
+
+// Adds the chunk's opening brackets, its core and the punctuation after that.
+fn push_chunk(edit tokens: List<Token>, chunk: Str, start: Size) {
+  if dashes.has(chunk) {
+    tokens.push(Token { text: chunk, kind: :pause, gap: "", start })
+    return
+  }
+
+  // A bracket that closes partway through is part of the core, as in [::1]:80.
+  closes_inside = chunk.trim_end_chars(trailing_marks).bytes.find_in(closers) is not none
+  core_start = if closes_inside { 0 } else { chunk.bytes.skip(0, openers) }
+  for at in 0..core_start {
+    tokens.push(Token { text: chunk[at..at + 1], kind: :open, gap: "", start: start + at })
+  }
+
+  core = without_trailing_marks(chunk[core_start..])
+  if not core.is_empty() {
+    tokens.push(Token { text: core, kind: kind_of(core), gap: "", start: start + core_start })
+  }
+
+  for at in core_start + core.size..chunk.size {
+    mark = chunk[at]
+    kind: Kind = if mark == ':' { :separator } else if closers.has(mark) { :close } else { :pause }
+    tokens.push(Token { text: chunk[at..at + 1], kind, gap: "", start: start + at })
+  }
+}
+
+// Leaves the marks that belong to the text, as in f(x), fe80:: and ../..
+fn without_trailing_marks(chunk: Str) -> Str {
+  var spare_closers =
+    chunk.bytes.count(b => closers.has(b)) - chunk.bytes.count(b => openers.has(b))
+  has_slash = chunk.bytes.find_in(slashes) is not none
+  var core = chunk
+  while core.bytes.last() is some(mark) and trailing_marks.has(mark) {
+    decreases core.size
+
+    before = if mark == '.' { core.trim_end_chars(".") } else { core[..core.size - 1] }
+    belongs = match mark {
+      '.' => before.is_empty() or slashes.has(before[before.size - 1])
+      ':' => before.ends_with(":")
+      '!' => has_slash
+      ',' | ';' => false
+      else => spare_closers <= 0
+    }
+
+    if belongs { break }
+    if closers.has(mark) { spare_closers -= 1 }
+    core = before
+  }
+
+  core
+}
+
+pub fn kind_of(text: Str) -> Kind {
+  if quotes.unquoted(text) is not none { return :quoted }
+  if is_number(text) { return :number }
+  if is_path(text) { return :path }
+  if text.char_list().any(c => unicode.is_digit(c)) or quotes.has_quote(text) { return :code }
+  if text.bytes.find_in(name_marks) is not none or is_camel_case(text) { return :name }
+  :word
+}
+
+// A number may have a sign and a unit, as in -1.5s.
+fn is_number(text: Str) -> Bool {
+  unit_start = text.bytes.skip(0, numeral_marks)
+  numeral = text[..unit_start]
+  numeral.bytes.any(b => b.is_digit())
+    and numeral.count(".") <= 1
+    and text.bytes[unit_start..].all(b => b.is_letter() or b == '%')
+}
+
+// A dotted name is taken for a file or a host, unless it ends like a type, as java.io.File does.
+fn is_path(text: Str) -> Bool {
+  if text.bytes.find_in(slashes) is not none or text.starts_with(".") or text == "~" { return true }
+  (_, ending) = text.cut_last('.')
+  ending is some(last) and (last == last.lower_ascii() or last == last.upper_ascii())
+}
+
+fn is_camel_case(text: Str) -> Bool {
+  text.bytes.any(b => b is 'a'..='z') and text.bytes[1..].any(b => b is 'A'..='Z')
+}
+
+// Returns the tokens as they were written, but on one line.
+pub fn spell(tokens: [Token]) -> Text {
+  var text = ""
+  for token in tokens {
+    if not text.is_empty() { text.add(token.gap) }
+    text.add(token.text)
+  }
+
+  text
+}
