@@ -32,6 +32,8 @@ const name_marks = ascii_set("_.:@=")
 const numeral_marks = ascii_set("0123456789+-#$.,")
 const dashes: List<Text> = ["-", "--", "–", "—", "->", "-->", "--->", "=>", "*", "|"]
 
+pub fn Token.is_dash(self) -> Bool { dashes.has(@text) }
+
 pub fn tokenize(message: Str) -> List<Token> {
   var tokens = List<Token>(), at = 0
   text = message.trim_end_chars(whitespace)

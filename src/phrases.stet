@@ -1,0 +1,123 @@
+// The caller's tables of phrases, and how they're matched.
+
+import unicode
+import ./tokens { Token, tokenize }
+
+// The words that the package may remove or add. A field that's left out keeps its English default.
+// Phrases match whole words in any case, and never match a path, a number or a quoted value.
+pub data Phrases {
+  // Openings that only say that something went wrong. A wording keeps the first of them.
+  fillers: List<Text> = english_fillers,
+
+  // Labels such as "Error", which are removed where a colon or a dash follows. One that ends in
+  // its own punctuation, such as "[error]", needs neither.
+  prefixes: List<Text> = english_prefixes,
+
+  // Stands in for the cause of a failure whose messages are all blank.
+  no_message: Text = "unknown error",
+}
+
+pub const english_fillers: List<Text> = [
+  "failed to",
+  "failure to",
+  "unable to",
+  "could not",
+  "couldn't",
+  "cannot",
+  "can't",
+  "error while",
+  "failed while",
+  "an error occurred",
+  "an error occurred while",
+  "something went wrong",
+  "something went wrong while",
+]
+
+pub const english_prefixes: List<Text> = [
+  "error",
+  "err",
+  "[error]",
+  "fatal",
+  "fatal error",
+  "[fatal]",
+  "exception",
+  "uncaught error",
+  "unhandled exception",
+  "caused by",
+  "cause",
+  "reason",
+  "operation failed",
+]
+
+// Phrases that have been split into tokens.
+pub data Tables { fillers: Table, prefixes: Table, no_message: Text }
+
+pub fn Tables.new(phrases: Phrases) -> Tables {
+  Tables {
+    fillers: Table(phrases.fillers),
+    prefixes: Table(phrases.prefixes),
+    no_message: phrases.no_message,
+  }
+}
+
+pub type Table { phrases: List<List<Token>> }
+
+pub fn Table.new(phrases: [Text]) -> Table {
+  var usable = List<List<Token>>()
+  for phrase in phrases {
+    var words = tokenize(phrase)
+    while words.last()?.kind == :separator { _ = words.pop() }
+    if not words.is_empty() { usable.push(words) }
+  }
+
+  // The longest comes first, so that it's the one that matches.
+  usable.sort_by_int(words => -words.size)
+  Table { phrases: usable }
+}
+
+// Returns the size of the longest phrase that the tokens start with, or 0.
+pub fn Table.size_at_start(self, tokens: [Token]) -> Size {
+  claim result <= tokens.size
+
+  for phrase in @phrases {
+    if phrase.size <= tokens.size and is_phrase(tokens[..phrase.size], phrase) {
+      return phrase.size
+    }
+  }
+
+  0
+}
+
+// Returns the size of the prefix that the tokens start with, along with its colon or dash, or 0.
+pub fn Tables.prefix_size(self, tokens: [Token]) -> Size {
+  claim result <= tokens.size
+
+  for phrase in @prefixes.phrases {
+    size = phrase.size
+    if size > tokens.size or not is_phrase(tokens[..size], phrase) { continue }
+    if tokens.get(size) is some(next) and (next.kind == :separator or next.is_dash()) {
+      return size + 1
+    }
+
+    if phrase[size - 1].kind.is_punctuation { return size }
+  }
+
+  0
+}
+
+fn is_phrase(tokens: [Token], phrase: [Token]) -> Bool {
+  require tokens.size == phrase.size
+
+  // No table can make a detail disappear.
+  claim if result {
+    every token in tokens { not token.kind.is_detail }
+  }
+
+  for at, token in tokens {
+    if token.kind.is_detail or not unicode.equals_no_case(token.text, phrase[at].text) {
+      return false
+    }
+  }
+
+  true
+}
