@@ -32,6 +32,9 @@ const name_marks = ascii_set("_.:@=")
 const numeral_marks = ascii_set("0123456789+-#$.,")
 const dashes: List<Text> = ["-", "--", "–", "—", "->", "-->", "--->", "=>", "*", "|"]
 
+// A joint only stands between other tokens, so it goes when one side does.
+pub fn Token.is_joint(self) -> Bool { @kind is :separator | :pause }
+
 pub fn Token.is_dash(self) -> Bool { dashes.has(@text) }
 
 pub fn tokenize(message: Str) -> List<Token> {

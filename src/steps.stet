@@ -1,0 +1,61 @@
+// A step is a clause from a layer above the cause. It says what was being done.
+
+import ./clauses { Key, key_of }
+import ./phrases { Tables }
+import ./tokens { Token }
+
+// In "failed to load config", the filler is "failed to" and the body is "load config".
+pub data Step { filler: List<Token>, body: List<Token> }
+
+pub fn Step.key(self) -> Key { key_of(@body) }
+
+// Leaves out the clauses that are nothing but filler, and a message that's only a prefix.
+pub fn steps_of(message: [Token], tables: Tables) -> List<Step> {
+  if tables.prefixes.size_at_start(message) == message.size { return [] }
+  clauses.split(message).map(clause => step_of(clause, tables)).filter(step => step.body.size > 0)
+}
+
+fn step_of(clause: [Token], tables: Tables) -> Step {
+  var filler_start = 0, body_start = 0
+  loop {
+    decreases clause.size - body_start
+
+    size = tables.fillers.size_at_start(clause[body_start..])
+    if size == 0 or clause.get(body_start + size) is some(next) and next.is_joint() { break }
+    filler_start = body_start
+    body_start += size
+  }
+
+  Step { filler: clause[filler_start..body_start], body: clause[body_start..] }
+}
+
+// Keeps the first of each step, unless it's among those that are `said` elsewhere.
+pub fn without_repeats(steps: [Step], said: Set<Key>) -> List<Step> {
+  var kept = List<Step>(), seen = Set<Key>()
+  for step in steps {
+    key = step.key()
+    if not said.has(key) and seen.add(key) { kept.push(step) }
+  }
+
+  kept
+}
+
+// Where a step only adds words to the end of its neighbor, keeps the longer of the two.
+pub fn merge_neighbors(steps: [Step]) -> List<Step> {
+  var kept = List<Step>()
+  for step in steps {
+    if edit kept.last() is some(last) and starts_alike(last.body, step.body) {
+      if step.body.size > last.body.size { last.body = step.body }
+      if last.filler.is_empty() { last.filler = step.filler }
+    } else {
+      kept.push(step)
+    }
+  }
+
+  kept
+}
+
+fn starts_alike(a: [Token], b: [Token]) -> Bool {
+  size = min(a.size, b.size)
+  key_of(a[..size]) == key_of(b[..size])
+}
