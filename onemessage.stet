@@ -3,17 +3,17 @@
 pub module
 
 import ./src/causes { Cause }
-import ./src/clauses
+import ./src/layers { Beneath }
 import ./src/phrases { Tables }
 import ./src/sentence
 import ./src/steps { Step }
-import ./src/tokens { tokenize }
 
 pub type Phrases = phrases.Phrases
 
 // The default tables, to build on, as in `Phrases { prefixes: english_prefixes + ["myapp"] }`.
 pub const english_fillers: List<Text> = phrases.english_fillers
 pub const english_prefixes: List<Text> = phrases.english_prefixes
+pub const english_connectors: List<Text> = phrases.english_connectors
 
 // `short` says what failed and why, and `full` has every step between. Both contain `cause`.
 pub data Wording { short: Text, full: Text, cause: Text }
@@ -23,12 +23,9 @@ pub fn condense(messages: [Text], phrases: Phrases = Phrases {}) -> Wording {
   tables = Tables(phrases)
   innermost = messages.find_last_where(message => not message.is_blank())
   cause = Cause(if innermost is some(at) { messages[at] } else { tables.no_message }, tables)
-  all = messages[..innermost else 0].flat_map(message => {
-    steps.steps_of(clauses.without_prefixes(tokenize(message), tables), tables)
-  })
-
-  said = Set.of(steps.steps_of(cause.tokens, tables).map(step => step.key()))
-  kept = steps.merge_neighbors(steps.without_repeats(all, said))
+  var beneath = Beneath()
+  beneath.add_cause(cause, tables)
+  kept = steps.merge_neighbors(beneath.read_layers(messages[..innermost else 0], tables))
   Wording {
     short: sentence.write(headline(kept), cause),
     full: sentence.write(kept, cause),

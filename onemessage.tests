@@ -53,3 +53,22 @@ test "a table can't remove a detail" {
   expect condense(["/bin/sh: step 2 broke", `"db": E1001: locked`], phrases).full
     == `/bin/sh: step 2 broke: "db": E1001: locked.`
 }
+
+test "a copy goes wherever it is, and from however deep" {
+  expect full([
+    "deploy failed (connection refused), rolling back",
+    "health check failed because could not reach api due to connection refused",
+    "Could not reach api",
+    "Connection refused",
+  ]) == "Deploy failed, rolling back: health check failed: Could not reach api: Connection refused."
+}
+
+test "a copy is found with or without its prefixes" {
+  phrases = Phrases { prefixes: english_prefixes + ["java.sql.SQLException"] }
+  messages: List<Text> = [
+    "Could not open connection; nested exception is java.sql.SQLException: Pool is empty",
+    "Pool is empty",
+  ]
+
+  expect condense(messages, phrases).full == "Could not open connection: Pool is empty."
+}

@@ -22,7 +22,7 @@ pub fn without_prefixes(tokens: [Token], tables: Tables) -> List<Token> {
   while at < tokens.size {
     decreases tokens.size - at
 
-    size = if may_precede_prefix(kept) { tables.prefix_size(tokens[at..]) } else { 0 }
+    size = if may_precede_prefix(kept, tables) { tables.prefix_size(tokens[at..]) } else { 0 }
     if size > 0 {
       at += size
       continue
@@ -38,8 +38,9 @@ pub fn without_prefixes(tokens: [Token], tables: Tables) -> List<Token> {
 }
 
 // After a comma, "error:" is more likely one field among others.
-fn may_precede_prefix(before: [Token]) -> Bool {
+fn may_precede_prefix(before: [Token], tables: Tables) -> Bool {
   last = before.last() else return true
+  if tables.connectors.size_at_end(before) > 0 { return true }
   last.kind.is_punctuation and last.kind != :close and last.text != ","
 }
 

@@ -13,6 +13,9 @@ pub data Phrases {
   // its own punctuation, such as "[error]", needs neither.
   prefixes: List<Text> = english_prefixes,
 
+  // Words that tie a copy of an inner message to the text around it, and go when the copy does.
+  connectors: List<Text> = english_connectors,
+
   // Stands in for the cause of a failure whose messages are all blank.
   no_message: Text = "unknown error",
 }
@@ -49,13 +52,26 @@ pub const english_prefixes: List<Text> = [
   "operation failed",
 ]
 
+pub const english_connectors: List<Text> = [
+  "because",
+  "because of",
+  "due to",
+  "caused by",
+  "nested exception is",
+  "with",
+  "while",
+  "when",
+  "after",
+]
+
 // Phrases that have been split into tokens.
-pub data Tables { fillers: Table, prefixes: Table, no_message: Text }
+pub data Tables { fillers: Table, prefixes: Table, connectors: Table, no_message: Text }
 
 pub fn Tables.new(phrases: Phrases) -> Tables {
   Tables {
     fillers: Table(phrases.fillers),
     prefixes: Table(phrases.prefixes),
+    connectors: Table(phrases.connectors),
     no_message: phrases.no_message,
   }
 }
@@ -81,6 +97,19 @@ pub fn Table.size_at_start(self, tokens: [Token]) -> Size {
 
   for phrase in @phrases {
     if phrase.size <= tokens.size and is_phrase(tokens[..phrase.size], phrase) {
+      return phrase.size
+    }
+  }
+
+  0
+}
+
+// Returns the size of the longest phrase that the tokens end with, or 0.
+pub fn Table.size_at_end(self, tokens: [Token]) -> Size {
+  claim result <= tokens.size
+
+  for phrase in @phrases {
+    if phrase.size <= tokens.size and is_phrase(tokens[tokens.size - phrase.size..], phrase) {
       return phrase.size
     }
   }

@@ -1,0 +1,139 @@
+// Finds the text that a layer copied from the layers beneath it, and cuts it out.
+
+import ./clauses { spelling }
+import ./phrases { Tables }
+import ./quotes
+import ./tokens { Token }
+
+// After following a clause for this many tokens to no end, the search doesn't go back over them.
+// That keeps it linear on text that repeats itself, and at worst leaves a copy in.
+const longest_false_start = 32
+
+const root = 0
+
+// The clauses of the inner layers, in a trie of their tokens.
+pub type Originals {
+  children: Map<(Int, Text), Int> = Map(),
+  clause_ends: Map<Int, Source> = Map(),
+  causes: Set<Text> = Set(),
+}
+
+pub type Source = step | cause
+
+// `copy_size` is 0 if no copy was found. `followed` counts the tokens that were looked at.
+data Search { copy_size: Size, followed: Size }
+
+pub fn Originals.new() -> Originals { Originals {} }
+
+pub fn Originals.add(edit self, message: [Token], source: Source) {
+  for clause in clauses.split(message) {
+    var node = root
+    for at, token in clause {
+      unused = @children.size + 1
+      node = @children.get_or_insert((node, spelling(token, is_first: at == 0)), unused)
+    }
+
+    if source == :cause or not @clause_ends.has(node) { @clause_ends[node] = source }
+  }
+}
+
+// Lets a quoted copy of this text be cut. It has to be a cause exactly as the wording will show it,
+// since that's then the only place where the quoted value appears.
+pub fn Originals.add_quotable(edit self, cause: Str) { @causes.add(cause) }
+
+// Returns the message without its copies, or the words and punctuation that led up to them.
+pub fn Originals.cut_from(self, message: [Token], tables: Tables) -> List<Token> {
+  var kept = List<Token>(), at = 0, searched_to = 0, cut_end = 0
+  while at < message.size {
+    decreases message.size - at
+
+    var size = 0
+    if at >= searched_to {
+      search = @search(message, at, tables)
+      size = search.copy_size
+      if search.followed - size > longest_false_start { searched_to = at + search.followed }
+    }
+
+    if size == 0 {
+      is_newly_first = at == cut_end and kept.last()?.kind == :open
+      kept.push(if is_newly_first { Token { ..message[at], gap: "" } } else { message[at] })
+      at += 1
+    } else {
+      at += size
+      at += close_gap(edit kept, message[at..], tables)
+      cut_end = at
+    }
+  }
+
+  kept
+}
+
+// Looks for the longest copy that starts here. The same words may well be a part of the layer's own
+// text, as "timeout" is in "failed to set timeout", so a copy has to stand apart from it.
+fn Originals.search(self, message: [Token], start: Size, tables: Tables) -> Search {
+  require start < message.size
+  claim result.copy_size <= result.followed <= message.size - start
+
+  (before, rest) = (message[..start], message[start..])
+  is_quoted_cause = quotes.unquoted(rest[0].text) is some(value) and @causes.has(value)
+  if is_quoted_cause and may_start_copy(before, 1, tables) and may_end_copy(rest[1..], tables) {
+    return Search { copy_size: 1, followed: 1 }
+  }
+
+  var node = root, search = Search { copy_size: 0, followed: 0 }
+  for at, token in rest {
+    node = @children.get((node, spelling(token, is_first: at == 0))) else break
+    search.followed = at + 1
+    source = @clause_ends.get(node) else continue
+    after = rest[at + 1..]
+
+    // In "failed to load, giving up", the layer's own words need the step that they follow.
+    is_own_opening =
+      start == 0 and source == :step and not after.is_empty() and after[0].kind != :separator
+    if not is_own_opening
+        and may_start_copy(before, at + 1, tables)
+        and may_end_copy(after, tables) {
+      search.copy_size = at + 1
+    }
+  }
+
+  search
+}
+
+// A copy of several words needs nothing before it, as in "upload hit connection reset".
+fn may_start_copy(before: [Token], size: Size, tables: Tables) -> Bool {
+  last = before.last() else return true
+  if last.kind.is_punctuation or tables.connectors.size_at_end(before) > 0 { return true }
+  size > 1 and tables.fillers.size_at_end(before) == 0
+}
+
+fn may_end_copy(after: [Token], tables: Tables) -> Bool {
+  next = after.first() else return true
+  next.kind.is_punctuation or tables.connectors.size_at_start(after) > 0
+}
+
+// Joins the two sides of a cut. Returns how many of the tokens after it have to go too.
+fn close_gap(edit before: List<Token>, after: [Token], tables: Tables) -> Size {
+  claim result <= after.size
+
+  var skipped = 0
+  loop {
+    decreases before.size + after.size - skipped
+
+    last = before.last()?.kind
+    next = after.get(skipped)?.kind
+    connector_size = tables.connectors.size_at_end(before)
+    if last is some(:separator | :pause) {
+      _ = before.pop()
+    } else if connector_size > 0 {
+      before.truncate(before.size - connector_size)
+    } else if last == :open and next == :close {
+      _ = before.pop()
+      skipped += 1
+    } else if last is none | some(:open) and next is some(:separator | :pause) {
+      skipped += 1
+    } else {
+      return skipped
+    }
+  }
+}
