@@ -4,6 +4,7 @@ pub module
 
 import ./src/causes { Cause }
 import ./src/layers { Beneath }
+import ./src/mentions
 import ./src/phrases { Tables }
 import ./src/sentence
 import ./src/steps { Step }
@@ -14,6 +15,7 @@ pub type Phrases = phrases.Phrases
 pub const english_fillers: List<Text> = phrases.english_fillers
 pub const english_prefixes: List<Text> = phrases.english_prefixes
 pub const english_connectors: List<Text> = phrases.english_connectors
+pub const english_prepositions: List<Text> = phrases.english_prepositions
 
 // `short` says what failed and why, and `full` has every step between. Both contain `cause`.
 pub data Wording { short: Text, full: Text, cause: Text }
@@ -25,12 +27,16 @@ pub fn condense(messages: [Text], phrases: Phrases = Phrases {}) -> Wording {
   cause = Cause(if innermost is some(at) { messages[at] } else { tables.no_message }, tables)
   var beneath = Beneath()
   beneath.add_cause(cause, tables)
-  kept = steps.merge_neighbors(beneath.read_layers(messages[..innermost else 0], tables))
+  all = beneath.read_layers(messages[..innermost else 0], tables)
   Wording {
-    short: sentence.write(headline(kept), cause),
-    full: sentence.write(kept, cause),
+    short: sentence.write(tidied(headline(all), cause, tables), cause),
+    full: sentence.write(tidied(all, cause, tables), cause),
     cause: cause.text,
   }
+}
+
+fn tidied(all: [Step], cause: Cause, tables: Tables) -> List<Step> {
+  steps.merge_neighbors(mentions.keep_best(all, cause.tokens, tables))
 }
 
 // The outermost step says what failed, unless it's one word, such as a program's name.

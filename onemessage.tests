@@ -72,3 +72,43 @@ test "a copy is found with or without its prefixes" {
 
   expect condense(messages, phrases).full == "Could not open connection: Pool is empty."
 }
+
+test "a path stays at the mention that says most about it" {
+  expect full(["failed to load config file /etc/a.yml", "open /etc/a.yml", "denied"])
+    == "Failed to load config file /etc/a.yml: open: denied."
+  expect full(["failed to load /a", "parse the settings in /a", "bad indent"])
+    == "Failed to load: parse the settings in /a: bad indent."
+  expect full(["failed to load settings from /a", `open "/a"`, "denied"])
+    == `Failed to load settings: open "/a": denied.`
+  expect full(["read /a", "lock", "stat /a", "denied"]) == "Read /a: lock: stat: denied."
+}
+
+test "a mention in the cause is the one that stays" {
+  expect full([`could not read config from "/a"`, "ENOENT: no such file, open '/a'"])
+    == "Could not read config: ENOENT: no such file, open '/a'."
+  expect full(["import (/a) for job_7", "connection to job_7 broke", "job_7 was killed"])
+    == "Import (/a): connection broke: job_7 was killed."
+}
+
+test "a mention that its clause can't do without is the one that stays" {
+  expect full(["failed to load the main config /a", "/a is locked", "timeout"])
+    == "Failed to load the main config: /a is locked: timeout."
+  expect full(["import job_7 (/a)", "job_7 was killed"]) == "Import job_7 (/a): job_7 was killed."
+}
+
+test "the short wording keeps a path that the full one has further in" {
+  expect condense(["failed to load /a", "parse the settings in /a", "bad indent"]).short
+    == "Failed to load /a: bad indent."
+}
+
+test "a mention stays if the reader would have to guess without it" {
+  expect full(["copy /a to /b", "open /a", "missing"]) == "Copy /a to /b: open /a: missing."
+  expect full(["load /a", "include /b", "open /a", "loop"]) == "Load /a: include /b: open /a: loop."
+  expect full(["attempt 3", "read shard 3", "timeout"]) == "Attempt 3: read shard 3: timeout."
+}
+
+test "paths that only look alike both stay" {
+  expect full(["load /a/b", "open /a/b/c", "denied"]) == "Load /a/b: open /a/b/c: denied."
+  expect full(["copy from /u/My Files", "no room in /u/My Disk"])
+    == "Copy from /u/My Files: no room in /u/My Disk."
+}

@@ -16,6 +16,9 @@ pub data Phrases {
   // Words that tie a copy of an inner message to the text around it, and go when the copy does.
   connectors: List<Text> = english_connectors,
 
+  // Words that lead up to a path or an identifier, and go when that mention of it does.
+  prepositions: List<Text> = english_prepositions,
+
   // Stands in for the cause of a failure whose messages are all blank.
   no_message: Text = "unknown error",
 }
@@ -64,14 +67,23 @@ pub const english_connectors: List<Text> = [
   "after",
 ]
 
+pub const english_prepositions: List<Text> = ["at", "for", "from", "in", "into", "of", "on", "to"]
+
 // Phrases that have been split into tokens.
-pub data Tables { fillers: Table, prefixes: Table, connectors: Table, no_message: Text }
+pub data Tables {
+  fillers: Table,
+  prefixes: Table,
+  connectors: Table,
+  prepositions: Table,
+  no_message: Text,
+}
 
 pub fn Tables.new(phrases: Phrases) -> Tables {
   Tables {
     fillers: Table(phrases.fillers),
     prefixes: Table(phrases.prefixes),
     connectors: Table(phrases.connectors),
+    prepositions: Table(phrases.prepositions),
     no_message: phrases.no_message,
   }
 }

@@ -35,6 +35,11 @@ const dashes: List<Text> = ["-", "--", "–", "—", "->", "-->", "--->", "=>", 
 // A joint only stands between other tokens, so it goes when one side does.
 pub fn Token.is_joint(self) -> Bool { @kind is :separator | :pause }
 
+// Without quotes, nothing shows where a path with spaces in it ends.
+pub fn Token.may_hold_spaces(self) -> Bool {
+  @kind == :path and @text.bytes.find_in(slashes) is not none
+}
+
 pub fn Token.is_dash(self) -> Bool { dashes.has(@text) }
 
 pub fn tokenize(message: Str) -> List<Token> {

@@ -1,0 +1,106 @@
+// Keeps each path or identifier at its most useful mention.
+//
+// "load /a: open /a: denied" can lose its second /a, since there's nothing else that "open" could
+// be about. "copy /a to /b: open /a: denied" can't. So a mention is only cut from a *run*: a row of
+// clauses that are all about the same thing.
+
+import ./clauses
+import ./phrases { Tables }
+import ./quotes
+import ./steps { Step }
+import ./tokens { Token, kind_of }
+
+// A reader won't take a path for an id, so one of each can be the subject of the same clause.
+// Numbers have no family, since the 3 of "attempt 3" isn't the one of "shard 3".
+type Family = path | identifier
+
+// What a clause mentions, seen from one family.
+type Subject = nothing | one(Text) | unclear
+
+// `at` is the position of the token in its clause.
+data Mention { value: Text, family: Family, at: Size }
+
+// `cause` is the clause that follows the steps, if any does. It's never changed.
+pub fn keep_best(take steps: List<Step>, cause: [Token], tables: Tables) -> List<Step> {
+  for family in Family.all {
+    var run = List<Size>(), subject = Subject.unclear
+    for at in 0..steps.size {
+      next = subject_of(steps[at].body, family)
+      if next == :nothing { continue }
+      if next != subject {
+        cut_run(edit steps, run, family, false, tables)
+        run.clear()
+        subject = next
+      }
+
+      if next is :one(_) { run.push(at) }
+    }
+
+    cut_run(edit steps, run, family, subject_of(cause, family) == subject, tables)
+  }
+
+  steps.filter(step => not step.body.is_empty())
+}
+
+// Cuts every mention in the run that can be cut, apart from the best if no other would be left.
+fn cut_run(edit steps: List<Step>, run: [Size], family: Family, is_kept: Bool, tables: Tables) {
+  cuts = run.map(at => without_mention(steps[at].body, family, tables))
+  best = if is_kept or cuts.any(cut => cut is none) {
+    none
+  } else {
+    run.find_min_by(at => rank(steps[at], family))
+  }
+
+  for position, at in run {
+    if position != best and cuts[position] is some(body) { steps[at].body = body }
+  }
+}
+
+// The best mention is in quotes, which show where it ends, and has the most words to explain it.
+// On a tie it's the outermost.
+fn rank(step: Step, family: Family) -> (Bool, Int) {
+  is_quoted = step.body[sole_mention(step.body, family).at].kind == :quoted
+  (not is_quoted, -step.body.count(token => token.kind == :word))
+}
+
+// Returns none if the clause wouldn't read well without its mention.
+fn without_mention(clause: [Token], family: Family, tables: Tables) -> List<Token>? {
+  at = sole_mention(clause, family).at
+  (before, after) = (clause[..at], clause[at + 1..])
+  if before.last()?.kind == :open and after.first()?.kind == :close {
+    return copy clauses.trimmed(before[..at - 1] + after[1..])
+  }
+
+  preposition_size = tables.prepositions.size_at_end(before)
+  if after.first() is some(next) {
+    // The next word might be more of the same path, as in /home/ann/My Documents.
+    may_go_on = clause[at].may_hold_spaces() and not next.kind.is_punctuation
+    if preposition_size == 0 or may_go_on { return none }
+  }
+
+  copy clauses.trimmed(clauses.trimmed(before[..at - preposition_size]) + after)
+}
+
+fn subject_of(clause: [Token], family: Family) -> Subject {
+  all = mentions_in(clause)
+  if all.is_empty() { return :nothing }
+  [only] = all.filter(mention => mention.family == family) else return :unclear
+  :one(only.value)
+}
+
+fn sole_mention(clause: [Token], family: Family) -> Mention {
+  mentions_in(clause).first_where(mention => mention.family == family)
+    else panic("every clause in a run has a mention of its family")
+}
+
+fn mentions_in(clause: [Token]) -> List<Mention> {
+  var found = List<Mention>()
+  for at, token in clause {
+    if token.kind is not (:path | :name | :code | :quoted) { continue }
+    value = quotes.unquoted(token.text) else token.text
+    is_path = not value.is_empty() and kind_of(value) == :path
+    found.push(Mention { value, family: if is_path { :path } else { :identifier }, at })
+  }
+
+  found
+}
