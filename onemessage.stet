@@ -2,12 +2,11 @@
 
 pub module
 
-import ./src/causes { Cause }
-import ./src/layers { Beneath }
-import ./src/mentions
+import ./src/causes
+import ./src/groups
+import ./src/outline
 import ./src/phrases { Tables }
 import ./src/sentence
-import ./src/steps { Step }
 
 pub type Phrases = phrases.Phrases
 
@@ -20,27 +19,39 @@ pub const english_prepositions: List<Text> = phrases.english_prepositions
 // `short` says what failed and why, and `full` has every step between. Both contain `cause`.
 pub data Wording { short: Text, full: Text, cause: Text }
 
+// Both wordings contain every group's cause.
+pub data Report { short: Text, full: Text, groups: List<Group> }
+
+// The siblings that had this cause, by their positions in the list that was passed.
+pub data Group { cause: Text, siblings: List<Size> }
+
 // Condenses one failure's messages, which go from the outermost to the innermost.
 pub fn condense(messages: [Text], phrases: Phrases = Phrases {}) -> Wording {
-  tables = Tables(phrases)
-  innermost = messages.find_last_where(message => not message.is_blank())
-  cause = Cause(if innermost is some(at) { messages[at] } else { tables.no_message }, tables)
-  var beneath = Beneath()
-  beneath.add_cause(cause, tables)
-  all = beneath.read_layers(messages[..innermost else 0], tables)
-  Wording {
-    short: sentence.write(tidied(headline(all), cause, tables), cause),
-    full: sentence.write(tidied(all, cause, tables), cause),
-    cause: cause.text,
+  report = report_on([], [copy messages], Tables(phrases))
+  Wording { short: report.short, full: report.full, cause: report.groups[0].cause }
+}
+
+// Condenses several failures from one job, and merges those that have the same cause. `context`
+// has the messages that wrap them all. It and each sibling go from the outermost to the innermost.
+pub fn condense_siblings(
+  context: [Text],
+  siblings: [List<Text>],
+  phrases: Phrases = Phrases {},
+) -> Report {
+  if siblings.is_empty() {
+    wording = condense(context, phrases)
+    return Report { short: wording.short, full: wording.full, groups: [] }
   }
+
+  report_on(context, siblings, Tables(phrases))
 }
 
-fn tidied(all: [Step], cause: Cause, tables: Tables) -> List<Step> {
-  steps.merge_neighbors(mentions.keep_best(all, cause.tokens, tables))
-}
-
-// The outermost step says what failed, unless it's one word, such as a program's name.
-fn headline(steps: [Step]) -> [Step] {
-  at = steps.find_where(step => step.filler.size + step.body.size > 1) else 0
-  steps[at..].first_items(1)
+fn report_on(context: [Text], siblings: [List<Text>], tables: Tables) -> Report {
+  merged = groups.by_cause(siblings.map(messages => causes.cause_of(messages, tables)))
+  outlines = outline.plan(context, siblings, merged, tables)
+  Report {
+    short: sentence.write(outlines.short, merged, tables),
+    full: sentence.write(outlines.full, merged, tables),
+    groups: merged.map(group => Group { cause: group.cause.text, siblings: group.members }),
+  }
 }

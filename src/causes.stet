@@ -2,11 +2,24 @@
 //
 // Nothing inside a cause is ever reworded. Only the prefixes before it and its final stop go.
 
+import ./clauses { Key, key_of }
 import ./phrases { Tables }
 import ./tokens { Token, tokenize }
 
-// `text` is a stretch of the message, exactly as it was written.
-pub data Cause { text: Text, tokens: List<Token> }
+// `text` is a stretch of the message, exactly as it was written. Two causes match if they have the
+// same `key`.
+pub data Cause { text: Text, tokens: List<Token>, key: Key }
+
+// The messages go from the outermost to the innermost, and blank ones don't count.
+pub fn cause_of(messages: [Text], tables: Tables) -> Cause {
+  Cause(if innermost(messages) is some(at) { messages[at] } else { tables.no_message }, tables)
+}
+
+pub fn layers_above(messages: [Text]) -> [Text] { messages[..innermost(messages) else 0] }
+
+fn innermost(messages: [Text]) -> Size? {
+  messages.find_last_where(message => not message.is_blank())
+}
 
 pub fn Cause.new(message: Str, tables: Tables) -> Cause {
   all = tokenize(message)
@@ -22,9 +35,16 @@ pub fn Cause.new(message: Str, tables: Tables) -> Cause {
 
   var tokens = copy all[start..]
   if tokens is [.., before, last] and last.text == "." and takes_stop(before) { _ = tokens.pop() }
-  first = tokens.first() else return Cause { text: "", tokens }
+  first = tokens.first() else return Cause { text: "", tokens, key: [] }
   last = tokens[tokens.size - 1]
-  Cause { text: message[first.start..last.start + last.text.size], tokens }
+  Cause { text: message[first.start..last.start + last.text.size], tokens, key: match_key(tokens) }
+}
+
+// A line break is only spacing here, and a final stop says nothing.
+fn match_key(tokens: [Token]) -> Key {
+  var words = tokens.filter(token => not token.text.is_empty())
+  if words is [.., last] and last.kind == :pause and last.text is "." | "!" { _ = words.pop() }
+  key_of(words)
 }
 
 pub fn Cause.takes_stop(self) -> Bool { @tokens.last() is some(last) and takes_stop(last) }

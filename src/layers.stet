@@ -20,6 +20,10 @@ pub fn Beneath.add_cause(edit self, cause: Cause, tables: Tables) {
   for step in steps.steps_of(message, tables) { @cause_steps.add(step.key()) }
 }
 
+pub fn Beneath.add_layer(edit self, message: Str, tables: Tables) {
+  @originals.add(clauses.without_prefixes(tokenize(message), tables), :step)
+}
+
 // Reads the layers from the inside out, and returns their steps from the outside in.
 pub fn Beneath.read_layers(edit self, messages: [Text], tables: Tables) -> List<Step> {
   var found = List<Step>()

@@ -20,23 +20,39 @@ type Subject = nothing | one(Text) | unclear
 // `at` is the position of the token in its clause.
 data Mention { value: Text, family: Family, at: Size }
 
-// `cause` is the clause that follows the steps, if any does. It's never changed.
-pub fn keep_best(take steps: List<Step>, cause: [Token], tables: Tables) -> List<Step> {
+// What the text before some steps was last about, for each family.
+pub type Subjects { of_family: [Subject; 2] }
+
+pub const no_subjects = Subjects { of_family: [:unclear, :unclear] }
+
+pub fn last_subjects(steps: [Step]) -> Subjects {
+  last = steps.last_where(step => not mentions_in(step.body).is_empty()) else return no_subjects
+  Subjects { of_family: [subject_of(last.body, :path), subject_of(last.body, :identifier)] }
+}
+
+// The mentions `before` the steps and in the `cause` after them always stay.
+pub fn keep_best(
+  take steps: List<Step>,
+  before: Subjects,
+  cause: [Token],
+  tables: Tables,
+) -> List<Step> {
   for family in Family.all {
-    var run = List<Size>(), subject = Subject.unclear
+    var run = List<Size>(), subject = before.of_family[Int(family)], is_kept = true
     for at in 0..steps.size {
       next = subject_of(steps[at].body, family)
       if next == :nothing { continue }
       if next != subject {
-        cut_run(edit steps, run, family, false, tables)
+        cut_run(edit steps, run, family, is_kept, tables)
         run.clear()
         subject = next
+        is_kept = false
       }
 
       if next is :one(_) { run.push(at) }
     }
 
-    cut_run(edit steps, run, family, subject_of(cause, family) == subject, tables)
+    cut_run(edit steps, run, family, is_kept or subject_of(cause, family) == subject, tables)
   }
 
   steps.filter(step => not step.body.is_empty())

@@ -19,6 +19,9 @@ pub data Phrases {
   // Words that lead up to a path or an identifier, and go when that mention of it does.
   prepositions: List<Text> = english_prepositions,
 
+  // Follows the count of merged siblings, which is always 2 or more.
+  failures: Text = "failures",
+
   // Stands in for the cause of a failure whose messages are all blank.
   no_message: Text = "unknown error",
 }
@@ -75,6 +78,7 @@ pub data Tables {
   prefixes: Table,
   connectors: Table,
   prepositions: Table,
+  failures: Text,
   no_message: Text,
 }
 
@@ -84,6 +88,7 @@ pub fn Tables.new(phrases: Phrases) -> Tables {
     prefixes: Table(phrases.prefixes),
     connectors: Table(phrases.connectors),
     prepositions: Table(phrases.prepositions),
+    failures: phrases.failures,
     no_message: phrases.no_message,
   }
 }

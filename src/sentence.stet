@@ -1,37 +1,66 @@
-// Writes the steps and the cause as one sentence.
+// Writes an outline as one sentence, such as
+// "Failed to sync: connect: timeout (2 failures: upload a; delete b); upload c: disk full."
 
 import unicode
-import ./causes { Cause }
+import ./groups { Group }
+import ./outline { Branch, Outline }
+import ./phrases { Tables }
 import ./steps { Step }
 import ./tokens { spell }
 
-pub fn write(steps: [Step], cause: Cause) -> Text {
-  var writer = Writer {}
-  for step in steps { writer.add_step(step) }
-  writer.text.add(cause.text)
-  if cause.takes_stop() { writer.text.add(".") }
-  writer.text
-}
+pub fn write(outline: Outline, groups: [Group], tables: Tables) -> Text {
+  var style = Style {}
+  var text = style.lead(outline.trunk)
+  for at, group in groups {
+    branch = outline.branches[at]
+    if at > 0 { text.add("; ") }
+    text.add(style.lead(branch.shared))
+    text.add(group.cause.text)
+    if group.members.size > 1 {
+      text.add(" ({group.members.size} {tables.failures}{listing(branch)})")
+    }
 
-type Writer { text: Text = "", has_filler: Bool = false }
-
-// One "failed to" is enough for a whole sentence.
-fn Writer.add_step(edit self, step: Step) {
-  var words = copy step.body
-  words[0].gap = " "
-  if not @has_filler { words = step.filler + words }
-  if not step.filler.is_empty() { @has_filler = true }
-
-  // A word that stands alone is likely a program's name, so it keeps its case.
-  if @text.is_empty() and words.size > 1 and words[0].kind == :word {
-    words[0].text = capitalized(words[0].text)
+    style.is_at_start = false
   }
 
-  @text.add("{spell(words)}: ")
+  if groups.last() is some(last) and (last.members.size > 1 or last.cause.takes_stop()) {
+    text.add(".")
+  }
+
+  text
+}
+
+type Style { is_at_start: Bool = true, has_filler: Bool = false }
+
+// Returns the steps, each with a colon after it. One "failed to" is enough for a whole sentence.
+fn Style.lead(edit self, steps: [Step]) -> Text {
+  var text = ""
+  for step in steps {
+    var words = copy step.body
+    words[0].gap = " "
+    if not @has_filler { words = step.filler + words }
+    if not step.filler.is_empty() { @has_filler = true }
+
+    // A word that stands alone is likely a program's name, so it keeps its case.
+    if @is_at_start and words.size > 1 and words[0].kind == :word {
+      words[0].text = capitalized(words[0].text)
+    }
+
+    @is_at_start = false
+    text.add("{spell(words)}: ")
+  }
+
+  text
 }
 
 fn capitalized(word: Str) -> Text {
   var rest = word
   first = rest.next_char() else return ""
   "{unicode.title_char(first)}{rest}"
+}
+
+// Says what each member was doing. The count before it has said that they failed.
+fn listing(branch: Branch) -> Text {
+  if branch.own.is_empty() { return "" }
+  ": " + branch.own.map(route => route.map(step => spell(step.body)).join(": ")).join("; ")
 }

@@ -1,0 +1,87 @@
+import onemessage { Group, Phrases, condense_siblings }
+
+fn full(context: List<Text>, siblings: List<List<Text>>) -> Text {
+  condense_siblings(context, siblings).full
+}
+
+test "siblings with a common cause are merged and counted" {
+  report = condense_siblings(
+    ["failed to sync"],
+    [
+      ["failed to upload a.jpg: Timeout.", "Timeout."],
+      ["failed to upload b.jpg: disk full", "disk full"],
+      ["could not delete c.jpg", "Error: timeout"],
+    ],
+  )
+
+  expect report.short == "Failed to sync: Timeout (2 failures); disk full."
+  expect report.full
+    == "Failed to sync: Timeout (2 failures: upload a.jpg; delete c.jpg); upload b.jpg: disk full."
+  expect report.groups
+    == [Group { cause: "Timeout", siblings: [0, 2] }, Group { cause: "disk full", siblings: [1] }]
+}
+
+fn are_merged(a: Text, b: Text) -> Bool { condense_siblings([], [[a], [b]]).groups.size == 1 }
+
+test are_merged {
+  "disk full", " FATAL: Disk\n full!" => true
+  "no file a.txt", "no file a.txt."   => true
+  "disk full", "disk not full"        => false
+  "status 500", "status 503"          => false
+  "status: error", "status: fatal"    => false
+  "/a: denied", "/A: denied"          => false
+  "no user Bob", "no user bob"        => false
+  `no key "a b"`, `no key "a  b"`     => false
+  "failed to open", "open"            => false
+  "a bc", "ab c"                      => false
+}
+
+test "a context that lists the siblings' messages loses them" {
+  siblings: List<List<Text>> = [["start web: no port", "no port"], ["stop db: busy", "busy"]]
+  expected = "Deploy failed: start web: no port; stop db: busy."
+  expect full(["deploy failed: start web: no port\nstop db: busy"], siblings) == expected
+  expect full(["deploy failed: [start web: no port, stop db: busy]"], siblings) == expected
+  expect full(["deploy failed:\n\t* start web: no port\n\t* stop db: busy\n"], siblings) == expected
+}
+
+test "what all the siblings start with is said once, and is the headline" {
+  report =
+    condense_siblings([], [["failed to deploy", "pull", "timeout"], ["Failed to deploy", "busy"]])
+  expect report.full == "Failed to deploy: pull: timeout; busy."
+  expect report.short == "Failed to deploy: timeout; busy."
+}
+
+test "a step that a whole group went through is said once" {
+  expect full(
+    [],
+    [
+      ["failed to upload a.jpg", "open a.jpg", "denied"],
+      ["failed to resize b.jpg", "open b.jpg", "denied"],
+    ],
+  ) == "open: denied (2 failures: upload a.jpg; resize b.jpg)."
+}
+
+test "siblings don't repeat what the context mentions" {
+  expect full(["failed to check db_1"], [["read from db_1", "timeout"], ["lock db_1", "busy"]])
+    == "Failed to check db_1: read: timeout; lock: busy."
+}
+
+test "a quoted copy stays if its group shows the cause in another spelling" {
+  expect full([], [["busy"], [`lock: "Busy"`, "Busy"]]) == `busy (2 failures: lock: "Busy").`
+}
+
+test "identical and blank siblings all count" {
+  expect full(["failed to fetch"], List.filled(3, ["dial", "timeout"]))
+    == "Failed to fetch: dial: timeout (3 failures)."
+  expect full([], [[], ["busy"], [" "]]) == "unknown error (2 failures); busy."
+}
+
+test "with no siblings, the context is the whole chain" {
+  report = condense_siblings(["failed to sync: offline", "offline"], [])
+  expect report.full == "Failed to sync: offline." and report.groups.is_empty()
+}
+
+test "the count can be in another language" {
+  phrases = Phrases { failures: "échecs", no_message: "erreur inconnue" }
+  expect condense_siblings([], [[], []], phrases).short == "erreur inconnue (2 échecs)."
+}
