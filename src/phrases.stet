@@ -22,6 +22,9 @@ pub data Phrases {
   // Follows the count of merged siblings, which is always 2 or more.
   failures: Text = "failures",
 
+  // Goes before the last item of a list.
+  last_joiner: Text = "and",
+
   // Stands in for the cause of a failure whose messages are all blank.
   no_message: Text = "unknown error",
 }
@@ -79,6 +82,7 @@ pub data Tables {
   connectors: Table,
   prepositions: Table,
   failures: Text,
+  last_joiner: Text,
   no_message: Text,
 }
 
@@ -89,6 +93,7 @@ pub fn Tables.new(phrases: Phrases) -> Tables {
     connectors: Table(phrases.connectors),
     prepositions: Table(phrases.prepositions),
     failures: phrases.failures,
+    last_joiner: phrases.last_joiner,
     no_message: phrases.no_message,
   }
 }

@@ -3,7 +3,8 @@
 
 import unicode
 import ./groups { Group }
-import ./outline { Branch, Outline }
+import ./listing
+import ./outline { Outline }
 import ./phrases { Tables }
 import ./steps { Step }
 import ./tokens { spell }
@@ -17,7 +18,8 @@ pub fn write(outline: Outline, groups: [Group], tables: Tables) -> Text {
     text.add(style.lead(branch.shared))
     text.add(group.cause.text)
     if group.members.size > 1 {
-      text.add(" ({group.members.size} {tables.failures}{listing(branch)})")
+      members = if branch.own.is_empty() { "" } else { ": {listing.write(branch.own, tables)}" }
+      text.add(" ({group.members.size} {tables.failures}{members})")
     }
 
     style.is_at_start = false
@@ -57,10 +59,4 @@ fn capitalized(word: Str) -> Text {
   var rest = word
   first = rest.next_char() else return ""
   "{unicode.title_char(first)}{rest}"
-}
-
-// Says what each member was doing. The count before it has said that they failed.
-fn listing(branch: Branch) -> Text {
-  if branch.own.is_empty() { return "" }
-  ": " + branch.own.map(route => route.map(step => spell(step.body)).join(": ")).join("; ")
 }

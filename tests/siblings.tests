@@ -85,3 +85,18 @@ test "the count can be in another language" {
   phrases = Phrases { failures: "échecs", no_message: "erreur inconnue" }
   expect condense_siblings([], [[], []], phrases).short == "erreur inconnue (2 échecs)."
 }
+
+fn listed(steps: List<Text>) -> Text {
+  text = full([], steps.map(step => [step, "busy"]))
+  text.trim_prefix("busy ({steps.size} failures: ").trim_suffix(").")
+}
+
+test listed {
+  ["failed to start web", "could not start db"]       => "start web and db"
+  ["copy /a to s3", "copy /b to s3", "copy /c to s3"] => "copy /a, /b and /c to s3"
+  ["read 1", "read 2", "read 1"]                      => "read 1 and 2"
+  ["copy a to b", "copy c to d"]                      => "copy a to b; copy c to d"
+  ["read a", "read b again"]                          => "read a; read b again"
+  ["open /u/My Files", "open /u/My Disk"]             => "open /u/My Files; open /u/My Disk"
+  ["open /u/My Files", "open /v/My Files"]            => "open /u/My Files; open /v/My Files"
+}
