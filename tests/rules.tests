@@ -1,0 +1,177 @@
+// Checks the rules in NOTES.md on failures that are made up from known parts, so that what should
+// come out is known without reading the messages as the package does.
+
+import onemessage { Phrases, condense, condense_siblings }
+import random { Rng }
+
+// No value is a part of another, so finding one in a wording means that it was kept.
+const values: List<Text> = [
+  "/etc/a.yml",
+  "/etc/A.yml",
+  `C:\tmp\x`,
+  "../up",
+  "b.txt",
+  "10.0.0.1:80",
+  "https://h/p?q=z",
+  "404",
+  "-7",
+  "2.5s",
+  "E99",
+  "job_6",
+]
+
+const quoted_values: List<Text> = ["Error: odd", "failed to fly", "one  two", "One  two", "p (q"]
+const words: List<Text> = ["load", "Load", "open", "config", "from", "to", "with", "while", "busy"]
+const openings: List<Text> = ["", "", "failed to ", "Could not ", "Error: ", "[FATAL] error: "]
+const joints: List<Text> = [": ", ": ", ": ", "\n", ", ", "; ", " - ", " because ", " ", ". "]
+
+// Causes that are different, each with the spellings that are the same after cleanup.
+const causes: List<List<Text>> = [
+  ["busy", "Busy.", "Error: busy"],
+  ["load config", "Load  config!"],
+  ["status 404", "fatal: Status 404"],
+  ["status -7"],
+  ["open /etc/a.yml: denied", "Open /etc/a.yml:\n denied."],
+  ["open /etc/A.yml: denied"],
+  [`no key "one  two"`, `error: No key "one  two".`],
+  [`no key "One  two"`],
+]
+
+fn pick(edit rng: Rng, choices: [Text]) -> Text { choices[rng.below(choices.size)] }
+
+fn clause(edit rng: Rng) -> Text {
+  var parts = List<Text>()
+  for _ in 0..=rng.below(3) {
+    // Half of the values are the same one, so that mentions repeat.
+    value = if rng.below(2) == 0 { values[0] } else { pick(edit rng, values) }
+    parts.push(match rng.below(10) {
+      0 | 1 => value
+      2 => "'{value}'"
+      3 => "({value})"
+      4 => "\"{pick(edit rng, quoted_values)}\""
+      else => pick(edit rng, words)
+    })
+  }
+
+  pick(edit rng, openings) + parts.join(" ")
+}
+
+fn wrap(edit rng: Rng, inner: Str) -> Text {
+  own = clause(edit rng)
+  joint = pick(edit rng, joints)
+  match rng.below(7) {
+    0 | 1 => own
+    2 => "{own} ({inner}){joint}{clause(edit rng)}"
+    3 => "{inner}{joint}{own}"
+    else => "{own}{joint}{inner}"
+  }
+}
+
+fn chain(edit rng: Rng, cause: Str) -> List<Text> {
+  var messages: List<Text> = [cause]
+  for _ in 0..rng.below(5) { messages.insert(0, wrap(edit rng, messages[0])) }
+  messages
+}
+
+// Half of the time, the tables ask for values and ordinary words to be removed.
+fn tables(edit rng: Rng) -> Phrases {
+  if rng.below(2) == 0 { return Phrases {} }
+  hostile = values + quoted_values.map(value => "\"{value}\"") + [clause(edit rng), "", ":", "("]
+  Phrases {
+    fillers: hostile + [pick(edit rng, words)],
+    prefixes: hostile + onemessage.english_prefixes,
+    connectors: hostile + [pick(edit rng, words)],
+    prepositions: hostile + [pick(edit rng, words)],
+  }
+}
+
+fn lost_values(messages: [Text], wording: Str) -> List<Text> {
+  (values + quoted_values).filter(value => {
+    messages.any(message => message.contains(value)) and not wording.contains(value)
+  })
+}
+
+test "a chain keeps its cause and every value" (seed: u32) {
+  var rng = random.new(seed)
+  for _ in 0..10 {
+    cause = "got {clause(edit rng)}"
+    messages = chain(edit rng, cause)
+    wording = condense(messages, tables(edit rng))
+    expect wording.cause == cause
+    expect wording.short.contains(cause) and wording.full.contains(cause)
+    expect (messages, lost_values(messages, wording.full)) == (messages, [])
+  }
+}
+
+test "siblings are merged by their causes, counted, and keep every value" (seed: u32) {
+  var rng = random.new(seed)
+  for _ in 0..5 {
+    var siblings = List<List<Text>>(), expected = Map<Int, List<Size>>()
+    choices = 1 + rng.below(causes.size)
+    for at in 0..=rng.below(6) {
+      cause = rng.below(choices)
+      expected.get_or_insert(cause, []).push(at)
+      siblings.push(chain(edit rng, pick(edit rng, causes[cause])))
+    }
+
+    context = chain(edit rng, wrap(edit rng, siblings.map(messages => messages[0]).join("\n")))
+    report = condense_siblings(context, siblings, Phrases {
+      ..tables(edit rng),
+      prefixes: onemessage.english_prefixes,
+    })
+
+    expect report.groups.map(group => group.siblings) == expected.values()
+    for wording in [report.short, report.full] {
+      expect wording.count(" failures") == report.groups.count(group => group.siblings.size > 1)
+      for group in report.groups {
+        count = group.siblings.size
+        expect wording.contains(group.cause + if count > 1 { " ({count} failures" } else { "" })
+      }
+    }
+
+    all = context + siblings.flat_map(messages => copy messages)
+    expect (all, lost_values(all, report.full)) == (all, [])
+  }
+}
+
+test "layers that each wrap the last come out as their own words" (depth: u8) {
+  var messages: List<Text> = ["denied"], expected: Text = "denied."
+  for layer in 0..depth % 20 {
+    messages.insert(0, "Error: failed to run stage {layer}: {messages[0]}")
+    expected = "run stage {layer}: {expected}"
+  }
+
+  expect condense(messages).full
+    == if messages.size > 1 { "Failed to {expected}" } else { expected }
+}
+
+test "any text and any tables give a wording" (
+  context: List<Text>,
+  siblings: List<List<Text>>,
+  phrases: Phrases,
+) {
+  report = condense_siblings(context, siblings, phrases)
+  expect report.groups.sum(group => group.siblings.size) == siblings.size
+}
+
+const scraps: List<Text> = [
+  " ", " ", " ", ": ", ":", "\n", ".", ",", "!", "-", "(", ")", "[", "]", "\"", "'", "`", "“", "”",
+  "\\", "/", "é", "a", "b", "error", "failed to", "with", "to", "7",
+]
+
+test "a jumble of punctuation gives a wording, and keeps its number" (seed: u32) {
+  var rng = random.new(seed)
+  for _ in 0..10 {
+    var messages = List<Text>()
+    for _ in 0..4 {
+      messages.push(List.filled_by(rng.below(9), _ => pick(edit rng, scraps)).join(""))
+    }
+
+    messages[0] += messages[3]
+    messages[1] += messages[2]
+    has_number = messages.any(message => message.contains("7"))
+    expect condense(messages).full.contains("7") == has_number
+    expect condense_siblings(messages[..1], [messages[1..3], messages[2..]]).full.contains("7")
+      == has_number
+  }
+}
