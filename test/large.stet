@@ -1,0 +1,66 @@
+// Runs the package on large and awkward inputs, where work that isn't linear would take hours.
+
+import onemessage { condense, condense_siblings }
+
+type WrongAnswer { input: Text }
+
+WrongAnswer is Shown {
+  fn text(self) -> Text { "wrong answer for {@input}" }
+}
+
+fn check(input: Str, is_right: fn() -> Bool) {
+  start = Clock.monotonic()
+  if not is_right() { fail WrongAnswer { input } }
+  Console.print("{input}: {(Clock.monotonic() - start).ms()} ms")
+}
+
+fn main() {
+  check("1,000 layers that each copy the last", () => {
+    var messages: List<Text> = ["denied"]
+    for layer in 0..1_000 { messages.insert(0, "failed to run {layer}: {messages[0]}") }
+    full = condense(messages).full
+    full.count("ailed to") == 1 and full.count("run ") == 1_000 and full.count("denied") == 1
+  })
+
+  check("50,000 layers about one path", () => {
+    messages = List.filled_by(50_000, layer => "failed to run {layer} in /srv/app") + ["denied"]
+    condense(messages).full.count("/srv/app") == 1
+  })
+
+  check("50,000 siblings, all copied into their context", () => {
+    siblings = List.filled_by(50_000, at => {
+      messages: List<Text> = ["failed to upload /p/{at}.jpg: status {at % 2}", "status {at % 2}"]
+      messages
+    })
+
+    context = "failed to sync: " + siblings.map(messages => messages[0]).join("\n")
+    report = condense_siblings([context], siblings)
+    report.short == "Failed to sync: status 0 (25000 failures); status 1 (25000 failures)."
+      and report.full.count(".jpg") == 50_000
+  })
+
+  check("50,000 siblings with different causes", () => {
+    siblings = List.filled_by(50_000, at => List.filled(2, "status {at}"))
+    condense_siblings(["failed to sync"], siblings).groups.size == 50_000
+  })
+
+  for scrap in [
+    "a ",
+    "a, ",
+    "a: ",
+    "error: ",
+    "failed to ",
+    "with ",
+    "/a ",
+    "(",
+    ")",
+    ".",
+    " 'a",
+    `\"`,
+  ] {
+    check("100,000 of {scrap.trim()}", () => {
+      text = scrap.repeat(100_000)
+      condense(["{text} 7", "{text} 8", "{text} 9"]).full.contains("7")
+    })
+  }
+}
