@@ -37,6 +37,7 @@ pub const english_fillers: List<Text> = [
   "couldn't",
   "cannot",
   "can't",
+  "error",
   "error while",
   "failed while",
   "an error occurred",
@@ -53,6 +54,7 @@ pub const english_prefixes: List<Text> = [
   "fatal error",
   "[fatal]",
   "exception",
+  "rpc error",
   "uncaught error",
   "unhandled exception",
   "caused by",
@@ -68,9 +70,11 @@ pub const english_connectors: List<Text> = [
   "caused by",
   "nested exception is",
   "with",
+  "with error",
   "while",
   "when",
   "after",
+  "=",
 ]
 
 pub const english_prepositions: List<Text> = ["at", "for", "from", "in", "into", "of", "on", "to"]

@@ -21,12 +21,18 @@ fn step_of(clause: [Token], tables: Tables) -> Step {
     decreases clause.size - body_start
 
     size = tables.fillers.size_at_start(clause[body_start..])
-    if size == 0 or clause.get(body_start + size) is some(next) and next.is_joint() { break }
+    if not is_filler(size, clause[body_start + size..]) { break }
     filler_start = body_start
     body_start += size
   }
 
   Step { filler: clause[filler_start..body_start], body: clause[body_start..] }
+}
+
+// A filler's words mean something in "level: error", "error 404" and "error, retrying".
+fn is_filler(size: Size, after: [Token]) -> Bool {
+  next = after.first() else return size > 1
+  size > 0 and not next.is_joint() and next.kind != :number
 }
 
 // Keeps the first of each step, unless it's among those that are `said` elsewhere.
