@@ -73,13 +73,13 @@ test "a copy is found with or without its prefixes" {
   expect condense(messages, phrases).full == "Could not open connection: Pool is empty."
 }
 
-test "a path stays at the mention that says most about it" {
+test "a path stays at the mention that needs it most" {
   expect full(["failed to load config file /etc/a.yml", "open /etc/a.yml", "denied"])
-    == "Failed to load config file /etc/a.yml: open: denied."
+    == "Failed to load config file: open /etc/a.yml: denied."
   expect full(["failed to load /a", "parse the settings in /a", "bad indent"])
-    == "Failed to load: parse the settings in /a: bad indent."
-  expect full(["failed to load settings from /a", `open "/a"`, "denied"])
-    == `Failed to load settings: open "/a": denied.`
+    == "Failed to load /a: parse the settings: bad indent."
+  expect full([`failed to load settings from "/a"`, "open /a", "denied"])
+    == `Failed to load settings from "/a": open: denied.`
   expect full(["read /a", "lock", "stat /a", "denied"]) == "Read /a: lock: stat: denied."
 }
 
@@ -97,8 +97,8 @@ test "a mention that its clause can't do without is the one that stays" {
 }
 
 test "the short wording keeps a path that the full one has further in" {
-  expect condense(["failed to load /a", "parse the settings in /a", "bad indent"]).short
-    == "Failed to load /a: bad indent."
+  expect condense(["failed to load settings from /a", "open /a", "denied"]).short
+    == "Failed to load settings from /a: denied."
 }
 
 test "a mention stays if the reader would have to guess without it" {

@@ -72,11 +72,12 @@ fn cut_run(edit steps: List<Step>, run: [Size], family: Family, is_kept: Bool, t
   }
 }
 
-// The best mention is in quotes, which show where it ends, and has the most words to explain it.
-// On a tie it's the outermost.
+// The best mention is in quotes, which show where it ends, and is in the clause that says least
+// without it: "load settings: open /a" reads better than "load settings from /a: open". On a tie
+// it's the outermost.
 fn rank(step: Step, family: Family) -> (Bool, Int) {
   is_quoted = step.body[sole_mention(step.body, family).at].kind == :quoted
-  (not is_quoted, -step.body.count(token => token.kind == :word))
+  (not is_quoted, step.body.size)
 }
 
 // Returns none if the clause wouldn't read well without its mention.

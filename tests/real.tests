@@ -47,6 +47,6 @@ test "Rust" {
     "failed to read `/src/Cargo.toml`",
     "No such file or directory (os error 2)",
   ])
-    == "Failed to get: load source for `serde`: read `/src/Cargo.toml`: "
+    == "Failed to get `serde`: load source: read `/src/Cargo.toml`: "
       + "No such file or directory (os error 2)."
 }
