@@ -27,6 +27,9 @@ pub data Group { cause: Text, siblings: List<Size> }
 
 // Condenses one failure's messages, which go from the outermost to the innermost.
 pub fn condense(messages: [Text], phrases: Phrases = Phrases {}) -> Wording {
+  claim result.cause == causes.cause_of(messages, Tables(phrases)).text
+  claim result.short.contains(result.cause) and result.full.contains(result.cause)
+
   report = report_on([], [copy messages], Tables(phrases))
   Wording { short: report.short, full: report.full, cause: report.groups[0].cause }
 }
@@ -38,6 +41,10 @@ pub fn condense_siblings(
   siblings: [List<Text>],
   phrases: Phrases = Phrases {},
 ) -> Report {
+  claim result.tells_every_group(phrases.failures)
+  claim result.counts_each_once(siblings.size)
+  claim every group in result.groups { group.has_one_cause(siblings, Tables(phrases)) }
+
   if siblings.is_empty() {
     wording = condense(context, phrases)
     return Report { short: wording.short, full: wording.full, groups: [] }
@@ -47,6 +54,10 @@ pub fn condense_siblings(
 }
 
 fn report_on(context: [Text], siblings: [List<Text>], tables: Tables) -> Report {
+  claim result.tells_every_group(tables.failures)
+  claim result.counts_each_once(siblings.size)
+  claim every group in result.groups { group.has_one_cause(siblings, tables) }
+
   merged = groups.by_cause(siblings.map(messages => causes.cause_of(messages, tables)))
   outlines = outline.plan(context, siblings, merged, tables)
   Report {
@@ -54,4 +65,28 @@ fn report_on(context: [Text], siblings: [List<Text>], tables: Tables) -> Report 
     full: sentence.write(outlines.full, merged, tables),
     groups: merged.map(group => Group { cause: group.cause.text, siblings: group.members }),
   }
+}
+
+spec fn Report.tells_every_group(self, noun: Str) -> Bool {
+  every group in @groups {
+    sentence.tells(@short, group.cause, group.siblings.size, noun)
+      and sentence.tells(@full, group.cause, group.siblings.size, noun)
+  }
+}
+
+// Every sibling is in a group, and the groups have no room for anything else.
+spec fn Report.counts_each_once(self, total: Int) -> Bool {
+  @groups.sum(group => group.siblings.size) == total and every sibling in 0..total {
+    any group in @groups { group.siblings.has(sibling) }
+  }
+}
+
+// The group shows its first sibling's cause, and the causes of the others match that.
+spec fn Group.has_one_cause(self, all: [List<Text>], tables: Tables) -> Bool {
+  @siblings.size > 0
+    and (every sibling in @siblings { sibling < all.size })
+    and causes.cause_of(all[@siblings[0]], tables).text == @cause
+    and every sibling in @siblings {
+      causes.cause_of(all[sibling], tables).key == causes.cause_of(all[@siblings[0]], tables).key
+    }
 }

@@ -12,6 +12,12 @@ pub data Cause { text: Text, tokens: List<Token>, key: Key }
 
 // The messages go from the outermost to the innermost, and blank ones don't count.
 pub fn cause_of(messages: [Text], tables: Tables) -> Cause {
+  claim every at, message in messages {
+    if not message.is_blank() and messages[at + 1..].all(later => later.is_blank()) {
+      message.contains(result.text)
+    }
+  }
+
   Cause(if innermost(messages) is some(at) { messages[at] } else { tables.no_message }, tables)
 }
 
@@ -22,6 +28,8 @@ fn innermost(messages: [Text]) -> Size? {
 }
 
 pub fn Cause.new(message: Str, tables: Tables) -> Cause {
+  claim message.contains(result.text)
+
   all = tokenize(message)
   var start = 0
   loop {
@@ -37,7 +45,9 @@ pub fn Cause.new(message: Str, tables: Tables) -> Cause {
   if tokens is [.., before, last] and last.text == "." and takes_stop(before) { _ = tokens.pop() }
   first = tokens.first() else return Cause { text: "", tokens, key: [] }
   last = tokens[tokens.size - 1]
-  Cause { text: message[first.start..last.start + last.text.size], tokens, key: match_key(tokens) }
+  text = message[first.start..last.start + last.text.size]
+  prove appears_at(message, text, first.start)
+  Cause { text, tokens, key: match_key(tokens) }
 }
 
 // A line break is only spacing here, and a final stop says nothing.

@@ -8,8 +8,31 @@ pub data Group { cause: Cause, members: List<Size> }
 
 // The groups are in the order of their first members.
 pub fn by_cause(causes: [Cause]) -> List<Group> {
+  // A group has only siblings whose causes match its own, and none of them twice.
+  claim every group in result { is_sound(group, causes) }
+
+  // No sibling is lost, and no two groups could have been one.
+  claim every sibling in 0..causes.size {
+    any group in result { group.members.has(sibling) }
+  }
+
+  claim every a in 0..result.size {
+    every b in 0..a { result[a].cause.key != result[b].cause.key }
+  }
+
+  claim result.sum(group => group.members.size) == causes.size
+
   var groups = List<Group>(), positions = Map<Key, Size>()
   for sibling, cause in causes {
+    invariant every group in groups { is_sound(group, causes[..sibling]) }
+    invariant every key, at in positions { at < groups.size and groups[at].cause.key == key }
+    invariant every at, group in groups { positions.get(group.cause.key) == at }
+    invariant every done in 0..sibling {
+      positions.get(causes[done].key) is some(at) and groups[at].members.has(done)
+    }
+
+    invariant groups.sum(group => group.members.size) == sibling
+
     if positions.get(cause.key) is some(position) {
       groups[position].members.push(sibling)
     } else {
@@ -19,4 +42,14 @@ pub fn by_cause(causes: [Cause]) -> List<Group> {
   }
 
   groups
+}
+
+pub spec fn is_sound(group: Group, causes: [Cause]) -> Bool {
+  members = group.members
+  members.size > 0
+    and (every member in members {
+      member < causes.size and causes[member].key == group.cause.key
+    })
+    and causes[members[0]].text == group.cause.text
+    and every at in 1..members.size { members[at - 1] < members[at] }
 }

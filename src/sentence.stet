@@ -10,9 +10,17 @@ import ./steps { Step }
 import ./tokens { spell }
 
 pub fn write(outline: Outline, groups: [Group], tables: Tables) -> Text {
+  claim every group in groups {
+    tells(result, group.cause.text, group.members.size, tables.failures)
+  }
+
   var style = Style {}
   var text = style.lead(outline.trunk)
   for at, group in groups {
+    invariant every done in groups[..at] {
+      tells(text, done.cause.text, done.members.size, tables.failures)
+    }
+
     branch = outline.branches[at]
     if at > 0 { text.add("; ") }
     text.add(style.lead(branch.shared))
@@ -30,6 +38,12 @@ pub fn write(outline: Outline, groups: [Group], tables: Tables) -> Text {
   }
 
   text
+}
+
+// The wording has the cause, and right after it the count if there's more than one failure.
+pub spec fn tells(wording: [u8], cause: [u8], count: Int, noun: [u8]) -> Bool {
+  wording.contains(cause)
+    and (count <= 1 or wording.contains(cause + " (" + decimal(count) + " " + noun))
 }
 
 type Style { is_at_start: Bool = true, has_filler: Bool = false }

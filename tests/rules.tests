@@ -145,6 +145,14 @@ test "layers that each wrap the last come out as their own words" (depth: u8) {
     == if messages.size > 1 { "Failed to {expected}" } else { expected }
 }
 
+test "with no prefixes to remove, any innermost message is shown whole" (
+  outer: List<Text>,
+  innermost: Text,
+) {
+  wording = condense(outer + [innermost], Phrases { prefixes: [] })
+  expect wording.short.contains(innermost.trim()) and wording.full.contains(innermost.trim())
+}
+
 test "any text and any tables give a wording" (
   context: List<Text>,
   siblings: List<List<Text>>,
