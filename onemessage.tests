@@ -26,6 +26,7 @@ test "a step that's repeated in other words is said once" {
 
 test "layers that say nothing are left out" {
   expect full(["Something went wrong.", "", "Error", "failed to", "timeout", " \n"]) == "timeout."
+  expect full(["\u{a0}", "timeout", "\u{85}"]) == "timeout."
   expect full([]) == "unknown error."
   expect full(["", " "]) == "unknown error."
 }

@@ -28,6 +28,7 @@ pub fn Beneath.add_layer(edit self, message: Str, tables: Tables) {
 pub fn Beneath.read_layers(edit self, messages: [Text], tables: Tables) -> List<Step> {
   var found = List<Step>()
   for _, text in reverse messages {
+    if text.is_blank() { continue }
     message = clauses.without_prefixes(tokenize(text), tables)
     found.append(steps.steps_of(@originals.cut_from(message, tables), tables).reversed())
     @originals.add(message, :step)

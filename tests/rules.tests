@@ -149,8 +149,13 @@ test "with no prefixes to remove, any innermost message is shown whole" (
   outer: List<Text>,
   innermost: Text,
 ) {
-  wording = condense(outer + [innermost], Phrases { prefixes: [] })
-  expect wording.short.contains(innermost.trim()) and wording.full.contains(innermost.trim())
+  phrases = Phrases { prefixes: [] }
+  wording = condense(outer + [innermost], phrases)
+  if innermost.is_blank() {
+    expect wording == condense(outer, phrases)
+  } else {
+    expect wording.short.contains(innermost.trim()) and wording.full.contains(innermost.trim())
+  }
 }
 
 test "any text and any tables give a wording" (
