@@ -112,4 +112,6 @@ test "paths that only look alike both stay" {
   expect full(["load /a/b", "open /a/b/c", "denied"]) == "Load /a/b: open /a/b/c: denied."
   expect full(["copy from /u/My Files", "no room in /u/My Disk"])
     == "Copy from /u/My Files: no room in /u/My Disk."
+  expect full(["copy /u/backup 2024-01", "open /v/backup 2024-01", "denied"])
+    == "Copy /u/backup 2024-01: open /v/backup 2024-01: denied."
 }

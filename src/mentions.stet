@@ -88,6 +88,8 @@ fn without_mention(clause: [Token], family: Family, tables: Tables) -> List<Toke
     return copy clauses.trimmed(before[..at - 1] + after[1..])
   }
 
+  // The mention might be the end of a path, as in /home/ann/backup 2024-01.
+  if before.last() is some(last) and last.may_hold_spaces() { return none }
   preposition_size = tables.prepositions.size_at_end(before)
   if after.first() is some(next) {
     // The next word might be more of the same path, as in /home/ann/My Documents.
