@@ -11,3 +11,17 @@
 3. My failures are merged only when their causes match after cleanup.
 4. The count that I read is the number of failures that were merged, and no failure is lost or counted twice.
 5. Reporting an error never causes another: any messages and any tables give a wording.
+
+## Other rules
+- The short wording has the outermost step and the causes. It passes over a step of one word, such as a program's name, if there's a longer one.
+- A mention in the cause always stays, as does one that its clause can't do without. Otherwise the most useful is a quoted one, then the one in the shortest clause, then the outermost.
+- A number is never dropped as a repeated mention. It only goes with a whole clause that's repeated.
+- A quoted value is what's between the marks, so `"/a"` may be left to appear as `'/a'` or `/a`.
+- An inner message that an outer one has in quotes is a quoted value, so it stays, unless it's exactly the cause.
+- A path with spaces and no quotes is read as several words. The package avoids cutting next to one, but only quotes make sure that it stays whole.
+- A copy that was cut short or reworded isn't recognized, and stays. So does one that starts inside a near miss of more than 32 words and marks.
+- Line breaks in outer messages become colons. Those in the cause or in quotes stay, and so do control characters.
+- The sentence starts with a capital, unless it starts with the cause, a lone word or something that isn't a word. It ends with a stop, unless it ends in a bare path, name or number, or in the cause's own punctuation.
+- Groups are in the order of their first members, and show that member's spelling of the cause. A failure that wasn't merged has no count.
+- A failure whose messages are all blank has the cause `no_message`, and is counted like any other.
+- With no siblings, the context is condensed as one chain, and there are no groups.
