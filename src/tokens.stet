@@ -116,7 +116,8 @@ fn without_trailing_marks(chunk: Str) -> Str {
   while core.bytes.last() is some(mark) and trailing_marks.has(mark) {
     decreases core.size
 
-    before = if mark == '.' { core.trim_end_chars(".") } else { core[..core.size - 1] }
+    shorter = core[..core.size - 1]
+    before = if mark == '.' { shorter.trim_end_chars(".") } else { shorter }
     belongs = match mark {
       '.' => before.is_empty() or slashes.has(before[before.size - 1])
       ':' => before.ends_with(":")
