@@ -42,7 +42,13 @@ pub fn Cause.new(message: Str, tables: Tables) -> Cause {
   }
 
   var tokens = copy all[start..]
-  if tokens is [.., before, last] and last.text == "." and takes_stop(before) { _ = tokens.pop() }
+  if tokens is [.., before, last]
+      and last.kind == :pause
+      and last.text == "."
+      and takes_stop(before) {
+    _ = tokens.pop()
+  }
+
   first = tokens.first() else return Cause { text: "", tokens, key: [] }
   last = tokens[tokens.size - 1]
   text = message[first.start..last.start + last.text.size]

@@ -10,6 +10,7 @@ test cause_text {
   "Error"                          => "Error"
   "fatal: error:"                  => "error:"
   "no file a.txt."                 => "no file a.txt."
+  "cannot open ."                  => "cannot open ."
   "still waiting..."               => "still waiting..."
   "two\n  lines"                   => "two\n  lines"
   " "                              => ""
