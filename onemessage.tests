@@ -115,3 +115,19 @@ test "paths that only look alike both stay" {
   expect full(["copy /u/backup 2024-01", "open /v/backup 2024-01", "denied"])
     == "Copy /u/backup 2024-01: open /v/backup 2024-01: denied."
 }
+
+test "a value that's a part of another stays" {
+  expect full(["wait 40: status 404", "status 404"]) == "Wait 40: status 404"
+  expect full(["open /etc/a", "open /etc/a.yml", "denied"])
+    == "Open /etc/a: open /etc/a.yml: denied."
+}
+
+test "no mark sticks to a value and changes it" {
+  expect full(["read /etc/ (busy). Giving up", "busy"]) == "Read /etc/; Giving up: busy."
+  expect full(["read . (busy). Giving up", "busy"]) == "Read .; Giving up: busy."
+  expect full(["read /etc/a (busy)! Giving up", "busy"]) == "Read /etc/a; Giving up: busy."
+  expect full(["bind fe80::", "busy"]) == "Bind fe80:: : busy."
+  expect full(["call (bind fe80:: (busy): retry)", "busy"]) == "Call (bind fe80:: : retry): busy."
+  expect condense_siblings([], [["bind fe80::", "listen", "busy"], ["busy"]]).full
+    == "busy (2 failures: bind fe80:: : listen)."
+}

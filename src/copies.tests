@@ -1,5 +1,6 @@
 import ./phrases { Phrases }
-import ./tokens { spell, tokenize }
+import ./spacing { spell }
+import ./tokens { tokenize }
 
 fn cut(message: Str, inner: Str, source: Source) -> Text {
   var originals = Originals()

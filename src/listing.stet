@@ -2,8 +2,9 @@
 
 import ./clauses { key_of }
 import ./phrases { Tables }
+import ./spacing { colon_after, spell }
 import ./steps { Step }
-import ./tokens { Token, spell }
+import ./tokens { Token }
 
 // Fillers are left out, since the count before the list has said that they failed.
 pub fn write(routes: [List<Step>], tables: Tables) -> Text {
@@ -11,7 +12,17 @@ pub fn write(routes: [List<Step>], tables: Tables) -> Text {
     if folded(routes.map(route => route[0].body), tables) is some(text) { return text }
   }
 
-  routes.map(route => route.map(step => spell(step.body)).join(": ")).join("; ")
+  routes.map(route => spell_route(route)).join("; ")
+}
+
+fn spell_route(route: [Step]) -> Text {
+  var text = ""
+  for at, step in route {
+    if at > 0 { text.add(colon_after(text)) }
+    text.add(spell(step.body))
+  }
+
+  text
 }
 
 // Writes clauses that differ in just one token as one, such as "upload a, b and c to the bucket".

@@ -6,8 +6,8 @@ import ./groups { Group }
 import ./listing
 import ./outline { Outline }
 import ./phrases { Tables }
+import ./spacing { colon_after, spell }
 import ./steps { Step }
-import ./tokens { spell }
 
 pub fn write(outline: Outline, groups: [Group], tables: Tables) -> Text {
   claim every group in groups {
@@ -63,7 +63,8 @@ fn Style.lead(edit self, steps: [Step]) -> Text {
     }
 
     @is_at_start = false
-    text.add("{spell(words)}: ")
+    clause = spell(words)
+    text.add(clause + colon_after(clause))
   }
 
   text

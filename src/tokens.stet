@@ -162,14 +162,3 @@ fn is_path(text: Str) -> Bool {
 fn is_camel_case(text: Str) -> Bool {
   text.bytes.any(b => b is 'a'..='z') and text.bytes[1..].any(b => b is 'A'..='Z')
 }
-
-// Returns the tokens as they were written, but on one line.
-pub fn spell(tokens: [Token]) -> Text {
-  var text = ""
-  for token in tokens {
-    if not text.is_empty() { text.add(token.gap) }
-    text.add(token.text)
-  }
-
-  text
-}

@@ -45,5 +45,3 @@ test "every token is found where it says, and nothing but space is left out" (me
 
   expect message[at..].is_blank()
 }
-
-expect spell(tokenize("  a  (b),\n c ")) == "a  (b), c"

@@ -4,26 +4,36 @@
 import onemessage { Phrases, condense, condense_siblings }
 import random { Rng }
 
-// No value is a part of another, so finding one in a wording means that it was kept.
-const values: List<Text> = [
+// Many of these are a part of another, or would be another with a mark after them.
+const values: List<Text> = paths + addresses + numbers + ["E40", "job_4", "job_40"]
+
+const paths: List<Text> = [
   "/etc/a.yml",
   "/etc/A.yml",
+  "/etc/a",
+  "/etc/",
+  "etc/a",
+  "a.yml",
   `C:\tmp\x`,
+  `C:\tmp\`,
   "../up",
-  "b.txt",
-  "10.0.0.1:80",
-  "https://h/p?q=z",
-  "404",
-  "-7",
-  "2.5s",
-  "E99",
-  "job_6",
+  "..",
+  ".",
 ]
 
-const quoted_values: List<Text> = ["Error: odd", "failed to fly", "one  two", "One  two", "p (q"]
+const addresses: List<Text> = [
+  "10.0.0.1:80", "10.0.0.1", "fe80::", "fe80::1", "https://h/p?q=z", "https://h/p",
+]
+
+const numbers: List<Text> = ["404", "40", "4", "-4", "4,040", "40.4", "40.4s"]
+
+const quoted_values: List<Text> = [
+  "Error: odd", "odd", "failed to fly", "one  two", "One  two", "one two", "p (q", "",
+]
+
 const words: List<Text> = ["load", "Load", "open", "config", "from", "to", "with", "while", "busy"]
 const openings: List<Text> = ["", "", "failed to ", "Could not ", "Error: ", "[FATAL] error: "]
-const joints: List<Text> = [": ", ": ", ": ", "\n", ", ", "; ", " - ", " because ", " ", ". "]
+const joints: List<Text> = [": ", ": ", ": ", "\n", ", ", "; ", " - ", " because ", " ", ". ", "! "]
 
 // Causes that are different, each with the spellings that are the same after cleanup.
 const causes: List<List<Text>> = [
@@ -31,6 +41,8 @@ const causes: List<List<Text>> = [
   ["load config", "Load  config!"],
   ["status 404", "fatal: Status 404"],
   ["status -7"],
+  ["status 40"],
+  ["open /etc/a: denied"],
   ["open /etc/a.yml: denied", "Open /etc/a.yml:\n denied."],
   ["open /etc/A.yml: denied"],
   [`no key "one  two"`, `error: No key "one  two".`],
@@ -85,10 +97,55 @@ fn tables(edit rng: Rng) -> Phrases {
   }
 }
 
+// Reads whole values out of generated text, without the package's tokenizer.
+fn values_in(text: Str) -> List<Text> {
+  var quoted = List<Text>(), unquoted = List<Text>()
+  for at, part in text.split('"').list() {
+    if at % 2 == 1 { quoted.push("\"{part}\"") } else { unquoted.push(part) }
+  }
+
+  rest = unquoted.join("quote")
+  quoted + rest.words().map(word => bare(word)).filter(word => values.has(word))
+}
+
+// A mark isn't punctuation where a reader would take it for more of a path or an address.
+fn bare(word: Str) -> Text {
+  var rest = word.trim_start_chars(ascii_set("('"))
+  while rest.bytes.last() is some(mark) {
+    before = rest.first_bytes(rest.size - 1)
+    is_punctuation = match mark {
+      ')' | '\'' | ',' | ';' => true
+      '.' => before.bytes.last() is not (none | some('/' | '\\' | '.'))
+      ':' => not before.ends_with(":")
+      '!' => before.bytes.last() is some(')' | '\'') or not (before.has('/') or before.has('\\'))
+      else => false
+    }
+
+    if not is_punctuation { break }
+    rest = before
+  }
+
+  rest
+}
+
 fn lost_values(messages: [Text], wording: Str) -> List<Text> {
-  (values + quoted_values).filter(value => {
-    messages.any(message => message.contains(value)) and not wording.contains(value)
-  })
+  // A count of failures mustn't pass for a number from a message.
+  shown = values_in(wording.replace("(4 failures", "("))
+  messages.flat_map(message => values_in(message)).filter(value => not shown.has(value))
+}
+
+test lost_values {
+  ["got 40", "got 404"], "got 404 and 40.4"    => ["40"]
+  ["read /etc/a"], "read /etc/a.yml"           => ["/etc/a"]
+  ["read /etc/ 4"], "read /etc/. (4 failures)" => ["/etc/", "4"]
+  ["got 40"], "got40"                          => ["40"]
+  [`got "odd"`], `got "Error: odd"`            => [`"odd"`]
+  ["read '/etc/a', 40."], "(/etc/a): 40"       => []
+}
+
+fn expect_every_value(messages: [Text], wording: Str) {
+  lost = lost_values(messages, wording).first_items(1)
+  expect lost.map(value => "{value} is in {messages}, but not in: {wording}") == []
 }
 
 test "a chain keeps its cause and every value" (seed: u32) {
@@ -99,7 +156,7 @@ test "a chain keeps its cause and every value" (seed: u32) {
     wording = condense(messages, tables(edit rng))
     expect wording.cause == cause
     expect wording.short.contains(cause) and wording.full.contains(cause)
-    expect (messages, lost_values(messages, wording.full)) == (messages, [])
+    expect_every_value(messages, wording.full)
   }
 }
 
@@ -130,7 +187,7 @@ test "siblings are merged by their causes, counted, and keep every value" (seed:
     }
 
     all = context + siblings.flat_map(messages => copy messages)
-    expect (all, lost_values(all, report.full)) == (all, [])
+    expect_every_value(all, report.full)
   }
 }
 

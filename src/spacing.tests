@@ -1,0 +1,3 @@
+import ./tokens { tokenize }
+
+expect spell(tokenize("  a  (b),\n c ")) == "a  (b), c"
