@@ -3,7 +3,7 @@
 ## Open questions
 - **Is the cause the whole innermost message, or only its last clause?** Here it's the whole message, less the prefixes at its start. The last clause of `invalid type: string` says nothing alone. So two siblings whose only messages are `open a.txt: denied` and `open b.txt: denied` aren't merged.
 - **May a path be named twice?** Here it may, if dropping a mention would leave the reader guessing. `copy /a to /b: open /a: no such file` keeps both, since `open` alone doesn't say which file is missing.
-- **How much may matching causes differ?** Here only in their leading prefixes, their spacing, the case of their first word and their final stop. `no user Bob` and `no user bob` stay apart.
+- **How much may matching causes differ?** Here only in their leading prefixes, their spacing, their final stop and the capital on a first word that's in `ordinary_words`. Only a list of words can tell `Disk not found` from `Makefile not found`. A wrong merge loses a name and a missed one only repeats a cause, so a word that isn't listed keeps its case.
 
 ## Rules that must always hold
 1. I see the innermost cause in both wordings. With siblings, I see every group's cause.
@@ -19,6 +19,7 @@
 - A quoted value is what's between the marks, so `"/a"` may be left to appear as `'/a'` or `/a`.
 - An inner message that an outer one has in quotes is a quoted value, so it stays, unless it's exactly the cause.
 - A path with spaces and no quotes is read as several words. The package avoids cutting next to one, but only quotes make sure that it stays whole.
+- Copies and repeated steps are matched by the same rule about capitals as causes are.
 - A copy that was cut short or reworded isn't recognized, and stays. So does one that starts inside a near miss of more than 32 words and marks.
 - Line breaks in outer messages become colons. Those in the cause or in quotes stay, and so do control characters.
 - The sentence starts with a capital, unless it starts with the cause, a lone word or something that isn't a word. It ends with a stop, unless it ends in a bare path, name or number, or in the cause's own punctuation.

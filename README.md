@@ -45,7 +45,7 @@ test "siblings" {
 }
 ```
 
-Two causes match if they differ only in their leading prefixes, their spacing, the case of their first word or their final stop.
+Two causes match if they differ only in their leading prefixes, their spacing, their final stop, or the capital on a first word that's in `ordinary_words`. Any other word may be a name, so `Makefile: denied` and `makefile: denied` stay apart.
 
 ## Your own tables
 Both calls take an optional `Phrases`. Each field has an English default, and the default tables are public, as `english_fillers` and so on. Phrases match whole words in any case, and never match a path, a quoted value or a word with a digit in it.
@@ -56,6 +56,7 @@ Both calls take an optional `Phrases`. Each field has an English default, and th
 | `prefixes` | Error, Caused by, [fatal] | Removed where a colon or a dash follows. One that ends in punctuation needs neither. |
 | `connectors` | because, due to, while | Mark where a copy starts or ends, and go with the copy that they lead up to. |
 | `prepositions` | from, in, to | Go with the mention that they lead up to. |
+| `ordinary_words` | no, timeout, permission | Written in lowercase. At the start of a clause, one matches itself with a capital. |
 | `failures`, `last_joiner`, `no_message` | failures, and, unknown error | The only words that the package adds. |
 
 ## What's proved

@@ -2,7 +2,7 @@
 //
 // Nothing inside a cause is ever reworded. Only the prefixes before it and its final stop go.
 
-import ./clauses { Key, key_of }
+import ./keys { Key, key_of }
 import ./phrases { Tables }
 import ./tokens { Token, tokenize }
 
@@ -53,14 +53,14 @@ pub fn Cause.new(message: Str, tables: Tables) -> Cause {
   last = tokens[tokens.size - 1]
   text = message[first.start..last.start + last.text.size]
   prove appears_at(message, text, first.start)
-  Cause { text, tokens, key: match_key(tokens) }
+  Cause { text, tokens, key: match_key(tokens, tables) }
 }
 
 // A line break is only spacing here, and a final stop says nothing.
-fn match_key(tokens: [Token]) -> Key {
+fn match_key(tokens: [Token], tables: Tables) -> Key {
   var words = tokens.filter(token => not token.text.is_empty())
   if words is [.., last] and last.kind == :pause and last.text is "." | "!" { _ = words.pop() }
-  key_of(words)
+  key_of(words, tables)
 }
 
 pub fn Cause.takes_stop(self) -> Bool { @tokens.last() is some(last) and takes_stop(last) }

@@ -1,21 +1,7 @@
 // Splits a message into clauses, at its colons and line breaks.
 
-import unicode
 import ./phrases { Tables }
 import ./tokens { Token }
-
-// Two stretches of text say the same thing if they have the same key.
-pub type Key = List<Text>
-
-// Only the first word's case is ignored, since wrapping changes no other, and elsewhere it can
-// matter, as in "5 MB" or "user Bob".
-pub fn key_of(tokens: [Token]) -> Key {
-  List.filled_by(tokens.size, at => spelling(tokens[at], is_first: at == 0))
-}
-
-pub fn spelling(token: Token, is_first: Bool) -> Text {
-  if is_first and token.kind == :word { unicode.lower(token.text) } else { token.text }
-}
 
 pub fn without_prefixes(tokens: [Token], tables: Tables) -> List<Token> {
   var kept = List<Token>(), at = 0, written = 0

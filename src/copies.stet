@@ -1,6 +1,7 @@
 // Finds the text that a layer copied from the layers beneath it, and cuts it out.
 
-import ./clauses { spelling }
+import ./clauses
+import ./keys { Spelling, spelling }
 import ./phrases { Tables }
 import ./quotes
 import ./tokens { Token }
@@ -13,7 +14,7 @@ const root = 0
 
 // The clauses of the inner layers, in a trie of their tokens.
 pub type Originals {
-  children: Map<(Int, Text), Int> = Map(),
+  children: Map<(Int, Spelling), Int> = Map(),
   clause_ends: Map<Int, Source> = Map(),
   causes: Set<Text> = Set(),
 }
@@ -25,12 +26,12 @@ data Search { copy_size: Size, followed: Size }
 
 pub fn Originals.new() -> Originals { Originals {} }
 
-pub fn Originals.add(edit self, message: [Token], source: Source) {
+pub fn Originals.add(edit self, message: [Token], source: Source, tables: Tables) {
   for clause in clauses.split(message) {
     var node = root
     for at, token in clause {
       unused = @children.size + 1
-      node = @children.get_or_insert((node, spelling(token, is_first: at == 0)), unused)
+      node = @children.get_or_insert((node, spelling(token, tables, is_first: at == 0)), unused)
     }
 
     if source == :cause or not @clause_ends.has(node) { @clause_ends[node] = source }
@@ -82,7 +83,7 @@ fn Originals.search(self, message: [Token], start: Size, tables: Tables) -> Sear
 
   var node = root, search = Search { copy_size: 0, followed: 0 }
   for at, token in rest {
-    node = @children.get((node, spelling(token, is_first: at == 0))) else break
+    node = @children.get((node, spelling(token, tables, is_first: at == 0))) else break
     search.followed = at + 1
     source = @clause_ends.get(node) else continue
     after = rest[at + 1..]

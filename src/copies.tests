@@ -3,10 +3,11 @@ import ./spacing { spell }
 import ./tokens { tokenize }
 
 fn cut(message: Str, inner: Str, source: Source) -> Text {
+  tables = Tables(Phrases {})
   var originals = Originals()
-  originals.add(tokenize(inner), source)
+  originals.add(tokenize(inner), source, tables)
   if source == :cause { originals.add_quotable(inner) }
-  spell(originals.cut_from(tokenize(message), Tables(Phrases {})))
+  spell(originals.cut_from(tokenize(message), tables))
 }
 
 fn cut_cause(message: Str, cause: Str) -> Text { cut(message, cause, :cause) }

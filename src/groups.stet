@@ -1,7 +1,7 @@
 // Groups sibling failures by their causes.
 
 import ./causes { Cause }
-import ./clauses { Key }
+import ./keys { Key }
 
 // `members` are positions among the siblings, in order. `cause` is the first member's.
 pub data Group { cause: Cause, members: List<Size> }

@@ -1,8 +1,9 @@
 // Turns the layers above a cause into steps, keeping only the words that are each layer's own.
 
 import ./causes { Cause }
-import ./clauses { Key }
+import ./clauses
 import ./copies { Originals }
+import ./keys { Key }
 import ./phrases { Tables }
 import ./steps { Step }
 import ./tokens { tokenize }
@@ -15,13 +16,13 @@ pub fn Beneath.new() -> Beneath { Beneath {} }
 // Requires that the wording shows this very cause, and not just one that matches it.
 pub fn Beneath.add_cause(edit self, cause: Cause, tables: Tables) {
   message = clauses.without_prefixes(cause.tokens, tables)
-  @originals.add(message, :cause)
+  @originals.add(message, :cause, tables)
   @originals.add_quotable(cause.text)
-  for step in steps.steps_of(message, tables) { @cause_steps.add(step.key()) }
+  for step in steps.steps_of(message, tables) { @cause_steps.add(step.key(tables)) }
 }
 
 pub fn Beneath.add_layer(edit self, message: Str, tables: Tables) {
-  @originals.add(clauses.without_prefixes(tokenize(message), tables), :step)
+  @originals.add(clauses.without_prefixes(tokenize(message), tables), :step, tables)
 }
 
 // Reads the layers from the inside out, and returns their steps from the outside in.
@@ -31,9 +32,9 @@ pub fn Beneath.read_layers(edit self, messages: [Text], tables: Tables) -> List<
     if text.is_blank() { continue }
     message = clauses.without_prefixes(tokenize(text), tables)
     found.append(steps.steps_of(@originals.cut_from(message, tables), tables).reversed())
-    @originals.add(message, :step)
+    @originals.add(message, :step, tables)
   }
 
   found.reverse()
-  steps.without_repeats(found, @cause_steps)
+  steps.without_repeats(found, @cause_steps, tables)
 }

@@ -1,6 +1,6 @@
 // Says what each member of a group was doing.
 
-import ./clauses { key_of }
+import ./keys { key_of }
 import ./phrases { Tables }
 import ./spacing { colon_after, spell }
 import ./steps { Step }
@@ -31,7 +31,7 @@ fn folded(clauses: [List<Token>], tables: Tables) -> Text? {
 
   first = clauses[0]
   if clauses.any(clause => clause.size != first.size) { return none }
-  keys = clauses.map(clause => key_of(clause))
+  keys = clauses.map(clause => key_of(clause, tables))
   var varying = List<Size>()
   for position in 0..first.size {
     if keys.any(key => key[position] != keys[0][position]) { varying.push(position) }

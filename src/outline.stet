@@ -1,8 +1,8 @@
 // Decides which steps the wordings have, and where each of them goes.
 
 import ./causes
-import ./clauses { Key }
 import ./groups { Group }
+import ./keys { Key }
 import ./layers { Beneath }
 import ./mentions
 import ./phrases { Tables }
@@ -19,10 +19,10 @@ pub data Outlines { short: Outline, full: Outline }
 
 pub fn plan(context: [Text], siblings: [List<Text>], groups: [Group], tables: Tables) -> Outlines {
   var routes = sibling_steps(siblings, groups, tables)
-  outer = context_steps(context, siblings, groups, tables) + take_common_start(edit routes)
-  trunk = steps.without_repeats(outer, Set())
-  in_trunk = Set.of(trunk.map(step => step.key()))
-  for edit route in routes { route = steps.without_repeats(route, in_trunk) }
+  outer = context_steps(context, siblings, groups, tables) + take_common_start(edit routes, tables)
+  trunk = steps.without_repeats(outer, Set(), tables)
+  in_trunk = Set.of(trunk.map(step => step.key(tables)))
+  for edit route in routes { route = steps.without_repeats(route, in_trunk, tables) }
 
   // A cause can only stand in for a mention in the trunk if it's all that follows the trunk.
   sole_cause: [Token] = if groups is [group] { group.cause.tokens } else { [] }
@@ -30,7 +30,8 @@ pub fn plan(context: [Text], siblings: [List<Text>], groups: [Group], tables: Ta
   full_trunk = tidied(trunk, mentions.no_subjects, if is_direct { sole_cause } else { [] }, tables)
   subjects = mentions.last_subjects(full_trunk)
   branches = groups.map(group => {
-    branch_of(group.members.map(at => tidied(routes[at], subjects, group.cause.tokens, tables)))
+    own = group.members.map(at => tidied(routes[at], subjects, group.cause.tokens, tables))
+    branch_of(own, tables)
   })
 
   Outlines {
@@ -74,11 +75,11 @@ fn context_steps(
 }
 
 // Removes the steps that every route starts with, and returns them.
-fn take_common_start(edit routes: List<List<Step>>) -> List<Step> {
+fn take_common_start(edit routes: List<List<Step>>, tables: Tables) -> List<Step> {
   var common = List<Step>()
   for at, step in routes.first() else [] {
-    key = step.key()
-    if not routes.all(route => route.get(at)?.key() == key) { break }
+    key = step.key(tables)
+    if not routes.all(route => route.get(at)?.key(tables) == key) { break }
     common.push(step)
   }
 
@@ -87,7 +88,7 @@ fn take_common_start(edit routes: List<List<Step>>) -> List<Step> {
 }
 
 fn tidied(route: [Step], before: mentions.Subjects, cause: [Token], tables: Tables) -> List<Step> {
-  steps.merge_neighbors(mentions.keep_best(route, before, cause, tables))
+  steps.merge_neighbors(mentions.keep_best(route, before, cause, tables), tables)
 }
 
 // The outermost step says what failed, unless it's one word, such as a program's name.
@@ -96,19 +97,19 @@ fn headline(trunk: [Step]) -> [Step] {
   trunk[at..].first_items(1)
 }
 
-fn branch_of(routes: [List<Step>]) -> Branch {
+fn branch_of(routes: [List<Step>], tables: Tables) -> Branch {
   if routes is [route] { return Branch { shared: route } }
   var uses = Map<Key, Int>()
   for route in routes {
-    for key in Set.of(route.map(step => step.key())) { uses.increment(key) }
+    for key in Set.of(route.map(step => step.key(tables))) { uses.increment(key) }
   }
 
   shared_keys = Set.of(uses.keys().filter(key => uses.get(key) == routes.size))
   var branch = Branch {}, seen = Set<List<Key>>()
-  branch.shared = routes[0].filter(step => shared_keys.has(step.key()))
+  branch.shared = routes[0].filter(step => shared_keys.has(step.key(tables)))
   for route in routes {
-    own = route.filter(step => not shared_keys.has(step.key()))
-    if not own.is_empty() and seen.add(own.map(step => step.key())) { branch.own.push(own) }
+    own = route.filter(step => not shared_keys.has(step.key(tables)))
+    if not own.is_empty() and seen.add(own.map(step => step.key(tables))) { branch.own.push(own) }
   }
 
   branch

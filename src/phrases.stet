@@ -19,6 +19,10 @@ pub data Phrases {
   // Words that lead up to a path or an identifier, and go when that mention of it does.
   prepositions: List<Text> = english_prepositions,
 
+  // Lowercase words that mean the same with a capital, where they start a clause. Any other word
+  // may be a name, as Makefile and PATH are, so it only matches itself.
+  ordinary_words: List<Text> = english_ordinary_words,
+
   // Follows the count of merged siblings, which is always 2 or more.
   failures: Text = "failures",
 
@@ -79,12 +83,26 @@ pub const english_connectors: List<Text> = [
 
 pub const english_prepositions: List<Text> = ["at", "for", "from", "in", "into", "of", "on", "to"]
 
+pub const english_ordinary_words: List<Text> = [
+  "access", "address", "already", "an", "authentication", "bad", "broken", "busy", "call", "can't",
+  "canceled", "cancelled", "cannot", "certificate", "close", "connect", "connection", "copy",
+  "could", "couldn't", "create", "database", "deadline", "delete", "denied", "device", "dial",
+  "directory", "disk", "download", "empty", "error", "expected", "failed", "fetch", "file",
+  "forbidden", "illegal", "input", "insufficient", "internal", "invalid", "is", "load", "lock",
+  "malformed", "missing", "network", "no", "not", "open", "operation", "out", "parse", "permission",
+  "quota", "rate", "read", "remove", "rename", "request", "resource", "save", "send", "server",
+  "service", "start", "status", "stop", "sync", "the", "timed", "timeout", "too", "unable",
+  "unauthorized", "unavailable", "unexpected", "unknown", "unsupported", "update", "upload",
+  "write",
+]
+
 // Phrases that have been split into tokens.
 pub data Tables {
   fillers: Table,
   prefixes: Table,
   connectors: Table,
   prepositions: Table,
+  ordinary_words: Set<Text>,
   failures: Text,
   last_joiner: Text,
   no_message: Text,
@@ -96,6 +114,7 @@ pub fn Tables.new(phrases: Phrases) -> Tables {
     prefixes: Table(phrases.prefixes),
     connectors: Table(phrases.connectors),
     prepositions: Table(phrases.prepositions),
+    ordinary_words: Set.of(phrases.ordinary_words),
     failures: phrases.failures,
     last_joiner: phrases.last_joiner,
     no_message: phrases.no_message,

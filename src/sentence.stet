@@ -1,8 +1,8 @@
 // Writes an outline as one sentence, such as
 // "Failed to sync: connect: timeout (2 failures: upload a; delete b); upload c: disk full."
 
-import unicode
 import ./groups { Group }
+import ./keys { capitalized }
 import ./listing
 import ./outline { Outline }
 import ./phrases { Tables }
@@ -68,10 +68,4 @@ fn Style.lead(edit self, steps: [Step]) -> Text {
   }
 
   text
-}
-
-fn capitalized(word: Str) -> Text {
-  var rest = word
-  first = rest.next_char() else return ""
-  "{unicode.title_char(first)}{rest}"
 }

@@ -1,13 +1,14 @@
 // A step is a clause from a layer above the cause. It says what was being done.
 
-import ./clauses { Key, key_of }
+import ./clauses
+import ./keys { Key, key_of }
 import ./phrases { Tables }
 import ./tokens { Token }
 
 // In "failed to load config", the filler is "failed to" and the body is "load config".
 pub data Step { filler: List<Token>, body: List<Token> }
 
-pub fn Step.key(self) -> Key { key_of(@body) }
+pub fn Step.key(self, tables: Tables) -> Key { key_of(@body, tables) }
 
 // Leaves out the clauses that are nothing but filler, and a message that's only a prefix.
 pub fn steps_of(message: [Token], tables: Tables) -> List<Step> {
@@ -36,10 +37,10 @@ fn is_filler(size: Size, after: [Token]) -> Bool {
 }
 
 // Keeps the first of each step, unless it's among those that are `said` elsewhere.
-pub fn without_repeats(steps: [Step], said: Set<Key>) -> List<Step> {
+pub fn without_repeats(steps: [Step], said: Set<Key>, tables: Tables) -> List<Step> {
   var kept = List<Step>(), seen = Set<Key>()
   for step in steps {
-    key = step.key()
+    key = step.key(tables)
     if not said.has(key) and seen.add(key) { kept.push(step) }
   }
 
@@ -47,10 +48,10 @@ pub fn without_repeats(steps: [Step], said: Set<Key>) -> List<Step> {
 }
 
 // Where a step only adds words to the end of its neighbor, keeps the longer of the two.
-pub fn merge_neighbors(steps: [Step]) -> List<Step> {
+pub fn merge_neighbors(steps: [Step], tables: Tables) -> List<Step> {
   var kept = List<Step>()
   for step in steps {
-    if edit kept.last() is some(last) and starts_alike(last.body, step.body) {
+    if edit kept.last() is some(last) and starts_alike(last.body, step.body, tables) {
       if step.body.size > last.body.size { last.body = step.body }
       if last.filler.is_empty() { last.filler = step.filler }
     } else {
@@ -61,7 +62,7 @@ pub fn merge_neighbors(steps: [Step]) -> List<Step> {
   kept
 }
 
-fn starts_alike(a: [Token], b: [Token]) -> Bool {
+fn starts_alike(a: [Token], b: [Token], tables: Tables) -> Bool {
   size = min(a.size, b.size)
-  key_of(a[..size]) == key_of(b[..size])
+  key_of(a[..size], tables) == key_of(b[..size], tables)
 }

@@ -42,6 +42,9 @@ const causes: List<List<Text>> = [
   ["status 404", "fatal: Status 404"],
   ["status -7"],
   ["status 40"],
+  ["Makefile: denied"],
+  ["makefile: denied"],
+  ["STATUS 404"],
   ["open /etc/a: denied"],
   ["open /etc/a.yml: denied", "Open /etc/a.yml:\n denied."],
   ["open /etc/A.yml: denied"],
@@ -93,6 +96,7 @@ fn tables(edit rng: Rng) -> Phrases {
     fillers: hostile + [pick(edit rng, words)],
     prefixes: hostile + onemessage.english_prefixes,
     connectors: hostile + [pick(edit rng, words)],
+    ordinary_words: hostile + onemessage.english_ordinary_words,
     prepositions: hostile + [pick(edit rng, words)],
   }
 }

@@ -24,16 +24,37 @@ test "siblings with a common cause are merged and counted" {
 fn are_merged(a: Text, b: Text) -> Bool { condense_siblings([], [[a], [b]]).groups.size == 1 }
 
 test are_merged {
-  "disk full", " FATAL: Disk\n full!" => true
-  "no file a.txt", "no file a.txt."   => true
-  "disk full", "disk not full"        => false
-  "status 500", "status 503"          => false
-  "status: error", "status: fatal"    => false
-  "/a: denied", "/A: denied"          => false
-  "no user Bob", "no user bob"        => false
-  `no key "a b"`, `no key "a  b"`     => false
-  "failed to open", "open"            => false
-  "a bc", "ab c"                      => false
+  "disk full", " FATAL: Disk\n full!"        => true
+  "no file a.txt", "no file a.txt."          => true
+  "disk full", "disk not full"               => false
+  "status 500", "status 503"                 => false
+  "status: error", "status: fatal"           => false
+  "/a: denied", "/A: denied"                 => false
+  "no user Bob", "no user bob"               => false
+  `no key "a b"`, `no key "a  b"`            => false
+  "failed to open", "open"                   => false
+  "Makefile: denied", "makefile: denied"     => false
+  "Makefile not found", "makefile not found" => false
+  "PATH is not set", "Path is not set"       => false
+  "TIMEOUT is not set", "timeout is not set" => false
+  "B'x' is bad", "b'x' is bad"               => false
+  "copy. failed", "copy . failed"            => false
+  "a bc", "ab c"                             => false
+}
+
+test "a name that differs in its case is shown, whichever layer it's in" {
+  expect full([], [["Makefile: denied"], ["makefile: denied"]])
+    == "Makefile: denied; makefile: denied."
+  expect full([], [["Makefile: denied", "denied"], ["makefile: denied", "denied"]])
+    == "denied (2 failures: Makefile and makefile)."
+  expect full(["link: makefile: exists"], [["Makefile: exists"]])
+    == "link: makefile: Makefile: exists."
+}
+
+test "the caller says which words are ordinary" {
+  siblings: List<List<Text>> = [["échec total"], ["Échec total"], ["disk full"], ["Disk full"]]
+  expect condense_siblings([], siblings, Phrases { ordinary_words: ["échec"] }).short
+    == "échec total (2 failures); disk full; Disk full."
 }
 
 test "a context that lists the siblings' messages loses them" {
