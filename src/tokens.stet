@@ -40,13 +40,20 @@ pub fn Token.may_hold_spaces(self) -> Bool {
   @kind == :path and @text.bytes.find_in(slashes) is not none
 }
 
-pub fn Token.is_dash(self) -> Bool { dashes.has(@text) }
+pub fn Token.is_dash(self) -> Bool { @kind == :pause and dashes.has(@text) }
 
 pub fn tokenize(message: Str) -> List<Token> {
+  // Nothing but space is left out.
+  claim tiles(result, message, message.size)
+  claim every token in result { token.is_sound() }
+
   var tokens = List<Token>(), at = 0
   text = message.trim_end_chars(whitespace)
   while at < text.size {
     decreases text.size - at
+    invariant at <= text.size and text.is_boundary(at)
+    invariant tiles(tokens, message, at)
+    invariant every token in tokens { token.is_sound() }
 
     start = text.bytes.skip(at, whitespace)
     var gap: Text = text[at..start]
@@ -60,17 +67,48 @@ pub fn tokenize(message: Str) -> List<Token> {
 
     at = chunk_end(text, start)
     first = tokens.size
-    push_chunk(edit tokens, text[start..at], start)
+    push_chunk(edit tokens, message, start, at)
     tokens[first].gap = gap
   }
 
   tokens
 }
 
+// Each token is where it says, and up to `end` there's only space before, between and after them.
+pub spec fn tiles(tokens: [Token], message: [u8], end: Int) -> Bool {
+  is_space(message, end_before(tokens, tokens.size), end) and every at, token in tokens {
+    token.is_in(message) and is_space(message, end_before(tokens, at), token.start)
+  }
+}
+
+pub spec fn end_before(tokens: [Token], at: Int) -> Int {
+  if 0 < at <= tokens.size { tokens[at - 1].start + tokens[at - 1].text.size } else { 0 }
+}
+
+pub spec fn is_space(message: [u8], start: Int, end: Int) -> Bool {
+  0 <= start <= end <= message.size and every at in start..end { whitespace.has(message[at]) }
+}
+
+pub spec fn Token.is_in(self, message: [u8]) -> Bool {
+  appears_at(message, @text, @start)
+    and message.is_boundary(@start)
+    and message.is_boundary(@start + @text.size)
+}
+
+// No digit or slash is outside a detail, and only a line break has no text.
+pub spec fn Token.is_sound(self) -> Bool {
+  (@kind.is_detail or not has_digit_or_slash(@text)) and (@text.size > 0 or @kind == :separator)
+}
+
+spec fn has_digit_or_slash(text: [u8]) -> Bool {
+  any byte in text { byte is '0'..='9' | '/' | '\\' }
+}
+
 // A chunk runs to the next space that isn't in quotes.
 fn chunk_end(text: Str, start: Size) -> Size {
   require start < text.size
   claim start < result <= text.size
+  claim result == text.size or whitespace.has(text[result])
 
   var at = start
   loop {
@@ -82,7 +120,15 @@ fn chunk_end(text: Str, start: Size) -> Size {
 }
 
 // Adds the chunk's opening brackets, its core and the punctuation after that.
-fn push_chunk(edit tokens: List<Token>, chunk: Str, start: Size) {
+fn push_chunk(edit tokens: List<Token>, message: Str, start: Size, end: Size) {
+  require start < end <= message.size, message.is_boundary(start), message.is_boundary(end)
+  proved require tiles(tokens, message, start)
+  proved require every token in tokens { token.is_sound() }
+  claim tokens.size > old tokens.size
+  claim tiles(tokens, message, end)
+  claim every token in tokens { token.is_sound() }
+
+  chunk = message[start..end]
   if dashes.has(chunk) {
     tokens.push(Token { text: chunk, kind: :pause, gap: "", start })
     return
@@ -92,6 +138,10 @@ fn push_chunk(edit tokens: List<Token>, chunk: Str, start: Size) {
   closes_inside = chunk.trim_end_chars(trailing_marks).bytes.find_in(closers) is not none
   core_start = if closes_inside { 0 } else { chunk.bytes.skip(0, openers) }
   for at in 0..core_start {
+    invariant tokens.size == old tokens.size + at
+    invariant tiles(tokens, message, start + at)
+    invariant every token in tokens { token.is_sound() }
+
     tokens.push(Token { text: chunk[at..at + 1], kind: :open, gap: "", start: start + at })
   }
 
@@ -101,6 +151,10 @@ fn push_chunk(edit tokens: List<Token>, chunk: Str, start: Size) {
   }
 
   for at in core_start + core.size..chunk.size {
+    invariant tokens.size >= old tokens.size + min(at, 1)
+    invariant tiles(tokens, message, start + at)
+    invariant every token in tokens { token.is_sound() }
+
     mark = chunk[at]
     kind: Kind = if mark == ':' { :separator } else if closers.has(mark) { :close } else { :pause }
     tokens.push(Token { text: chunk[at..at + 1], kind, gap: "", start: start + at })
@@ -109,12 +163,17 @@ fn push_chunk(edit tokens: List<Token>, chunk: Str, start: Size) {
 
 // Leaves the marks that belong to the text, as in f(x), fe80:: and ../..
 fn without_trailing_marks(chunk: Str) -> Str {
+  claim result.size <= chunk.size and result == chunk.bytes[..result.size]
+  claim every at in result.size..chunk.size { trailing_marks.has(chunk[at]) }
+
   var spare_closers =
     chunk.bytes.count(b => closers.has(b)) - chunk.bytes.count(b => openers.has(b))
   has_slash = chunk.bytes.find_in(slashes) is not none
   var core = chunk
   while core.bytes.last() is some(mark) and trailing_marks.has(mark) {
     decreases core.size
+    invariant core.size <= chunk.size and core == chunk.bytes[..core.size]
+    invariant every at in core.size..chunk.size { trailing_marks.has(chunk[at]) }
 
     shorter = core[..core.size - 1]
     before = if mark == '.' { shorter.trim_end_chars(".") } else { shorter }
@@ -135,6 +194,9 @@ fn without_trailing_marks(chunk: Str) -> Str {
 }
 
 pub fn kind_of(text: Str) -> Kind {
+  claim not result.is_punctuation
+  claim if has_digit_or_slash(text) { result.is_detail } by { ascii_bytes_are_chars(text) }
+
   if quotes.unquoted(text) is not none { return :quoted }
   if is_number(text) { return :number }
   if is_path(text) { return :path }
@@ -161,4 +223,12 @@ fn is_path(text: Str) -> Bool {
 
 fn is_camel_case(text: Str) -> Bool {
   text.bytes.any(b => b is 'a'..='z') and text.bytes[1..].any(b => b is 'A'..='Z')
+}
+
+proof fn ascii_bytes_are_chars(text: [u8]) {
+  require is_utf8(text)
+  decreases text.size
+  claim every byte in text { byte >= 128 or utf8_chars(text).has(Int(byte)) }
+
+  if text.size > 0 { ascii_bytes_are_chars(text[utf8_width(text[0])..]) }
 }
