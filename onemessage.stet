@@ -46,6 +46,11 @@ pub fn condense_siblings(
   claim result.counts_each_once(siblings.size)
   claim every group in result.groups { group.has_one_cause(siblings, Tables(phrases)) }
 
+  // With no siblings there are no groups, and the cause is the context's.
+  spec cause = causes.cause_of(context, Tables(phrases)).text
+
+  claim if siblings.is_empty() { result.short.contains(cause) and result.full.contains(cause) }
+
   if siblings.is_empty() {
     wording = condense(context, phrases)
     return Report { short: wording.short, full: wording.full, groups: [] }

@@ -4,7 +4,7 @@
 
 import ./keys { Key, key_of }
 import ./phrases { Tables }
-import ./tokens { Token, tokenize }
+import ./tokens { Token, are_in_order, end_before, space_is_blank, tokenize }
 
 // `text` is a stretch of the message, exactly as it was written. Two causes match if they have the
 // same `key`.
@@ -14,8 +14,12 @@ pub data Cause { text: Text, tokens: List<Token>, key: Key }
 pub fn cause_of(messages: [Text], tables: Tables) -> Cause {
   claim every at, message in messages {
     if not message.is_blank() and messages[at + 1..].all(later => later.is_blank()) {
-      message.contains(result.text)
+      result.is_read_from(message, tables) and not result.text.is_empty()
     }
+  }
+
+  claim if messages.all(message => message.is_blank()) {
+    result.is_read_from(tables.no_message, tables)
   }
 
   Cause(if innermost(messages) is some(at) { messages[at] } else { tables.no_message }, tables)
@@ -28,32 +32,64 @@ fn innermost(messages: [Text]) -> Size? {
 }
 
 pub fn Cause.new(message: Str, tables: Tables) -> Cause {
-  claim message.contains(result.text)
+  claim result.is_read_from(message, tables)
+  claim message.is_blank() or not result.text.is_empty()
 
   all = tokenize(message)
+  if all.is_empty() {
+    proof space_is_blank(message)
+    return Cause { text: "", tokens: [], key: [] }
+  }
+
+  start = cause_start(all, tables)
+  has_stop = all[start..] is [.., before, last] and last.is_stop() and takes_stop(before)
+  end = if has_stop { all.size - 1 } else { all.size }
+  proof are_in_order(all, message, start, end - 1)
+  text = message[all[start].start..all[end - 1].start + all[end - 1].text.size]
+  cause = Cause { text, tokens: all[start..end], key: match_key(all[start..end], tables) }
+  prove cause.spans(message, all, start, end)
+  cause
+}
+
+// A message that's nothing but prefixes keeps its last.
+fn cause_start(tokens: [Token], tables: Tables) -> Size {
+  require tokens.size > 0
+  claim result < tokens.size and are_prefixes(tokens[..result], tables)
+
+  last_visible = tokens.find_last_where(token => not token.text.is_blank()) else return 0
   var start = 0
   loop {
-    decreases all.size - start
+    decreases tokens.size - start
+    invariant 0 <= start <= last_visible and are_prefixes(tokens[..start], tables)
 
-    // A message that's nothing but prefixes keeps its last.
-    size = tables.prefix_size(all[start..])
-    if size == 0 or start + size == all.size { break }
+    size = if tokens[start].is_line_break() { 1 } else { tables.prefix_size(tokens[start..]) }
+    if size == 0 or start + size > last_visible { return start }
     start += size
   }
+}
 
-  var tokens = copy all[start..]
-  if tokens is [.., before, last]
-      and last.kind == :pause
-      and last.text == "."
-      and takes_stop(before) {
-    _ = tokens.pop()
+// The cause is the whole message, but for prefixes at its start and one stop at its end.
+pub spec fn Cause.is_read_from(self, message: Str, tables: Tables) -> Bool {
+  all = tokenize(message)
+  if all.size == 0 { return @text == "" and @tokens.size == 0 }
+  any start in 0..all.size {
+    are_prefixes(all[..start], tables)
+      and (@spans(message, all, start, all.size)
+        or all[all.size - 1].is_stop() and @spans(message, all, start, all.size - 1))
   }
+}
 
-  first = tokens.first() else return Cause { text: "", tokens, key: [] }
-  last = tokens[tokens.size - 1]
-  text = message[first.start..last.start + last.text.size]
-  prove appears_at(message, text, first.start)
-  Cause { text, tokens, key: match_key(tokens, tables) }
+spec fn Cause.spans(self, message: [u8], all: [Token], start: Int, end: Int) -> Bool {
+  0 <= start < end <= all.size
+    and @tokens == all[start..end]
+    and appears_at(message, @text, all[start].start)
+    and all[start].start + @text.size == end_before(all, end)
+}
+
+// There's nothing here but joints and the words of prefixes, and it ends in punctuation.
+spec fn are_prefixes(tokens: [Token], tables: Tables) -> Bool {
+  (tokens.size == 0 or tokens[tokens.size - 1].kind.is_punctuation)
+    and every token in tokens { token.is_joint() or tables.prefixes.has_word(token) }
 }
 
 // A line break is only spacing here, and a final stop says nothing.

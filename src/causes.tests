@@ -13,5 +13,7 @@ test cause_text {
   "cannot open ."                  => "cannot open ."
   "still waiting..."               => "still waiting..."
   "two\n  lines"                   => "two\n  lines"
+  "error -\n denied"               => "denied"
+  "Error: \u{a0}"                  => "Error: \u{a0}"
   " "                              => ""
 }

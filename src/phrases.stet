@@ -136,6 +136,14 @@ pub fn Table.new(phrases: [Text]) -> Table {
   Table { phrases: usable }
 }
 
+pub spec fn Table.has_word(self, token: Token) -> Bool {
+  claim not (result and token.kind.is_detail)
+
+  any phrase in @phrases {
+    any word in phrase { is_word(token, word) }
+  }
+}
+
 // Returns the size of the longest phrase that the tokens start with, or 0.
 pub fn Table.size_at_start(self, tokens: [Token]) -> Size {
   claim result <= tokens.size
@@ -165,6 +173,8 @@ pub fn Table.size_at_end(self, tokens: [Token]) -> Size {
 // Returns the size of the prefix that the tokens start with, along with its colon or dash, or 0.
 pub fn Tables.prefix_size(self, tokens: [Token]) -> Size {
   claim result <= tokens.size
+  claim every token in tokens[..result] { token.is_joint() or @prefixes.has_word(token) }
+  claim result == 0 or tokens[result - 1].kind.is_punctuation
 
   for phrase in @prefixes.phrases {
     size = phrase.size
@@ -173,7 +183,7 @@ pub fn Tables.prefix_size(self, tokens: [Token]) -> Size {
       return size + 1
     }
 
-    if phrase[size - 1].kind.is_punctuation { return size }
+    if tokens[size - 1].kind.is_punctuation { return size }
   }
 
   0
@@ -182,16 +192,18 @@ pub fn Tables.prefix_size(self, tokens: [Token]) -> Size {
 fn is_phrase(tokens: [Token], phrase: [Token]) -> Bool {
   require tokens.size == phrase.size
 
-  // No table can make a detail disappear.
   claim if result {
-    every token in tokens { not token.kind.is_detail }
+    every at, token in tokens { is_word(token, phrase[at]) }
   }
 
   for at, token in tokens {
-    if token.kind.is_detail or not unicode.equals_no_case(token.text, phrase[at].text) {
-      return false
-    }
+    if not is_word(token, phrase[at]) { return false }
   }
 
   true
+}
+
+// No table can make a detail disappear.
+fn is_word(token: Token, word: Token) -> Bool {
+  not token.kind.is_detail and unicode.equals_no_case(token.text, word.text)
 }

@@ -40,6 +40,10 @@ pub fn Token.may_hold_spaces(self) -> Bool {
   @kind == :path and @text.bytes.find_in(slashes) is not none
 }
 
+pub fn Token.is_stop(self) -> Bool { @kind == :pause and @text == "." }
+
+pub fn Token.is_line_break(self) -> Bool { @kind == :separator and @text.is_empty() }
+
 pub fn Token.is_dash(self) -> Bool { @kind == :pause and dashes.has(@text) }
 
 pub fn tokenize(message: Str) -> List<Token> {
@@ -231,4 +235,21 @@ proof fn ascii_bytes_are_chars(text: [u8]) {
   claim every byte in text { byte >= 128 or utf8_chars(text).has(Int(byte)) }
 
   if text.size > 0 { ascii_bytes_are_chars(text[utf8_width(text[0])..]) }
+}
+
+pub proof fn space_is_blank(text: [u8]) {
+  require is_space(text, 0, text.size)
+  decreases text.size
+  claim every char in utf8_chars(text) { is_blank_char(char) }
+
+  if text.size > 0 { space_is_blank(text[1..]) }
+}
+
+pub proof fn are_in_order(tokens: [Token], message: [u8], first: Int, last: Int) {
+  require tiles(tokens, message, message.size), 0 <= first <= last < tokens.size
+  decreases last - first
+  claim tokens[first].start <= tokens[last].start
+  claim end_before(tokens, first + 1) <= end_before(tokens, last + 1)
+
+  if first < last { are_in_order(tokens, message, first, last - 1) }
 }

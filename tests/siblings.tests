@@ -100,6 +100,8 @@ test "identical and blank siblings all count" {
 test "with no siblings, the context is the whole chain" {
   report = condense_siblings(["failed to sync: offline", "offline"], [])
   expect report.full == "Failed to sync: offline." and report.groups.is_empty()
+  expect report.short == "Failed to sync: offline."
+  expect condense_siblings([], []).short == "unknown error."
 }
 
 test "the count can be in another language" {
