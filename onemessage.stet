@@ -45,6 +45,7 @@ pub fn condense_siblings(
   claim result.tells_every_group(phrases.failures)
   claim result.counts_each_once(siblings.size)
   claim every group in result.groups { group.has_one_cause(siblings, Tables(phrases)) }
+  claim result.merges_every_match(siblings, Tables(phrases))
 
   // With no siblings there are no groups, and the cause is the context's.
   spec cause = causes.cause_of(context, Tables(phrases)).text
@@ -63,6 +64,7 @@ fn report_on(context: [Text], siblings: [List<Text>], tables: Tables) -> Report 
   claim result.tells_every_group(tables.failures)
   claim result.counts_each_once(siblings.size)
   claim every group in result.groups { group.has_one_cause(siblings, tables) }
+  claim result.merges_every_match(siblings, tables)
 
   merged = groups.by_cause(siblings.map(messages => causes.cause_of(messages, tables)))
   outlines = outline.plan(context, siblings, merged, tables)
@@ -93,6 +95,23 @@ spec fn Group.has_one_cause(self, all: [List<Text>], tables: Tables) -> Bool {
     and (every sibling in @siblings { sibling < all.size })
     and causes.cause_of(all[@siblings[0]], tables).text == @cause
     and every sibling in @siblings {
-      causes.cause_of(all[sibling], tables).key == causes.cause_of(all[@siblings[0]], tables).key
+      have_matching_causes(all[sibling], all[@siblings[0]], tables)
     }
+}
+
+// No two groups could have been one.
+spec fn Report.merges_every_match(self, all: [List<Text>], tables: Tables) -> Bool {
+  every a in 0..@groups.size {
+    every b in 0..a {
+      @groups[a].siblings.first() is some(one)
+        and @groups[b].siblings.first() is some(other)
+        and one < all.size
+        and other < all.size
+        and not have_matching_causes(all[one], all[other], tables)
+    }
+  }
+}
+
+spec fn have_matching_causes(a: [Text], b: [Text], tables: Tables) -> Bool {
+  causes.cause_of(a, tables).matches(causes.cause_of(b, tables), tables)
 }

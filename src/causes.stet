@@ -2,7 +2,7 @@
 //
 // Nothing inside a cause is ever reworded. Only the prefixes before it and its final stop go.
 
-import ./keys { Key, key_of }
+import ./keys { Key, is_key_of, key_of, say_the_same }
 import ./phrases { Tables }
 import ./tokens { Token, are_in_order, end_before, space_is_blank, tokenize }
 
@@ -12,6 +12,7 @@ pub data Cause { text: Text, tokens: List<Token>, key: Key }
 
 // The messages go from the outermost to the innermost, and blank ones don't count.
 pub fn cause_of(messages: [Text], tables: Tables) -> Cause {
+  claim is_key_of(result.key, compared(result.tokens), tables)
   claim every at, message in messages {
     if not message.is_blank() and messages[at + 1..].all(later => later.is_blank()) {
       result.is_read_from(message, tables) and not result.text.is_empty()
@@ -33,6 +34,7 @@ fn innermost(messages: [Text]) -> Size? {
 
 pub fn Cause.new(message: Str, tables: Tables) -> Cause {
   claim result.is_read_from(message, tables)
+  claim is_key_of(result.key, compared(result.tokens), tables)
   claim message.is_blank() or not result.text.is_empty()
 
   all = tokenize(message)
@@ -92,8 +94,33 @@ spec fn are_prefixes(tokens: [Token], tables: Tables) -> Bool {
     and every token in tokens { token.is_joint() or tables.prefixes.has_word(token) }
 }
 
+// What it takes for siblings to be merged. It's stated on the causes' own tokens, and not on keys.
+pub spec fn Cause.matches(self, other: Cause, tables: Tables) -> Bool {
+  opaque
+  say_the_same(compared(@tokens), compared(other.tokens), tables)
+}
+
 // A line break is only spacing here, and a final stop says nothing.
+pub spec fn compared(tokens: [Token]) -> [Token] {
+  words = tokens.filter(token => not token.text.is_empty())
+  last = words.last() else return []
+  if last.kind == :pause and (last.text == "." or last.text == "!") {
+    words[..words.size - 1]
+  } else {
+    words
+  }
+}
+
+pub proof fn keys_decide_matches(a: Cause, b: Cause, tables: Tables) {
+  require is_key_of(a.key, compared(a.tokens), tables), is_key_of(b.key, compared(b.tokens), tables)
+
+  about a.matches(b, tables)
+  claim (a.key == b.key) == a.matches(b, tables)
+}
+
 fn match_key(tokens: [Token], tables: Tables) -> Key {
+  claim is_key_of(result, compared(tokens), tables)
+
   var words = tokens.filter(token => not token.text.is_empty())
   if words is [.., last] and last.kind == :pause and last.text is "." | "!" { _ = words.pop() }
   key_of(words, tables)

@@ -1,6 +1,5 @@
 // Decides when two stretches of text say the same thing.
 
-import unicode
 import ./phrases { Tables }
 import ./tokens { Kind, Token }
 
@@ -11,21 +10,33 @@ pub data Spelling { text: Text, kind: Kind }
 pub type Key = List<Spelling>
 
 pub fn key_of(tokens: [Token], tables: Tables) -> Key {
+  claim is_key_of(result, tokens, tables)
+
   List.filled_by(tokens.size, at => spelling(tokens[at], tables, is_first: at == 0))
 }
 
 // A capital is only ignored where it starts a sentence with an ordinary word. Elsewhere it can
 // matter, as in "Makefile is missing", "5 MB" or "user Bob".
 pub fn spelling(token: Token, tables: Tables, is_first: Bool) -> Spelling {
-  is_ordinary = is_first and token.kind == :word and tables.ordinary_words.has(token.text)
-  Spelling {
-    text: if is_ordinary { capitalized(token.text) } else { token.text },
-    kind: token.kind,
+  capital = if is_first and token.kind == :word { tables.capitals.get(token.text) } else { none }
+  Spelling { text: capital else token.text, kind: token.kind }
+}
+
+pub spec fn is_key_of(key: [Spelling], tokens: [Token], tables: Tables) -> Bool {
+  key.size == tokens.size
+    and every at, token in tokens { key[at] == spelling(token, tables, is_first: at == 0) }
+}
+
+// The tokens are the same byte for byte, except that one side may start with an ordinary word and
+// the other with its capitalized form.
+pub spec fn say_the_same(a: [Token], b: [Token], tables: Tables) -> Bool {
+  a.size == b.size and every at in 0..a.size {
+    a[at].kind == b[at].kind
+      and (a[at].text == b[at].text
+        or at == 0 and a[0].kind == :word and differ_by_a_capital(a[0].text, b[0].text, tables))
   }
 }
 
-pub fn capitalized(word: Str) -> Text {
-  var rest = word
-  first = rest.next_char() else return ""
-  "{unicode.title_char(first)}{rest}"
+spec fn differ_by_a_capital(a: Text, b: Text, tables: Tables) -> Bool {
+  (tables.capitals.get(a) else a) == (tables.capitals.get(b) else b)
 }

@@ -102,19 +102,27 @@ pub data Tables {
   prefixes: Table,
   connectors: Table,
   prepositions: Table,
-  ordinary_words: Set<Text>,
+  capitals: Map<Text, Text>,  // Each ordinary word, and how it starts a sentence.
   failures: Text,
   last_joiner: Text,
   no_message: Text,
 }
 
 pub fn Tables.new(phrases: Phrases) -> Tables {
+  claim result.prefixes.is_from(phrases.prefixes)
+  claim every word, capital in result.capitals {
+    phrases.ordinary_words.has(word) and capital == capitalized(word)
+  }
+
+  claim every word in phrases.ordinary_words { result.capitals.has(word) }
+  claim result.failures == phrases.failures and result.no_message == phrases.no_message
+
   Tables {
     fillers: Table(phrases.fillers),
     prefixes: Table(phrases.prefixes),
     connectors: Table(phrases.connectors),
     prepositions: Table(phrases.prepositions),
-    ordinary_words: Set.of(phrases.ordinary_words),
+    capitals: Map.of(phrases.ordinary_words, word => (word, capitalized(word))),
     failures: phrases.failures,
     last_joiner: phrases.last_joiner,
     no_message: phrases.no_message,
@@ -124,6 +132,8 @@ pub fn Tables.new(phrases: Phrases) -> Tables {
 pub type Table { phrases: List<List<Token>> }
 
 pub fn Table.new(phrases: [Text]) -> Table {
+  claim result.is_from(phrases)
+
   var usable = List<List<Token>>()
   for phrase in phrases {
     var words = tokenize(phrase)
@@ -134,6 +144,13 @@ pub fn Table.new(phrases: [Text]) -> Table {
   // The longest comes first, so that it's the one that matches.
   usable.sort_by_int(words => -words.size)
   Table { phrases: usable }
+}
+
+// The table has no words but the caller's.
+pub spec fn Table.is_from(self, texts: [Text]) -> Bool {
+  every phrase in @phrases {
+    any text in texts { phrase.is_prefix_of(tokenize(text)) }
+  }
 }
 
 pub spec fn Table.has_word(self, token: Token) -> Bool {
@@ -206,4 +223,10 @@ fn is_phrase(tokens: [Token], phrase: [Token]) -> Bool {
 // No table can make a detail disappear.
 fn is_word(token: Token, word: Token) -> Bool {
   not token.kind.is_detail and unicode.equals_no_case(token.text, word.text)
+}
+
+pub fn capitalized(word: Str) -> Text {
+  var rest = word
+  first = rest.next_char() else return ""
+  "{unicode.title_char(first)}{rest}"
 }

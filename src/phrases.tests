@@ -28,3 +28,9 @@ test prefix_size {
   "error reading x"        => 0
   "error"                  => 0
 }
+
+test capitalized {
+  "timeout" => "Timeout"
+  "échec"   => "Échec"
+  ""        => ""
+}

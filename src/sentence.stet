@@ -2,10 +2,9 @@
 // "Failed to sync: connect: timeout (2 failures: upload a; delete b); upload c: disk full."
 
 import ./groups { Group }
-import ./keys { capitalized }
 import ./listing
 import ./outline { Outline }
-import ./phrases { Tables }
+import ./phrases { Tables, capitalized }
 import ./spacing { colon_after, spell }
 import ./steps { Step }
 
