@@ -2,6 +2,9 @@
 
 pub module
 
+// Reporting an error must never cause another.
+must not panic
+
 import ./src/causes
 import ./src/groups
 import ./src/outline
@@ -28,6 +31,7 @@ pub data Group { cause: Text, siblings: List<Size> }
 
 // Condenses one failure's messages, which go from the outermost to the innermost.
 pub fn condense(messages: [Text], phrases: Phrases = Phrases {}) -> Wording {
+  claim terminates
   claim result.cause == causes.cause_of(messages, Tables(phrases)).text
   claim result.short.contains(result.cause) and result.full.contains(result.cause)
 
@@ -42,6 +46,7 @@ pub fn condense_siblings(
   siblings: [List<Text>],
   phrases: Phrases = Phrases {},
 ) -> Report {
+  claim terminates
   claim result.tells_every_group(phrases.failures)
   claim result.counts_each_once(siblings.size)
   claim every group in result.groups { group.has_one_cause(siblings, Tables(phrases)) }

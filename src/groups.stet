@@ -53,3 +53,9 @@ pub spec fn is_sound(group: Group, causes: [Cause]) -> Bool {
     and causes[members[0]].text == group.cause.text
     and every at in 1..members.size { members[at - 1] < members[at] }
 }
+
+pub spec fn are_groups_of(groups: [Group], total: Int) -> Bool {
+  every group in groups {
+    group.members.size > 0 and every member in group.members { member < total }
+  }
+}

@@ -48,6 +48,8 @@ fn folded(clauses: [List<Token>], tables: Tables) -> Text? {
 
 // A list mustn't split a path that has spaces in it, such as /home/ann/My Documents.
 fn can_stand_in_list(clause: [Token], at: Size, tables: Tables) -> Bool {
+  require at < clause.size
+
   if clause[at].kind.is_punctuation or clause[..at].any(token => token.may_hold_spaces()) {
     return false
   }

@@ -20,6 +20,9 @@ type Subject = nothing | one(Text) | unclear
 // `at` is the position of the token in its clause.
 data Mention { value: Text, family: Family, at: Size }
 
+// Where a mention is among some steps.
+data Place { step: Size, at: Size }
+
 // What the text before some steps was last about, for each family.
 pub type Subjects { of_family: [Subject; 2] }
 
@@ -38,51 +41,66 @@ pub fn keep_best(
   tables: Tables,
 ) -> List<Step> {
   for family in Family.all {
-    var run = List<Size>(), subject = before.of_family[Int(family)], is_kept = true
+    var run = List<Place>(), subject = before.of_family[Int(family)], is_kept = true
     for at in 0..steps.size {
+      invariant is_run(run, steps) and every place in run { place.step < at }
+
       next = subject_of(steps[at].body, family)
       if next == :nothing { continue }
       if next != subject {
-        cut_run(edit steps, run, family, is_kept, tables)
+        cut_run(edit steps, run, is_kept, tables)
         run.clear()
         subject = next
         is_kept = false
       }
 
-      if next is :one(_) { run.push(at) }
+      if sole_mention(steps[at].body, family) is some(mention) {
+        run.push(Place { step: at, at: mention.at })
+      }
     }
 
-    cut_run(edit steps, run, family, is_kept or subject_of(cause, family) == subject, tables)
+    cut_run(edit steps, run, is_kept or subject_of(cause, family) == subject, tables)
   }
 
   steps.filter(step => not step.body.is_empty())
 }
 
 // Cuts every mention in the run that can be cut, apart from the best if no other would be left.
-fn cut_run(edit steps: List<Step>, run: [Size], family: Family, is_kept: Bool, tables: Tables) {
-  cuts = run.map(at => without_mention(steps[at].body, family, tables))
+fn cut_run(edit steps: List<Step>, run: [Place], is_kept: Bool, tables: Tables) {
+  proved require is_run(run, steps)
+  claim steps.size == old steps.size
+
+  cuts = run.map(place => without_mention(steps[place.step].body, place.at, tables))
   best = if is_kept or cuts.any(cut => cut is none) {
     none
   } else {
-    run.find_min_by(at => rank(steps[at], family))
+    run.find_min_by(place => rank(steps[place.step].body, place.at))
   }
 
-  for position, at in run {
-    if position != best and cuts[position] is some(body) { steps[at].body = body }
+  for position, place in run {
+    if position != best and cuts[position] is some(body) { steps[place.step].body = body }
+  }
+}
+
+spec fn is_run(run: [Place], steps: [Step]) -> Bool {
+  every place in run {
+    place.step < steps.size and place.at < steps[place.step].body.size
   }
 }
 
 // The best mention is in quotes, which show where it ends, and is in the clause that says least
 // without it: "load settings: open /a" reads better than "load settings from /a: open". On a tie
 // it's the outermost.
-fn rank(step: Step, family: Family) -> (Bool, Int) {
-  is_quoted = step.body[sole_mention(step.body, family).at].kind == :quoted
-  (not is_quoted, step.body.size)
+fn rank(clause: [Token], at: Size) -> (Bool, Int) {
+  require at < clause.size
+
+  (clause[at].kind != :quoted, clause.size)
 }
 
 // Returns none if the clause wouldn't read well without its mention.
-fn without_mention(clause: [Token], family: Family, tables: Tables) -> List<Token>? {
-  at = sole_mention(clause, family).at
+fn without_mention(clause: [Token], at: Size, tables: Tables) -> List<Token>? {
+  require at < clause.size
+
   (before, after) = (clause[..at], clause[at + 1..])
   if before.last()?.kind == :open and after.first()?.kind == :close {
     return copy clauses.trimmed(before[..at - 1] + after[1..])
@@ -107,12 +125,16 @@ fn subject_of(clause: [Token], family: Family) -> Subject {
   :one(only.value)
 }
 
-fn sole_mention(clause: [Token], family: Family) -> Mention {
-  mentions_in(clause).first_where(mention => mention.family == family)
-    else panic("every clause in a run has a mention of its family")
+fn sole_mention(clause: [Token], family: Family) -> Mention? {
+  claim if result is some(mention) { mention.at < clause.size }
+
+  [only] = mentions_in(clause).filter(mention => mention.family == family) else return none
+  only
 }
 
 fn mentions_in(clause: [Token]) -> List<Mention> {
+  claim every mention in result { mention.at < clause.size }
+
   var found = List<Mention>()
   for at, token in clause {
     if token.kind is not (:path | :name | :code | :quoted) { continue }

@@ -1,7 +1,7 @@
 // Decides which steps the wordings have, and where each of them goes.
 
 import ./causes
-import ./groups { Group }
+import ./groups { Group, are_groups_of }
 import ./keys { Key }
 import ./layers { Beneath }
 import ./mentions
@@ -18,6 +18,9 @@ pub data Branch { shared: List<Step> = [], own: List<List<Step>> = [] }
 pub data Outlines { short: Outline, full: Outline }
 
 pub fn plan(context: [Text], siblings: [List<Text>], groups: [Group], tables: Tables) -> Outlines {
+  proved require are_groups_of(groups, siblings.size)
+  claim result.short.branches.size == groups.size and result.full.branches.size == groups.size
+
   var routes = sibling_steps(siblings, groups, tables)
   outer = context_steps(context, siblings, groups, tables) + take_common_start(edit routes, tables)
   trunk = steps.without_repeats(outer, Set(), tables)
@@ -45,6 +48,9 @@ pub fn plan(context: [Text], siblings: [List<Text>], groups: [Group], tables: Ta
 
 // Returns the steps from each sibling's outermost message to its cause.
 fn sibling_steps(siblings: [List<Text>], groups: [Group], tables: Tables) -> List<List<Step>> {
+  proved require are_groups_of(groups, siblings.size)
+  claim result.size == siblings.size
+
   var routes = List.filled(siblings.size, List<Step>())
   for group in groups {
     for member in group.members {
@@ -98,6 +104,8 @@ fn headline(trunk: [Step]) -> [Step] {
 }
 
 fn branch_of(routes: [List<Step>], tables: Tables) -> Branch {
+  require routes.size > 0
+
   if routes is [route] { return Branch { shared: route } }
   var uses = Map<Key, Int>()
   for route in routes {

@@ -130,6 +130,7 @@ pub fn Tables.new(phrases: Phrases) -> Tables {
 }
 
 pub type Table { phrases: List<List<Token>> }
+  claim every phrase in @phrases { phrase.size > 0 }
 
 pub fn Table.new(phrases: [Text]) -> Table {
   claim result.is_from(phrases)

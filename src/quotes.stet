@@ -57,6 +57,8 @@ pub fn has_quote(text: Str) -> Bool {
 
 // The marks in can't and 5" open nothing, but the one in Python's b'bytes' does.
 fn is_apostrophe(text: Str, at: Size) -> Bool {
+  require at < text.size
+
   if at == 0 { return false }
   before = text[at - 1]
   if text[at] != '\'' { return text[at] == '"' and before.is_digit() }
@@ -66,6 +68,8 @@ fn is_apostrophe(text: Str, at: Size) -> Bool {
 
 // A mark that a word follows closes nothing, as in 'can't open'.
 fn closing_size(text: Str, at: Size, marks: Marks) -> Size? {
+  require at <= text.size
+
   rest = text.bytes[at..]
   mark = try marks.close.first_where(mark => rest.starts_with(mark))
   if rest.get(mark.size) is some(next) and is_alphanumeric(next) { none } else { mark.size }

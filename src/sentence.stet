@@ -9,6 +9,7 @@ import ./spacing { colon_after, spell }
 import ./steps { Step }
 
 pub fn write(outline: Outline, groups: [Group], tables: Tables) -> Text {
+  require outline.branches.size == groups.size
   claim every group in groups {
     tells(result, group.cause.text, group.members.size, tables.failures)
   }
@@ -52,7 +53,7 @@ fn Style.lead(edit self, steps: [Step]) -> Text {
   var text = ""
   for step in steps {
     var words = copy step.body
-    words[0].gap = " "
+    if edit words.first() is some(first) { first.gap = " " }
     if not @has_filler { words = step.filler + words }
     if not step.filler.is_empty() { @has_filler = true }
 
