@@ -5,6 +5,7 @@
 import ./keys { Key, is_key_of, key_of, say_the_same }
 import ./phrases { Tables }
 import ./tokens { Token, are_in_order, end_before, space_is_blank, tokenize }
+import ./values { has_detail }
 
 // `text` is a stretch of the message, exactly as it was written. Two causes match if they have the
 // same `key`.
@@ -125,6 +126,9 @@ fn match_key(tokens: [Token], tables: Tables) -> Key {
   if words is [.., last] and last.kind == :pause and last.text is "." | "!" { _ = words.pop() }
   key_of(words, tables)
 }
+
+// A wording that shows this cause shows this value too.
+pub spec fn Cause.covers(self, value: [u8]) -> Bool { @text == value or has_detail(@tokens, value) }
 
 pub fn Cause.takes_stop(self) -> Bool { @tokens.last() is some(last) and takes_stop(last) }
 

@@ -2,11 +2,16 @@
 
 import ./phrases { Tables }
 import ./tokens { Token }
+import ./values { has_detail }
 
 pub fn without_prefixes(tokens: [Token], tables: Tables) -> List<Token> {
+  claim every value: Text { has_detail(result, value) == has_detail(tokens, value) }
+
   var kept = List<Token>(), at = 0, written = 0
   while at < tokens.size {
     decreases tokens.size - at
+    invariant 0 <= written <= at <= tokens.size
+    invariant every value: Text { has_detail(kept, value) == has_detail(tokens[..at], value) }
 
     size = if may_precede_prefix(kept, tables) { tables.prefix_size(tokens[at..]) } else { 0 }
     if size > 0 {
@@ -32,8 +37,17 @@ fn may_precede_prefix(before: [Token], tables: Tables) -> Bool {
 
 // Returns the clauses, without the punctuation around them. None is empty.
 pub fn split(tokens: [Token]) -> List<List<Token>> {
+  claim every value: Text {
+    clauses_have_detail(result, value) == has_detail(tokens, value)
+  }
+
   var clauses = List<List<Token>>(), start = 0, depth = 0
-  for at in 0..=tokens.size {
+  for at in 0..tokens.size + 1 {
+    invariant 0 <= start <= min(at, tokens.size) and (at <= tokens.size or start == tokens.size)
+    invariant every value: Text {
+      clauses_have_detail(clauses, value) == has_detail(tokens[..start], value)
+    }
+
     if at == tokens.size or (depth == 0 and ends_clause(tokens[at..])) {
       clause = trimmed(tokens[start..at])
       if not clause.is_empty() { clauses.push(clause) }
@@ -46,6 +60,10 @@ pub fn split(tokens: [Token]) -> List<List<Token>> {
   }
 
   clauses
+}
+
+pub spec fn clauses_have_detail(clauses: [List<Token>], value: [u8]) -> Bool {
+  any clause in clauses { has_detail(clause, value) }
 }
 
 // A lone value stays with what names it, so that "retries: 3" and "exit code: 3" share no clause.
@@ -61,6 +79,8 @@ fn ends_clause(rest: [Token]) -> Bool {
 }
 
 pub fn trimmed(tokens: [Token]) -> [Token] {
+  claim every value: Text { has_detail(result, value) == has_detail(tokens, value) }
+
   first = tokens.find_where(token => not token.is_joint()) else return []
   last = tokens.find_last_where(token => not token.is_joint()) else return []
   tokens[first..=last]

@@ -5,6 +5,7 @@ import ./keys { Spelling, spelling }
 import ./phrases { Tables }
 import ./quotes
 import ./tokens { Token }
+import ./values { has_detail, is_detail }
 
 // After following a clause for this many tokens to no end, the search doesn't go back over them.
 // That keeps it linear on text that repeats itself, and at worst leaves a copy in.
@@ -26,15 +27,32 @@ data Search { copy_size: Size, followed: Size }
 
 pub fn Originals.new() -> Originals { Originals {} }
 
+// Only a value that's known here can go with a copy.
+pub spec fn Originals.knows(self, value: Text) -> Bool {
+  @causes.has(value) or any edge, _ in @children { is_detail(edge.1.text, edge.1.kind, value) }
+}
+
 pub fn Originals.add(edit self, message: [Token], source: Source, tables: Tables) {
+  claim @knows_only(old self, message)
+
   for clause in clauses.split(message) {
+    invariant @knows_only(old self, message)
+
     var node = root
     for at, token in clause {
+      invariant @knows_only(old self, message)
+
       unused = @children.size + 1
       node = @children.get_or_insert((node, spelling(token, tables, is_first: at == 0)), unused)
     }
 
     if source == :cause or not @clause_ends.has(node) { @clause_ends[node] = source }
+  }
+}
+
+pub spec fn Originals.knows_only(self, before: Originals, message: [Token]) -> Bool {
+  every value: Text {
+    if @knows(value) { before.knows(value) or has_detail(message, value) }
   }
 }
 
@@ -44,9 +62,17 @@ pub fn Originals.add_quotable(edit self, cause: Str) { @causes.add(cause) }
 
 // Returns the message without its copies, or the words and punctuation that led up to them.
 pub fn Originals.cut_from(self, message: [Token], tables: Tables) -> List<Token> {
+  claim every value: Text {
+    if has_detail(message, value) { has_detail(result, value) or @knows(value) }
+  }
+
   var kept = List<Token>(), at = 0, searched_to = 0, cut_end = 0
   while at < message.size {
     decreases message.size - at
+    invariant 0 <= at <= message.size
+    invariant every value: Text {
+      if has_detail(message[..at], value) { has_detail(kept, value) or @knows(value) }
+    }
 
     var size = 0
     if at >= searched_to {
@@ -74,6 +100,9 @@ pub fn Originals.cut_from(self, message: [Token], tables: Tables) -> List<Token>
 fn Originals.search(self, message: [Token], start: Size, tables: Tables) -> Search {
   require start < message.size
   claim result.copy_size <= result.followed <= message.size - start
+  claim every value: Text {
+    if has_detail(message[start..start + result.copy_size], value) { @knows(value) }
+  }
 
   (before, rest) = (message[..start], message[start..])
   is_quoted_cause = quotes.unquoted(rest[0].text) is some(value) and @causes.has(value)
@@ -83,6 +112,11 @@ fn Originals.search(self, message: [Token], start: Size, tables: Tables) -> Sear
 
   var node = root, search = Search { copy_size: 0, followed: 0 }
   for at, token in rest {
+    invariant search.copy_size <= at and search.followed == at
+    invariant every value: Text {
+      if has_detail(message[start..start + at], value) { @knows(value) }
+    }
+
     node = @children.get((node, spelling(token, tables, is_first: at == 0))) else break
     search.followed = at + 1
     source = @clause_ends.get(node) else continue
@@ -116,10 +150,19 @@ fn may_end_copy(after: [Token], tables: Tables) -> Bool {
 // Joins the two sides of a cut. Returns how many of the tokens after it have to go too.
 fn close_gap(edit before: List<Token>, after: [Token], tables: Tables) -> Size {
   claim result <= after.size
+  claim every at in 0..result { not after[at].kind.is_detail }
+  claim every value: Text {
+    if has_detail(old before, value) { has_detail(before, value) }
+  }
 
   var skipped = 0
   loop {
     decreases before.size + after.size - skipped
+    invariant 0 <= skipped <= after.size
+    invariant every at in 0..skipped { not after[at].kind.is_detail }
+    invariant every value: Text {
+      if has_detail(old before, value) { has_detail(before, value) }
+    }
 
     last = before.last()?.kind
     next = after.get(skipped)?.kind

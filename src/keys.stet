@@ -2,6 +2,7 @@
 
 import ./phrases { Tables }
 import ./tokens { Kind, Token }
+import ./values { has_detail, is_detail }
 
 // The kind tells a stop from the path that's a dot.
 pub data Spelling { text: Text, kind: Kind }
@@ -11,6 +12,7 @@ pub type Key = List<Spelling>
 
 pub fn key_of(tokens: [Token], tables: Tables) -> Key {
   claim is_key_of(result, tokens, tables)
+  claim every value: Text { key_has_detail(result, value) == has_detail(tokens, value) }
 
   List.filled_by(tokens.size, at => spelling(tokens[at], tables, is_first: at == 0))
 }
@@ -25,6 +27,14 @@ pub fn spelling(token: Token, tables: Tables, is_first: Bool) -> Spelling {
 pub spec fn is_key_of(key: [Spelling], tokens: [Token], tables: Tables) -> Bool {
   key.size == tokens.size
     and every at, token in tokens { key[at] == spelling(token, tables, is_first: at == 0) }
+}
+
+pub spec fn key_has_detail(key: [Spelling], value: [u8]) -> Bool {
+  any part in key { is_detail(part.text, part.kind, value) }
+}
+
+pub spec fn keys_have_detail(keys: Set<Key>, value: [u8]) -> Bool {
+  any key in keys { key_has_detail(key, value) }
 }
 
 // The tokens are the same byte for byte, except that one side may start with an ordinary word and

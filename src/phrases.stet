@@ -165,6 +165,7 @@ pub spec fn Table.has_word(self, token: Token) -> Bool {
 // Returns the size of the longest phrase that the tokens start with, or 0.
 pub fn Table.size_at_start(self, tokens: [Token]) -> Size {
   claim result <= tokens.size
+  claim every at in 0..result { not tokens[at].kind.is_detail }
 
   for phrase in @phrases {
     if phrase.size <= tokens.size and is_phrase(tokens[..phrase.size], phrase) {
@@ -178,6 +179,7 @@ pub fn Table.size_at_start(self, tokens: [Token]) -> Size {
 // Returns the size of the longest phrase that the tokens end with, or 0.
 pub fn Table.size_at_end(self, tokens: [Token]) -> Size {
   claim result <= tokens.size
+  claim every at in tokens.size - result..tokens.size { not tokens[at].kind.is_detail }
 
   for phrase in @phrases {
     if phrase.size <= tokens.size and is_phrase(tokens[tokens.size - phrase.size..], phrase) {

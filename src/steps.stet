@@ -1,25 +1,42 @@
 // A step is a clause from a layer above the cause. It says what was being done.
 
 import ./clauses
-import ./keys { Key, key_of }
+import ./keys { Key, key_has_detail, key_of, keys_have_detail }
 import ./phrases { Tables }
 import ./tokens { Token }
+import ./values { has_detail }
 
 // In "failed to load config", the filler is "failed to" and the body is "load config".
 pub data Step { filler: List<Token>, body: List<Token> }
 
-pub fn Step.key(self, tables: Tables) -> Key { key_of(@body, tables) }
+pub fn Step.key(self, tables: Tables) -> Key {
+  claim every value: Text { key_has_detail(result, value) == has_detail(@body, value) }
+
+  key_of(@body, tables)
+}
+
+pub spec fn steps_have_detail(steps: [Step], value: [u8]) -> Bool {
+  any step in steps { has_detail(step.body, value) }
+}
 
 // Leaves out the clauses that are nothing but filler, and a message that's only a prefix.
 pub fn steps_of(message: [Token], tables: Tables) -> List<Step> {
+  claim every value: Text {
+    steps_have_detail(result, value) == has_detail(message, value)
+  }
+
   if tables.prefixes.size_at_start(message) == message.size { return [] }
   clauses.split(message).map(clause => step_of(clause, tables)).filter(step => step.body.size > 0)
 }
 
 fn step_of(clause: [Token], tables: Tables) -> Step {
+  claim every value: Text { has_detail(result.body, value) == has_detail(clause, value) }
+
   var filler_start = 0, body_start = 0
   loop {
     decreases clause.size - body_start
+    invariant 0 <= filler_start <= body_start <= clause.size
+    invariant every at in 0..body_start { not clause[at].kind.is_detail }
 
     size = tables.fillers.size_at_start(clause[body_start..])
     if not is_filler(size, clause[body_start + size..]) { break }
@@ -38,8 +55,24 @@ fn is_filler(size: Size, after: [Token]) -> Bool {
 
 // Keeps the first of each step, unless it's among those that are `said` elsewhere.
 pub fn without_repeats(steps: [Step], said: Set<Key>, tables: Tables) -> List<Step> {
+  claim every value: Text {
+    if steps_have_detail(steps, value) {
+      steps_have_detail(result, value) or keys_have_detail(said, value)
+    }
+  }
+
   var kept = List<Step>(), seen = Set<Key>()
-  for step in steps {
+  for at, step in steps {
+    invariant every value: Text {
+      if keys_have_detail(seen, value) { steps_have_detail(kept, value) }
+    }
+
+    invariant every value: Text {
+      if steps_have_detail(steps[..at], value) {
+        steps_have_detail(kept, value) or keys_have_detail(said, value)
+      }
+    }
+
     key = step.key(tables)
     if not said.has(key) and seen.add(key) { kept.push(step) }
   }

@@ -1,0 +1,27 @@
+// The words in which each pass claims that it loses no path, number or quoted value.
+
+import ./quotes
+import ./tokens { Kind, Token, tokenize }
+
+// A quoted value is what's between the marks.
+pub spec fn value_of(written: Str) -> [u8] {
+  opaque
+
+  quotes.unquoted(written) else written
+}
+
+pub spec fn is_detail(text: Str, kind: Kind, value: [u8]) -> Bool {
+  kind.is_detail and value_of(text) == value
+}
+
+pub spec fn has_detail(tokens: [Token], value: [u8]) -> Bool {
+  any token in tokens { is_detail(token.text, token.kind, value) }
+}
+
+pub spec fn message_has(message: Str, value: [u8]) -> Bool {
+  not message.is_blank() and has_detail(tokenize(message), value)
+}
+
+pub spec fn messages_have(messages: [Text], value: [u8]) -> Bool {
+  any message in messages { message_has(message, value) }
+}
