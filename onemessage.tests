@@ -55,6 +55,11 @@ test "a table can't remove a detail" {
     == `/bin/sh: step 2 broke: "db": E1001: locked.`
 }
 
+test "a name doesn't go with a mention, whatever the tables say" {
+  phrases = Phrases { prepositions: ["src_dir"] }
+  expect condense(["scan src_dir /a", "no /a"], phrases).full == "Scan src_dir /a: no /a"
+}
+
 test "a copy goes wherever it is, and from however deep" {
   expect full([
     "deploy failed (connection refused), rolling back",

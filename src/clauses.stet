@@ -2,7 +2,7 @@
 
 import ./phrases { Tables }
 import ./tokens { Token }
-import ./values { has_detail }
+import ./values { has_detail, has_value }
 
 pub fn without_prefixes(tokens: [Token], tables: Tables) -> List<Token> {
   claim every value: Text { has_detail(result, value) == has_detail(tokens, value) }
@@ -79,6 +79,7 @@ fn ends_clause(rest: [Token]) -> Bool {
 }
 
 pub fn trimmed(tokens: [Token]) -> [Token] {
+  claim every value: Text { has_value(result, value) == has_value(tokens, value) }
   claim every value: Text { has_detail(result, value) == has_detail(tokens, value) }
 
   first = tokens.find_where(token => not token.is_joint()) else return []

@@ -2,7 +2,7 @@
 
 import ./phrases { Tables }
 import ./tokens { Kind, Token }
-import ./values { has_detail, is_detail }
+import ./values { has_detail, has_value, is_detail, is_value }
 
 // The kind tells a stop from the path that's a dot.
 pub data Spelling { text: Text, kind: Kind }
@@ -13,6 +13,7 @@ pub type Key = List<Spelling>
 pub fn key_of(tokens: [Token], tables: Tables) -> Key {
   claim is_key_of(result, tokens, tables)
   claim every value: Text { key_has_detail(result, value) == has_detail(tokens, value) }
+  claim every value: Text { key_has_value(result, value) == has_value(tokens, value) }
 
   List.filled_by(tokens.size, at => spelling(tokens[at], tables, is_first: at == 0))
 }
@@ -31,6 +32,10 @@ pub spec fn is_key_of(key: [Spelling], tokens: [Token], tables: Tables) -> Bool 
 
 pub spec fn key_has_detail(key: [Spelling], value: [u8]) -> Bool {
   any part in key { is_detail(part.text, part.kind, value) }
+}
+
+pub spec fn key_has_value(key: [Spelling], value: [u8]) -> Bool {
+  any part in key { is_value(part.text, part.kind, value) }
 }
 
 pub spec fn keys_have_detail(keys: Set<Key>, value: [u8]) -> Bool {

@@ -7,8 +7,9 @@
 import ./clauses
 import ./phrases { Tables }
 import ./quotes
-import ./steps { Step }
+import ./steps { Step, steps_have_value }
 import ./tokens { Token, kind_of }
+import ./values { has_value, is_value, value_of }
 
 // A reader won't take a path for an id, so one of each can be the subject of the same clause.
 // Numbers have no family, since the 3 of "attempt 3" isn't the one of "shard 3".
@@ -28,7 +29,15 @@ pub type Subjects { of_family: [Subject; 2] }
 
 pub const no_subjects = Subjects { of_family: [:unclear, :unclear] }
 
+pub spec fn Subjects.has(self, value: Text) -> Bool {
+  @of_family[0] == :one(value) or @of_family[1] == :one(value)
+}
+
 pub fn last_subjects(steps: [Step]) -> Subjects {
+  claim every value: Text {
+    if result.has(value) { steps_have_value(steps, value) }
+  }
+
   last = steps.last_where(step => not mentions_in(step.body).is_empty()) else return no_subjects
   Subjects { of_family: [subject_of(last.body, :path), subject_of(last.body, :identifier)] }
 }
@@ -40,15 +49,22 @@ pub fn keep_best(
   cause: [Token],
   tables: Tables,
 ) -> List<Step> {
+  claim keeps_values(old steps, result, before, cause)
+
   for family in Family.all {
+    invariant keeps_values(old steps, steps, before, cause)
+
     var run = List<Place>(), subject = before.of_family[Int(family)], is_kept = true
     for at in 0..steps.size {
+      invariant keeps_values(old steps, steps, before, cause)
+      invariant not is_kept or subject == before.of_family[Int(family)]
+      invariant is_about(run, steps, subject)
       invariant is_run(run, steps) and every place in run { place.step < at }
 
       next = subject_of(steps[at].body, family)
       if next == :nothing { continue }
       if next != subject {
-        cut_run(edit steps, run, is_kept, tables)
+        cut_run(edit steps, run, proof_only(subject), is_kept, tables)
         run.clear()
         subject = next
         is_kept = false
@@ -59,16 +75,45 @@ pub fn keep_best(
       }
     }
 
-    cut_run(edit steps, run, is_kept or subject_of(cause, family) == subject, tables)
+    cut_run(
+      edit steps,
+      run,
+      proof_only(subject),
+      is_kept or subject_of(cause, family) == subject,
+      tables,
+    )
   }
 
   steps.filter(step => not step.body.is_empty())
 }
 
+pub spec fn keeps_values(given: [Step], kept: [Step], before: Subjects, cause: [Token]) -> Bool {
+  every value: Text {
+    if steps_have_value(given, value) {
+      steps_have_value(kept, value) or before.has(value) or has_value(cause, value)
+    }
+  }
+}
+
 // Cuts every mention in the run that can be cut, apart from the best if no other would be left.
-fn cut_run(edit steps: List<Step>, run: [Place], is_kept: Bool, tables: Tables) {
-  proved require is_run(run, steps)
+fn cut_run(
+  edit steps: List<Step>,
+  run: [Place],
+  subject: ProofOnly<Subject>,
+  is_kept: Bool,
+  tables: Tables,
+) {
+  proved require is_run(run, steps), is_about(run, steps, subject)
   claim steps.size == old steps.size
+  claim every at, step in steps {
+    step == (old steps)[at] or any place in run { place.step == at }
+  }
+
+  claim every value: Text {
+    if steps_have_value(old steps, value) {
+      steps_have_value(steps, value) or is_kept and subject == :one(value)
+    }
+  }
 
   cuts = run.map(place => without_mention(steps[place.step].body, place.at, tables))
   best = if is_kept or cuts.any(cut => cut is none) {
@@ -78,13 +123,31 @@ fn cut_run(edit steps: List<Step>, run: [Place], is_kept: Bool, tables: Tables) 
   }
 
   for position, place in run {
+    invariant steps.size == old steps.size
+    invariant every at, step in steps {
+      step == (old steps)[at] or any done in 0..position {
+        run[done].step == at and done != best and cuts[done] == step.body
+      }
+    }
+
     if position != best and cuts[position] is some(body) { steps[place.step].body = body }
   }
 }
 
 spec fn is_run(run: [Place], steps: [Step]) -> Bool {
+  every position, place in run {
+    place.step < steps.size
+      and place.at < steps[place.step].body.size
+      and every earlier in 0..position { run[earlier].step < place.step }
+  }
+}
+
+spec fn is_about(run: [Place], steps: [Step], subject: Subject) -> Bool {
   every place in run {
-    place.step < steps.size and place.at < steps[place.step].body.size
+    subject is :one(value)
+      and steps.get(place.step) is some(step)
+      and step.body.get(place.at) is some(token)
+      and is_value(token.text, token.kind, value)
   }
 }
 
@@ -100,6 +163,11 @@ fn rank(clause: [Token], at: Size) -> (Bool, Int) {
 // Returns none if the clause wouldn't read well without its mention.
 fn without_mention(clause: [Token], at: Size, tables: Tables) -> List<Token>? {
   require at < clause.size
+  claim every value: Text {
+    if result is some(rest) and has_value(clause, value) {
+      has_value(rest, value) or value_of(clause[at].text) == value
+    }
+  }
 
   (before, after) = (clause[..at], clause[at + 1..])
   if before.last()?.kind == :open and after.first()?.kind == :close {
@@ -109,6 +177,9 @@ fn without_mention(clause: [Token], at: Size, tables: Tables) -> List<Token>? {
   // The mention might be the end of a path, as in /home/ann/backup 2024-01.
   if before.last() is some(last) and last.may_hold_spaces() { return none }
   preposition_size = tables.prepositions.size_at_end(before)
+
+  // A name stays even if a table calls it a preposition, since this may be its only mention.
+  if before[at - preposition_size..].any(token => token.kind == :name) { return none }
   if after.first() is some(next) {
     // The next word might be more of the same path, as in /home/ann/My Documents.
     may_go_on = clause[at].may_hold_spaces() and not next.kind.is_punctuation
@@ -119,6 +190,9 @@ fn without_mention(clause: [Token], at: Size, tables: Tables) -> List<Token>? {
 }
 
 fn subject_of(clause: [Token], family: Family) -> Subject {
+  claim if result is :one(value) { has_value(clause, value) }
+  claim if sole_mention(clause, family) is some(mention) { result == :one(mention.value) }
+
   all = mentions_in(clause)
   if all.is_empty() { return :nothing }
   [only] = all.filter(mention => mention.family == family) else return :unclear
@@ -126,22 +200,27 @@ fn subject_of(clause: [Token], family: Family) -> Subject {
 }
 
 fn sole_mention(clause: [Token], family: Family) -> Mention? {
-  claim if result is some(mention) { mention.at < clause.size }
+  claim if result is some(mention) { mention.is_in(clause) }
 
   [only] = mentions_in(clause).filter(mention => mention.family == family) else return none
   only
 }
 
 fn mentions_in(clause: [Token]) -> List<Mention> {
-  claim every mention in result { mention.at < clause.size }
+  claim every mention in result { mention.is_in(clause) }
 
   var found = List<Mention>()
   for at, token in clause {
     if token.kind is not (:path | :name | :code | :quoted) { continue }
     value = quotes.unquoted(token.text) else token.text
+    prove value == value_of(token.text) by { unfold value_of(token.text) }
     is_path = not value.is_empty() and kind_of(value) == :path
     found.push(Mention { value, family: if is_path { :path } else { :identifier }, at })
   }
 
   found
+}
+
+spec fn Mention.is_in(self, clause: [Token]) -> Bool {
+  @at < clause.size and is_value(clause[@at].text, clause[@at].kind, @value)
 }

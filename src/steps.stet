@@ -1,22 +1,27 @@
 // A step is a clause from a layer above the cause. It says what was being done.
 
 import ./clauses
-import ./keys { Key, key_has_detail, key_of, keys_have_detail }
+import ./keys { Key, key_has_detail, key_has_value, key_of, keys_have_detail }
 import ./phrases { Tables }
 import ./tokens { Token }
-import ./values { has_detail }
+import ./values { has_detail, has_value }
 
 // In "failed to load config", the filler is "failed to" and the body is "load config".
 pub data Step { filler: List<Token>, body: List<Token> }
 
 pub fn Step.key(self, tables: Tables) -> Key {
   claim every value: Text { key_has_detail(result, value) == has_detail(@body, value) }
+  claim every value: Text { key_has_value(result, value) == has_value(@body, value) }
 
   key_of(@body, tables)
 }
 
 pub spec fn steps_have_detail(steps: [Step], value: [u8]) -> Bool {
   any step in steps { has_detail(step.body, value) }
+}
+
+pub spec fn steps_have_value(steps: [Step], value: [u8]) -> Bool {
+  any step in steps { has_value(step.body, value) }
 }
 
 // Leaves out the clauses that are nothing but filler, and a message that's only a prefix.
@@ -82,8 +87,16 @@ pub fn without_repeats(steps: [Step], said: Set<Key>, tables: Tables) -> List<St
 
 // Where a step only adds words to the end of its neighbor, keeps the longer of the two.
 pub fn merge_neighbors(steps: [Step], tables: Tables) -> List<Step> {
+  claim every value: Text {
+    if steps_have_value(steps, value) { steps_have_value(result, value) }
+  }
+
   var kept = List<Step>()
-  for step in steps {
+  for at, step in steps {
+    invariant every value: Text {
+      if steps_have_value(steps[..at], value) { steps_have_value(kept, value) }
+    }
+
     if edit kept.last() is some(last) and starts_alike(last.body, step.body, tables) {
       if step.body.size > last.body.size { last.body = step.body }
       if last.filler.is_empty() { last.filler = step.filler }
@@ -96,6 +109,14 @@ pub fn merge_neighbors(steps: [Step], tables: Tables) -> List<Step> {
 }
 
 fn starts_alike(a: [Token], b: [Token], tables: Tables) -> Bool {
+  claim every value: Text {
+    if result and a.size <= b.size and has_value(a, value) { has_value(b, value) }
+  }
+
+  claim every value: Text {
+    if result and b.size <= a.size and has_value(b, value) { has_value(a, value) }
+  }
+
   size = min(a.size, b.size)
   key_of(a[..size], tables) == key_of(b[..size], tables)
 }

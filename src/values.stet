@@ -18,6 +18,15 @@ pub spec fn has_detail(tokens: [Token], value: [u8]) -> Bool {
   any token in tokens { is_detail(token.text, token.kind, value) }
 }
 
+// Once the tables have been applied, the name user_id can stand in for the detail "user_id".
+pub spec fn is_value(text: Str, kind: Kind, value: [u8]) -> Bool {
+  (kind.is_detail or kind == :name) and value_of(text) == value
+}
+
+pub spec fn has_value(tokens: [Token], value: [u8]) -> Bool {
+  any token in tokens { is_value(token.text, token.kind, value) }
+}
+
 pub spec fn message_has(message: Str, value: [u8]) -> Bool {
   not message.is_blank() and has_detail(tokenize(message), value)
 }
