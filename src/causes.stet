@@ -5,7 +5,7 @@
 import ./keys { Key, is_key_of, key_of, say_the_same }
 import ./phrases { Tables }
 import ./tokens { Token, are_in_order, end_before, space_is_blank, tokenize }
-import ./values { has_detail }
+import ./values { has_value }
 
 // `text` is a stretch of the message, exactly as it was written. Two causes match if they have the
 // same `key`.
@@ -128,7 +128,7 @@ fn match_key(tokens: [Token], tables: Tables) -> Key {
 }
 
 // A wording that shows this cause shows this value too.
-pub spec fn Cause.covers(self, value: [u8]) -> Bool { @text == value or has_detail(@tokens, value) }
+pub spec fn Cause.covers(self, value: [u8]) -> Bool { @text == value or has_value(@tokens, value) }
 
 pub fn Cause.takes_stop(self) -> Bool { @tokens.last() is some(last) and takes_stop(last) }
 

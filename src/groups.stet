@@ -55,7 +55,14 @@ pub spec fn is_sound(group: Group, causes: [Cause]) -> Bool {
 }
 
 pub spec fn are_groups_of(groups: [Group], total: Int) -> Bool {
-  every group in groups {
-    group.members.size > 0 and every member in group.members { member < total }
-  }
+  (every sibling in 0..total {
+    any group in groups { group.members.has(sibling) }
+  })
+    and every group in groups {
+      group.members.size > 0 and every member in group.members { member < total }
+    }
+}
+
+pub spec fn causes_cover(groups: [Group], value: [u8]) -> Bool {
+  any group in groups { group.cause.covers(value) }
 }

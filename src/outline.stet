@@ -1,13 +1,14 @@
 // Decides which steps the wordings have, and where each of them goes.
 
 import ./causes
-import ./groups { Group, are_groups_of }
-import ./keys { Key }
+import ./groups { Group, are_groups_of, causes_cover }
+import ./keys { Key, key_has_value }
 import ./layers { Beneath }
 import ./mentions
 import ./phrases { Tables }
-import ./steps { Step }
+import ./steps { Step, routes_have_detail, routes_have_value, steps_have_detail, steps_have_value }
 import ./tokens { Token }
+import ./values { has_value, messages_have }
 
 // The `trunk` leads to every failure, and each group has a branch from there to its cause.
 pub data Outline { trunk: List<Step> = [], branches: List<Branch> = [] }
@@ -17,25 +18,63 @@ pub data Branch { shared: List<Step> = [], own: List<List<Step>> = [] }
 
 pub data Outlines { short: Outline, full: Outline }
 
+pub spec fn Outline.has_value(self, value: [u8]) -> Bool {
+  steps_have_value(@trunk, value) or any branch in @branches { branch.has_value(value) }
+}
+
+pub spec fn Branch.has_value(self, value: [u8]) -> Bool {
+  steps_have_value(@shared, value) or routes_have_value(@own, value)
+}
+
+pub spec fn layers_have(siblings: [List<Text>], value: [u8]) -> Bool {
+  any messages in siblings { messages_have(causes.layers_above(messages), value) }
+}
+
 pub fn plan(context: [Text], siblings: [List<Text>], groups: [Group], tables: Tables) -> Outlines {
   proved require are_groups_of(groups, siblings.size)
   claim result.short.branches.size == groups.size and result.full.branches.size == groups.size
+  claim every value: Text {
+    if messages_have(context, value) or layers_have(siblings, value) {
+      result.full.has_value(value) or causes_cover(groups, value)
+    }
+  }
 
   var routes = sibling_steps(siblings, groups, tables)
   outer = context_steps(context, siblings, groups, tables) + take_common_start(edit routes, tables)
   trunk = steps.without_repeats(outer, Set(), tables)
   in_trunk = Set.of(trunk.map(step => step.key(tables)))
   for edit route in routes { route = steps.without_repeats(route, in_trunk, tables) }
+  prove every value: Text {
+    if messages_have(context, value) or layers_have(siblings, value) {
+      steps_have_detail(trunk, value)
+        or routes_have_detail(routes, value)
+        or causes_cover(groups, value)
+    }
+  }
 
   // A cause can only stand in for a mention in the trunk if it's all that follows the trunk.
   sole_cause: [Token] = if groups is [group] { group.cause.tokens } else { [] }
   is_direct = routes.all(route => route.is_empty())
   full_trunk = tidied(trunk, mentions.no_subjects, if is_direct { sole_cause } else { [] }, tables)
   subjects = mentions.last_subjects(full_trunk)
-  branches = groups.map(group => {
-    own = group.members.map(at => tidied(routes[at], subjects, group.cause.tokens, tables))
-    branch_of(own, tables)
-  })
+  branches = groups.map(group => branch_of(tidied_routes(group, routes, subjects, tables), tables))
+  prove every value: Text {
+    if steps_have_detail(trunk, value) {
+      steps_have_value(full_trunk, value) or causes_cover(groups, value)
+    }
+  }
+
+  prove every at, group in groups {
+    every member in group.members {
+      every value: Text {
+        if steps_have_detail(routes[member], value) {
+          branches[at].has_value(value)
+            or steps_have_value(full_trunk, value)
+            or causes_cover(groups, value)
+        }
+      }
+    }
+  }
 
   Outlines {
     short: Outline {
@@ -50,10 +89,22 @@ pub fn plan(context: [Text], siblings: [List<Text>], groups: [Group], tables: Ta
 fn sibling_steps(siblings: [List<Text>], groups: [Group], tables: Tables) -> List<List<Step>> {
   proved require are_groups_of(groups, siblings.size)
   claim result.size == siblings.size
+  claim every value: Text {
+    if layers_have(siblings, value) {
+      routes_have_detail(result, value) or causes_cover(groups, value)
+    }
+  }
 
   var routes = List.filled(siblings.size, List<Step>())
-  for group in groups {
-    for member in group.members {
+  for at, group in groups {
+    invariant routes.size == siblings.size
+    invariant every done in groups[..at] { are_read(done.members, routes, siblings, groups) }
+
+    for position, member in group.members {
+      invariant routes.size == siblings.size
+      invariant every done in groups[..at] { are_read(done.members, routes, siblings, groups) }
+      invariant are_read(group.members[..position], routes, siblings, groups)
+
       var beneath = Beneath()
       beneath.add_cause(group.cause, tables)
       routes[member] = beneath.read_layers(causes.layers_above(siblings[member]), tables)
@@ -63,6 +114,21 @@ fn sibling_steps(siblings: [List<Text>], groups: [Group], tables: Tables) -> Lis
   routes
 }
 
+spec fn are_read(
+  members: [Size],
+  routes: [List<Step>],
+  siblings: [List<Text>],
+  groups: [Group],
+) -> Bool {
+  every member in members {
+    member < min(routes.size, siblings.size) and every value: Text {
+      if messages_have(causes.layers_above(siblings[member]), value) {
+        steps_have_detail(routes[member], value) or causes_cover(groups, value)
+      }
+    }
+  }
+}
+
 // The context may have copied from any of the siblings.
 fn context_steps(
   context: [Text],
@@ -70,20 +136,59 @@ fn context_steps(
   groups: [Group],
   tables: Tables,
 ) -> List<Step> {
+  claim every value: Text {
+    if messages_have(context, value) {
+      steps_have_detail(result, value)
+        or layers_have(siblings, value)
+        or causes_cover(groups, value)
+    }
+  }
+
   if context.is_empty() { return [] }
   var beneath = Beneath()
-  for group in groups { beneath.add_cause(group.cause, tables) }
+  for group in groups {
+    invariant knows_only(beneath, siblings, groups)
+
+    beneath.add_cause(group.cause, tables)
+  }
+
   for messages in siblings {
-    for message in causes.layers_above(messages) { beneath.add_layer(message, tables) }
+    invariant knows_only(beneath, siblings, groups)
+
+    for message in causes.layers_above(messages) {
+      invariant knows_only(beneath, siblings, groups)
+
+      beneath.add_layer(message, tables)
+    }
   }
 
   beneath.read_layers(context, tables)
 }
 
+spec fn knows_only(beneath: Beneath, siblings: [List<Text>], groups: [Group]) -> Bool {
+  every value: Text {
+    if beneath.knows(value) { layers_have(siblings, value) or causes_cover(groups, value) }
+  }
+}
+
 // Removes the steps that every route starts with, and returns them.
 fn take_common_start(edit routes: List<List<Step>>, tables: Tables) -> List<Step> {
+  claim routes.size == old routes.size
+  claim every value: Text {
+    if routes_have_detail(old routes, value) {
+      routes_have_detail(routes, value) or steps_have_detail(result, value)
+    }
+  }
+
   var common = List<Step>()
   for at, step in routes.first() else [] {
+    invariant common.size == at
+    invariant every route in routes {
+      at <= route.size and every value: Text {
+        if steps_have_detail(route[..at], value) { steps_have_detail(common, value) }
+      }
+    }
+
     key = step.key(tables)
     if not routes.all(route => route.get(at)?.key(tables) == key) { break }
     common.push(step)
@@ -93,7 +198,28 @@ fn take_common_start(edit routes: List<List<Step>>, tables: Tables) -> List<Step
   common
 }
 
+fn tidied_routes(
+  group: Group,
+  routes: [List<Step>],
+  before: mentions.Subjects,
+  tables: Tables,
+) -> List<List<Step>> {
+  proved require every member in group.members { member < routes.size }
+  claim result.size == group.members.size
+  claim every member in group.members {
+    every value: Text {
+      if steps_have_detail(routes[member], value) {
+        routes_have_value(result, value) or before.has(value) or group.cause.covers(value)
+      }
+    }
+  }
+
+  group.members.map(member => tidied(routes[member], before, group.cause.tokens, tables))
+}
+
 fn tidied(route: [Step], before: mentions.Subjects, cause: [Token], tables: Tables) -> List<Step> {
+  claim mentions.keeps_values(route, result, before, cause)
+
   steps.merge_neighbors(mentions.keep_best(route, before, cause, tables), tables)
 }
 
@@ -105,6 +231,9 @@ fn headline(trunk: [Step]) -> [Step] {
 
 fn branch_of(routes: [List<Step>], tables: Tables) -> Branch {
   require routes.size > 0
+  claim every value: Text {
+    if routes_have_value(routes, value) { result.has_value(value) }
+  }
 
   if routes is [route] { return Branch { shared: route } }
   var uses = Map<Key, Int>()
@@ -112,13 +241,28 @@ fn branch_of(routes: [List<Step>], tables: Tables) -> Branch {
     for key in Set.of(route.map(step => step.key(tables))) { uses.increment(key) }
   }
 
-  shared_keys = Set.of(uses.keys().filter(key => uses.get(key) == routes.size))
-  var branch = Branch {}, seen = Set<List<Key>>()
-  branch.shared = routes[0].filter(step => shared_keys.has(step.key(tables)))
-  for route in routes {
+  shared = routes[0].filter(step => uses.get(step.key(tables)) == routes.size)
+  shared_keys = Set.of(shared.map(step => step.key(tables)))
+  var branch = Branch { shared }, seen = Set<List<Key>>()
+  for at, route in routes {
+    invariant every value: Text {
+      if routes_have_value(routes[..at], value) { branch.has_value(value) }
+    }
+
+    invariant every key in shared_keys { branch.says(key) }
+    invariant every keys in seen {
+      every key in keys { branch.says(key) }
+    }
+
     own = route.filter(step => not shared_keys.has(step.key(tables)))
     if not own.is_empty() and seen.add(own.map(step => step.key(tables))) { branch.own.push(own) }
   }
 
   branch
+}
+
+spec fn Branch.says(self, key: Key) -> Bool {
+  every value: Text {
+    if key_has_value(key, value) { @has_value(value) }
+  }
 }

@@ -24,6 +24,14 @@ pub spec fn steps_have_value(steps: [Step], value: [u8]) -> Bool {
   any step in steps { has_value(step.body, value) }
 }
 
+pub spec fn routes_have_detail(routes: [List<Step>], value: [u8]) -> Bool {
+  any route in routes { steps_have_detail(route, value) }
+}
+
+pub spec fn routes_have_value(routes: [List<Step>], value: [u8]) -> Bool {
+  any route in routes { steps_have_value(route, value) }
+}
+
 // Leaves out the clauses that are nothing but filler, and a message that's only a prefix.
 pub fn steps_of(message: [Token], tables: Tables) -> List<Step> {
   claim every value: Text {
