@@ -2,7 +2,7 @@
 
 import ./keys { key_of }
 import ./phrases { Tables }
-import ./spacing { colon_after, spell }
+import ./spacing { spell, with_colons }
 import ./steps { Step }
 import ./tokens { Token }
 
@@ -12,17 +12,7 @@ pub fn write(routes: [List<Step>], tables: Tables) -> Text {
     if folded(routes.map(route => route[0].body), tables) is some(text) { return text }
   }
 
-  routes.map(route => spell_route(route)).join("; ")
-}
-
-fn spell_route(route: [Step]) -> Text {
-  var text = ""
-  for at, step in route {
-    if at > 0 { text.add(colon_after(text)) }
-    text.add(spell(step.body))
-  }
-
-  text
+  routes.map(route => with_colons(route.map(step => spell(step.body)))).join("; ")
 }
 
 // Writes clauses that differ in just one token as one, such as "upload a, b and c to the bucket".

@@ -3,10 +3,11 @@
 
 import ./groups { Group }
 import ./listing
-import ./outline { Outline }
+import ./outline { Branch, Outline }
 import ./phrases { Tables, capitalized }
-import ./spacing { colon_after, spell }
+import ./spacing { spell, with_colons }
 import ./steps { Step }
+import ./whole { stands_in }
 
 pub fn write(outline: Outline, groups: [Group], tables: Tables) -> Text {
   require outline.branches.size == groups.size
@@ -15,26 +16,37 @@ pub fn write(outline: Outline, groups: [Group], tables: Tables) -> Text {
   }
 
   var style = Style {}
-  var text = style.lead(outline.trunk)
+  var clauses = style.clauses(outline.trunk), parts = List<Text>()
   for at, group in groups {
-    invariant every done in groups[..at] {
-      tells(text, done.cause.text, done.members.size, tables.failures)
+    invariant parts.size == at
+    invariant every done in 0..at {
+      tells(parts[done], groups[done].cause.text, groups[done].members.size, tables.failures)
     }
 
-    branch = outline.branches[at]
-    if at > 0 { text.add("; ") }
-    text.add(style.lead(branch.shared))
-    text.add(group.cause.text)
-    if group.members.size > 1 {
-      members = if branch.own.is_empty() { "" } else { ": {listing.write(branch.own, tables)}" }
-      text.add(" ({group.members.size} {tables.failures}{members})")
-    }
-
-    style.is_at_start = false
+    parts.push(style.write_group(group, outline.branches[at], tables))
   }
 
+  spec ending = parts.join("; ")
+  clauses.push(parts.join("; "))
+  var text = with_colons(clauses)
+  spec unfinished = text
   if groups.last() is some(last) and (last.members.size > 1 or last.cause.takes_stop()) {
     text.add(".")
+  }
+
+  proof {
+    prove whole.marks_lead_to(text, unfinished.size, text.size)
+    whole.can_grow(unfinished, text)
+    whole.parts_stand_in_join(parts, "; ")
+    prove every part in parts { stands_in(text, part) } by {
+      whole.is_transitive(text, ending, part)
+    }
+
+    prove every at, group in groups {
+      tells(text, group.cause.text, group.members.size, tables.failures)
+    } by {
+      still_tells(text, parts[at], group.cause.text, group.members.size, tables.failures)
+    }
   }
 
   text
@@ -48,24 +60,54 @@ pub spec fn tells(wording: [u8], cause: [u8], count: Int, noun: [u8]) -> Bool {
 
 type Style { is_at_start: Bool = true, has_filler: Bool = false }
 
-// Returns the steps, each with a colon after it. One "failed to" is enough for a whole sentence.
-fn Style.lead(edit self, steps: [Step]) -> Text {
-  var text = ""
-  for step in steps {
-    var words = copy step.body
-    if edit words.first() is some(first) { first.gap = " " }
-    if not @has_filler { words = step.filler + words }
-    if not step.filler.is_empty() { @has_filler = true }
+fn Style.write_group(edit self, group: Group, branch: Branch, tables: Tables) -> Text {
+  claim tells(result, group.cause.text, group.members.size, tables.failures)
 
-    // A word that stands alone is likely a program's name, so it keeps its case.
-    if @is_at_start and words.size > 1 and words[0].kind == :word {
-      words[0].text = capitalized(words[0].text)
-    }
+  var clauses = @clauses(branch.shared)
+  @is_at_start = false
+  clauses.push(counted_cause(group, branch.own, tables))
+  text = with_colons(clauses)
+  proof still_tells(
+    text,
+    clauses[clauses.size - 1],
+    group.cause.text,
+    group.members.size,
+    tables.failures,
+  )
+  text
+}
 
-    @is_at_start = false
-    clause = spell(words)
-    text.add(clause + colon_after(clause))
+fn counted_cause(group: Group, routes: [List<Step>], tables: Tables) -> Text {
+  claim tells(result, group.cause.text, group.members.size, tables.failures)
+
+  if group.members.size <= 1 { return group.cause.text }
+  members = if routes.is_empty() { "" } else { ": {listing.write(routes, tables)}" }
+  "{group.cause.text} ({group.members.size} {tables.failures}{members})"
+}
+
+fn Style.clauses(edit self, steps: [Step]) -> List<Text> {
+  var clauses = List<Text>()
+  for step in steps { clauses.push(@clause(step)) }
+  clauses
+}
+
+// One "failed to" is enough for a whole sentence.
+fn Style.clause(edit self, step: Step) -> Text {
+  var words = copy step.body
+  if edit words.first() is some(first) { first.gap = " " }
+  if not @has_filler { words = step.filler + words }
+  if not step.filler.is_empty() { @has_filler = true }
+
+  // A word that stands alone is likely a program's name, so it keeps its case.
+  if @is_at_start and words.size > 1 and words[0].kind == :word {
+    words[0].text = capitalized(words[0].text)
   }
 
-  text
+  @is_at_start = false
+  spell(words)
+}
+
+proof fn still_tells(text: [u8], part: [u8], cause: [u8], count: Int, noun: [u8]) {
+  require stands_in(text, part), tells(part, cause, count, noun)
+  claim tells(text, cause, count, noun)
 }

@@ -1,33 +1,80 @@
 // Writes tokens out, so that nothing sticks to a value once the text beside it has been cut.
 
-import ./tokens { Token }
+import ./tokens { Token, trailing_marks }
+import ./whole { ends_word, stands_in, starts_word, stays_in }
 
 // Returns the tokens as they were written, but on one line.
 pub fn spell(tokens: [Token]) -> Text {
+  claim is_spelled(tokens, result)
+
   var text = ""
   for at, token in tokens {
-    if at == 0 or text.is_empty() {
+    invariant is_spelled(tokens[..at], text)
+    invariant if at > 0 and tokens[at - 1].kind == :open {
+      starts_word(text, text.size)
+        and every done in tokens[..at] { done.kind.is_punctuation or stays_in(text, done.text) }
+    }
+
+    invariant at > 0 or text.size == 0
+
+    spec before = text
+    if at == 0 {
       text.add(token.text)
-    } else if token.gap.is_empty() {
-      text.add(mark_after(tokens[at - 1], token.text))
+    } else if token.gap.is_empty() and tokens[at - 1].kind != :open {
+      if is_mark(token) {
+        text.add(mark_after(tokens[at - 1], token.text))
+      } else {
+        text.add(" {token.text}")
+      }
     } else {
       text.add(token.gap)
       text.add(token.text)
     }
+
+    proof whole.can_grow(before, text)
+    prove token.kind.is_punctuation
+      or whole.stands_at(text, token.text, text.size - token.text.size)
   }
 
   text
 }
 
-// Returns what goes between this clause and the next.
-pub fn colon_after(clause: Str) -> Str {
-  from constants
+pub spec fn is_spelled(tokens: [Token], text: [u8]) -> Bool {
+  every token in tokens { token.kind.is_punctuation or stands_in(text, token.text) }
+}
 
-  if clause.ends_with(":") { " : " } else { ": " }
+pub fn with_colons(clauses: [Text]) -> Text {
+  claim every clause in clauses { stands_in(result, clause) }
+
+  var text = ""
+  for at, clause in clauses {
+    invariant every done in clauses[..at] { stands_in(text, done) }
+    invariant at > 0 or text.size == 0
+
+    spec before = text
+    if at > 0 {
+      text.add(if text.ends_with(":") { " : " } else { ": " })
+    }
+
+    text.add(clause)
+    proof whole.can_grow(before, text)
+    prove at == 0
+      or whole.marks_lead_to(text, before.size, before.size)
+      or whole.marks_lead_to(text, before.size, before.size + 1)
+    prove whole.stands_at(text, clause, text.size - clause.size)
+  }
+
+  text
+}
+
+fn is_mark(token: Token) -> Bool {
+  token.kind.is_punctuation and token.text.bytes.all(byte => trailing_marks.has(byte))
 }
 
 // A mark mustn't read as more of the value before it, as it would in fe80::: or /etc/.
 fn mark_after(previous: Token, mark: Str) -> Str {
+  claim result == mark or result == ";" or result == " :"
+
   last = previous.text.bytes.last()
   match mark {
     ":" if last == ':' => " :"

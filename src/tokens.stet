@@ -21,12 +21,16 @@ pub table Kind | is_detail: Bool | is_punctuation: Bool {
 }
 
 // `gap` is the space before the token, and `start` is the token's position in its message.
-pub data Token { text: Text, kind: Kind, gap: Text, start: Size }
+pub data Token { text: Text, kind: Kind, gap: Gap, start: Size }
+  where kind != :open or text.size == 1 and openers.has(text[0])
 
-const whitespace = ascii_set(" \t\r\n")
-const openers = ascii_set("([\{")
+// Only its ends are stated, since they're all that touches a token.
+pub type Gap = Text where it.is_empty() or whitespace.has(it[0]) and whitespace.has(it[it.size - 1])
+
+pub const whitespace = ascii_set(" \t\r\n")
+pub const openers = ascii_set("([\{")
 const closers = ascii_set(")]}")
-const trailing_marks = ascii_set(")]}.,;:!")
+pub const trailing_marks = ascii_set(")]}.,;:!")
 const slashes = ascii_set("/\\")
 const name_marks = ascii_set("_.:@=")
 const numeral_marks = ascii_set("0123456789+-#$.,")
@@ -60,7 +64,7 @@ pub fn tokenize(message: Str) -> List<Token> {
     invariant every token in tokens { token.is_sound() }
 
     start = text.bytes.skip(at, whitespace)
-    var gap: Text = text[at..start]
+    var gap: Gap = text[at..start]
     if gap.has('\n') or gap.has('\r') {
       if tokens.last() is some(last) and last.kind != :separator {
         tokens.push(Token { text: "", kind: :separator, gap: "", start: at })
