@@ -2,18 +2,26 @@
 //
 // Nothing inside a cause is ever reworded. Only the prefixes before it and its final stop go.
 
-import ./keys { Key, is_key_of, key_of, say_the_same }
+import ./keys { Key, is_key_of, key_has_value, key_of, say_the_same }
 import ./phrases { Tables }
-import ./tokens { Token, are_in_order, end_before, space_is_blank, tokenize }
-import ./values { has_value }
+import ./spacing { is_spelled }
+import ./tokens { Token, are_in_order, end_before, space_is_blank, tiles, tokenize }
+import ./values { has_detail, has_value, messages_have, shows }
+import ./whole { stands_in }
 
 // `text` is a stretch of the message, exactly as it was written. Two causes match if they have the
 // same `key`.
 pub data Cause { text: Text, tokens: List<Token>, key: Key }
 
+// The text has each token whole, and the key has each value.
+pub spec fn Cause.is_consistent(self) -> Bool {
+  is_spelled(@tokens, @text)
+    and every value: Text { key_has_value(@key, value) == has_value(@tokens, value) }
+}
+
 // The messages go from the outermost to the innermost, and blank ones don't count.
 pub fn cause_of(messages: [Text], tables: Tables) -> Cause {
-  claim is_key_of(result.key, compared(result.tokens), tables)
+  claim result.is_consistent() and is_key_of(result.key, compared(result.tokens), tables)
   claim every at, message in messages {
     if not message.is_blank() and messages[at + 1..].all(later => later.is_blank()) {
       result.is_read_from(message, tables) and not result.text.is_empty()
@@ -22,6 +30,13 @@ pub fn cause_of(messages: [Text], tables: Tables) -> Cause {
 
   claim if messages.all(message => message.is_blank()) {
     result.is_read_from(tables.no_message, tables)
+  }
+
+  // A value in the innermost message is never taken for a prefix.
+  claim every value: Text {
+    if messages_have(messages, value) {
+      messages_have(layers_above(messages), value) or has_value(result.tokens, value)
+    }
   }
 
   Cause(if innermost(messages) is some(at) { messages[at] } else { tables.no_message }, tables)
@@ -35,8 +50,11 @@ fn innermost(messages: [Text]) -> Size? {
 
 pub fn Cause.new(message: Str, tables: Tables) -> Cause {
   claim result.is_read_from(message, tables)
-  claim is_key_of(result.key, compared(result.tokens), tables)
+  claim result.is_consistent() and is_key_of(result.key, compared(result.tokens), tables)
   claim message.is_blank() or not result.text.is_empty()
+  claim every value: Text {
+    if has_detail(tokenize(message), value) { has_value(result.tokens, value) }
+  }
 
   all = tokenize(message)
   if all.is_empty() {
@@ -47,17 +65,39 @@ pub fn Cause.new(message: Str, tables: Tables) -> Cause {
   start = cause_start(all, tables)
   has_stop = all[start..] is [.., before, last] and last.is_stop() and takes_stop(before)
   end = if has_stop { all.size - 1 } else { all.size }
+  prove every at, token in all { start <= at < end or not token.kind.is_detail }
+  stretch(message, all, start, end, tables)
+}
+
+// Returns the part of the message that `all[start..end]` were read from.
+fn stretch(message: Str, all: [Token], start: Size, end: Size, tables: Tables) -> Cause {
+  require start < end <= all.size
+  proved require tiles(all, message, message.size), every token in all { token.is_sound() }
+  claim result.spans(message, all, start, end)
+  claim every at in start..end { all[at].text.size <= result.text.size } by {
+    are_in_order(all, message, start, at)
+    are_in_order(all, message, at, end - 1)
+  }
+
+  claim result.is_consistent() and is_key_of(result.key, compared(result.tokens), tables)
+
   proof are_in_order(all, message, start, end - 1)
-  text = message[all[start].start..all[end - 1].start + all[end - 1].text.size]
-  cause = Cause { text, tokens: all[start..end], key: match_key(all[start..end], tables) }
-  prove cause.spans(message, all, start, end)
-  cause
+  tokens = copy all[start..end]
+  text = copy message[all[start].start..all[end - 1].start + all[end - 1].text.size]
+  prove every at, token in tokens { token.kind.is_punctuation or stands_in(text, token.text) } by {
+    are_in_order(all, message, start, start + at)
+    are_in_order(all, message, start + at, end - 1)
+    whole.stands_in_stretch(message, text, all[start].start, token.text, token.start)
+  }
+
+  Cause { text, tokens, key: match_key(tokens, tables) }
 }
 
 // A message that's nothing but prefixes keeps its last.
 fn cause_start(tokens: [Token], tables: Tables) -> Size {
   require tokens.size > 0
   claim result < tokens.size and are_prefixes(tokens[..result], tables)
+  claim result == 0 or not tokens[result].is_line_break()
 
   last_visible = tokens.find_last_where(token => not token.text.is_blank()) else return 0
   var start = 0
@@ -78,7 +118,7 @@ pub spec fn Cause.is_read_from(self, message: Str, tables: Tables) -> Bool {
   any start in 0..all.size {
     are_prefixes(all[..start], tables)
       and (@spans(message, all, start, all.size)
-        or all[all.size - 1].is_stop() and @spans(message, all, start, all.size - 1))
+        or all[all.size - 1].text == "." and @spans(message, all, start, all.size - 1))
   }
 }
 
@@ -120,7 +160,9 @@ pub proof fn keys_decide_matches(a: Cause, b: Cause, tables: Tables) {
 }
 
 fn match_key(tokens: [Token], tables: Tables) -> Key {
+  proved require every token in tokens { token.is_sound() }
   claim is_key_of(result, compared(tokens), tables)
+  claim every value: Text { key_has_value(result, value) == has_value(tokens, value) }
 
   var words = tokens.filter(token => not token.text.is_empty())
   if words is [.., last] and last.kind == :pause and last.text is "." | "!" { _ = words.pop() }
@@ -129,6 +171,15 @@ fn match_key(tokens: [Token], tables: Tables) -> Key {
 
 // A wording that shows this cause shows this value too.
 pub spec fn Cause.covers(self, value: [u8]) -> Bool { @text == value or has_value(@tokens, value) }
+
+pub proof fn shows_its_values(cause: Cause) {
+  require cause.is_consistent()
+  claim every value: Text {
+    if cause.covers(value) { shows(cause.text, value) }
+  }
+
+  prove whole.stands_at(cause.text, cause.text, 0)
+}
 
 pub fn Cause.takes_stop(self) -> Bool { @tokens.last() is some(last) and takes_stop(last) }
 

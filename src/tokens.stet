@@ -5,6 +5,7 @@
 
 import unicode
 import ./quotes
+import ./whole { marks_lead_to, stands_at }
 
 // A detail has to reach the full wording.
 pub table Kind | is_detail: Bool | is_punctuation: Bool {
@@ -54,12 +55,14 @@ pub fn tokenize(message: Str) -> List<Token> {
   // Nothing but space is left out.
   claim tiles(result, message, message.size)
   claim every token in result { token.is_sound() }
+  claim result.is_empty() or not result[0].text.is_empty()
 
   var tokens = List<Token>(), at = 0
   text = message.trim_end_chars(whitespace)
   while at < text.size {
     decreases text.size - at
     invariant at <= text.size and text.is_boundary(at)
+    invariant at == 0 or at == text.size or whitespace.has(text[at])
     invariant tiles(tokens, message, at)
     invariant every token in tokens { token.is_sound() }
 
@@ -99,6 +102,7 @@ pub spec fn is_space(message: [u8], start: Int, end: Int) -> Bool {
 
 pub spec fn Token.is_in(self, message: [u8]) -> Bool {
   appears_at(message, @text, @start)
+    and (@kind.is_punctuation or stands_at(message, @text, @start))
     and message.is_boundary(@start)
     and message.is_boundary(@start + @text.size)
 }
@@ -130,6 +134,8 @@ fn chunk_end(text: Str, start: Size) -> Size {
 // Adds the chunk's opening brackets, its core and the punctuation after that.
 fn push_chunk(edit tokens: List<Token>, message: Str, start: Size, end: Size) {
   require start < end <= message.size, message.is_boundary(start), message.is_boundary(end)
+  proved require start == 0 or whitespace.has(message[start - 1])
+  proved require end == message.size or whitespace.has(message[end])
   proved require tiles(tokens, message, start)
   proved require every token in tokens { token.is_sound() }
   claim tokens.size > old tokens.size
@@ -155,6 +161,8 @@ fn push_chunk(edit tokens: List<Token>, message: Str, start: Size, end: Size) {
 
   core = without_trailing_marks(chunk[core_start..])
   if not core.is_empty() {
+    prove marks_lead_to(message, start + core_start + core.size, end)
+    prove stands_at(message, core, start + core_start)
     tokens.push(Token { text: core, kind: kind_of(core), gap: "", start: start + core_start })
   }
 

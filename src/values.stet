@@ -2,6 +2,14 @@
 
 import ./quotes
 import ./tokens { Kind, Token, tokenize }
+import ./whole { stands_in }
+
+// The value stands whole in the wording, either bare or as all that's between some quotes.
+pub spec fn shows(wording: [u8], value: [u8]) -> Bool {
+  any written: Text {
+    stands_in(wording, written) and (written == value or value_of(written) == value)
+  }
+}
 
 // A quoted value is what's between the marks.
 pub spec fn value_of(written: Str) -> [u8] {
@@ -33,4 +41,17 @@ pub spec fn message_has(message: Str, value: [u8]) -> Bool {
 
 pub spec fn messages_have(messages: [Text], value: [u8]) -> Bool {
   any message in messages { message_has(message, value) }
+}
+
+pub proof fn shows_its_part(wording: [u8], part: [u8]) {
+  require stands_in(wording, part)
+  claim every value: Text {
+    if shows(part, value) { shows(wording, value) }
+  }
+
+  prove every written: Text {
+    if stands_in(part, written) { stands_in(wording, written) }
+  } by {
+    whole.is_transitive(wording, part, written)
+  }
 }

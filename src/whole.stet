@@ -3,6 +3,8 @@
 import ./tokens { openers, trailing_marks, whitespace }
 
 pub spec fn stands_in(text: [u8], part: [u8]) -> Bool {
+  opaque
+
   any at in 0..=text.size { stands_at(text, part, at) }
 }
 
@@ -115,4 +117,15 @@ pub proof fn both_sides_stand(left: [u8], joint: [u8], right: [u8]) {
     left.size,
     left.size + if joint[0] == ' ' { 0 } else { 1 },
   )
+}
+
+pub proof fn stands_in_stretch(text: [u8], stretch: [u8], start: Int, part: [u8], at: Int) {
+  require appears_at(text, stretch, start), start <= at, at + part.size <= start + stretch.size
+  claim if stands_at(text, part, at) { stands_at(stretch, part, at - start) }
+
+  if stands_at(text, part, at) {
+    end = text.skip(at + part.size, trailing_marks)
+    prove marks_lead_to(text, at + part.size, end)
+    prove marks_lead_to(stretch, at - start + part.size, min(end - start, stretch.size))
+  }
 }
