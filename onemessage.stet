@@ -10,6 +10,7 @@ import ./src/groups
 import ./src/outline
 import ./src/phrases { Tables }
 import ./src/sentence
+import ./src/values
 
 pub type Phrases = phrases.Phrases
 
@@ -34,6 +35,7 @@ pub fn condense(messages: [Text], phrases: Phrases = Phrases {}) -> Wording {
   claim terminates
   claim result.cause == causes.cause_of(messages, Tables(phrases)).text
   claim result.short.contains(result.cause) and result.full.contains(result.cause)
+  claim shows_every_value(result.full, messages)
 
   report = report_on([], [copy messages], Tables(phrases))
   Wording { short: report.short, full: report.full, cause: report.groups[0].cause }
@@ -48,6 +50,8 @@ pub fn condense_siblings(
 ) -> Report {
   claim terminates
   claim result.tells_every_group(phrases.failures)
+  claim shows_every_value(result.full, context)
+  claim every messages in siblings { shows_every_value(result.full, messages) }
   claim result.counts_each_once(siblings.size)
   claim every group in result.groups { group.has_one_cause(siblings, Tables(phrases)) }
   claim result.merges_every_match(siblings, Tables(phrases))
@@ -67,16 +71,32 @@ pub fn condense_siblings(
 
 fn report_on(context: [Text], siblings: [List<Text>], tables: Tables) -> Report {
   claim result.tells_every_group(tables.failures)
+  claim shows_every_value(result.full, context)
+  claim every messages in siblings { shows_every_value(result.full, messages) }
   claim result.counts_each_once(siblings.size)
   claim every group in result.groups { group.has_one_cause(siblings, tables) }
   claim result.merges_every_match(siblings, tables)
 
-  merged = groups.by_cause(siblings.map(messages => causes.cause_of(messages, tables)))
+  found = siblings.map(messages => causes.cause_of(messages, tables))
+  merged = groups.by_cause(found)
+  prove every cause in found {
+    every value: Text {
+      if values.has_value(cause.tokens, value) { groups.causes_cover(merged, value) }
+    }
+  }
+
   outlines = outline.plan(context, siblings, merged, tables)
   Report {
     short: sentence.write(outlines.short, merged, tables),
     full: sentence.write(outlines.full, merged, tables),
     groups: merged.map(group => Group { cause: group.cause.text, siblings: group.members }),
+  }
+}
+
+// Every path, number and quoted value in the messages stands whole in the wording.
+spec fn shows_every_value(wording: Str, messages: [Text]) -> Bool {
+  every value: Text {
+    if values.messages_have(messages, value) { values.shows(wording, value) }
   }
 }
 

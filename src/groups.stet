@@ -50,7 +50,7 @@ pub spec fn is_sound(group: Group, causes: [Cause]) -> Bool {
     and (every member in members {
       member < causes.size and causes[member].key == group.cause.key
     })
-    and causes[members[0]].text == group.cause.text
+    and causes[members[0]] == group.cause
     and every at in 1..members.size { members[at - 1] < members[at] }
 }
 

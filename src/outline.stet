@@ -26,6 +26,9 @@ pub spec fn Branch.has_value(self, value: [u8]) -> Bool {
   steps_have_value(@shared, value) or routes_have_value(@own, value)
 }
 
+// Only merged failures get a list of what each was doing.
+pub spec fn Branch.suits(self, group: Group) -> Bool { group.members.size > 1 or @own.is_empty() }
+
 pub spec fn layers_have(siblings: [List<Text>], value: [u8]) -> Bool {
   any messages in siblings { messages_have(causes.layers_above(messages), value) }
 }
@@ -33,6 +36,10 @@ pub spec fn layers_have(siblings: [List<Text>], value: [u8]) -> Bool {
 pub fn plan(context: [Text], siblings: [List<Text>], groups: [Group], tables: Tables) -> Outlines {
   proved require are_groups_of(groups, siblings.size)
   claim result.short.branches.size == groups.size and result.full.branches.size == groups.size
+  claim every at, group in groups {
+    result.short.branches[at].suits(group) and result.full.branches[at].suits(group)
+  }
+
   claim every value: Text {
     if messages_have(context, value) or layers_have(siblings, value) {
       result.full.has_value(value) or causes_cover(groups, value)
@@ -231,6 +238,7 @@ fn headline(trunk: [Step]) -> [Step] {
 
 fn branch_of(routes: [List<Step>], tables: Tables) -> Branch {
   require routes.size > 0
+  claim routes.size > 1 or result.own.is_empty()
   claim every value: Text {
     if routes_have_value(routes, value) { result.has_value(value) }
   }

@@ -1,16 +1,26 @@
 // Writes an outline as one sentence, such as
 // "Failed to sync: connect: timeout (2 failures: upload a; delete b); upload c: disk full."
 
-import ./groups { Group }
+import ./causes
+import ./groups { Group, causes_cover }
 import ./listing
 import ./outline { Branch, Outline }
 import ./phrases { Tables, capitalized }
-import ./spacing { spell, with_colons }
-import ./steps { Step }
+import ./spacing { spell, with_colons, with_semicolons }
+import ./steps { Step, routes_have_value, steps_have_value }
+import ./values { has_value, one_shows, shows }
 import ./whole { stands_in }
 
 pub fn write(outline: Outline, groups: [Group], tables: Tables) -> Text {
   require outline.branches.size == groups.size
+  proved require every at, group in groups {
+    group.cause.is_consistent() and outline.branches[at].suits(group)
+  }
+
+  claim every value: Text {
+    if outline.has_value(value) or causes_cover(groups, value) { shows(result, value) }
+  }
+
   claim every group in groups {
     tells(result, group.cause.text, group.members.size, tables.failures)
   }
@@ -20,14 +30,18 @@ pub fn write(outline: Outline, groups: [Group], tables: Tables) -> Text {
   for at, group in groups {
     invariant parts.size == at
     invariant every done in 0..at {
+      shows_group(parts[done], groups[done], outline.branches[done])
+    }
+
+    invariant every done in 0..at {
       tells(parts[done], groups[done].cause.text, groups[done].members.size, tables.failures)
     }
 
     parts.push(style.write_group(group, outline.branches[at], tables))
   }
 
-  spec ending = parts.join("; ")
-  clauses.push(parts.join("; "))
+  clauses.push(with_semicolons(parts))
+  spec ending = clauses[clauses.size - 1]
   var text = with_colons(clauses)
   spec unfinished = text
   if groups.last() is some(last) and (last.members.size > 1 or last.cause.takes_stop()) {
@@ -37,7 +51,7 @@ pub fn write(outline: Outline, groups: [Group], tables: Tables) -> Text {
   proof {
     prove whole.marks_lead_to(text, unfinished.size, text.size)
     whole.can_grow(unfinished, text)
-    whole.parts_stand_in_join(parts, "; ")
+    values.shows_its_parts(text, clauses)
     prove every part in parts { stands_in(text, part) } by {
       whole.is_transitive(text, ending, part)
     }
@@ -60,7 +74,15 @@ pub spec fn tells(wording: [u8], cause: [u8], count: Int, noun: [u8]) -> Bool {
 
 type Style { is_at_start: Bool = true, has_filler: Bool = false }
 
+spec fn shows_group(text: [u8], group: Group, branch: Branch) -> Bool {
+  every value: Text {
+    if branch.has_value(value) or group.cause.covers(value) { shows(text, value) }
+  }
+}
+
 fn Style.write_group(edit self, group: Group, branch: Branch, tables: Tables) -> Text {
+  proved require group.cause.is_consistent(), branch.suits(group)
+  claim shows_group(result, group, branch)
   claim tells(result, group.cause.text, group.members.size, tables.failures)
 
   var clauses = @clauses(branch.shared)
@@ -78,21 +100,56 @@ fn Style.write_group(edit self, group: Group, branch: Branch, tables: Tables) ->
 }
 
 fn counted_cause(group: Group, routes: [List<Step>], tables: Tables) -> Text {
+  proved require group.cause.is_consistent()
+  proved require group.members.size > 1 or routes.is_empty()
+  claim every value: Text {
+    if group.cause.covers(value) or routes_have_value(routes, value) { shows(result, value) }
+  }
+
   claim tells(result, group.cause.text, group.members.size, tables.failures)
 
+  proof causes.shows_its_values(group.cause)
   if group.members.size <= 1 { return group.cause.text }
-  members = if routes.is_empty() { "" } else { ": {listing.write(routes, tables)}" }
-  "{group.cause.text} ({group.members.size} {tables.failures}{members})"
+  members = listing.write(routes, tables)
+  colon = if routes.is_empty() { "" } else { ": " }
+  text = "{group.cause.text} ({group.members.size} {tables.failures}{colon}{members})"
+  proof {
+    prove whole.marks_lead_to(text, group.cause.text.size, group.cause.text.size)
+    prove whole.stands_at(text, group.cause.text, 0)
+    values.shows_its_part(text, group.cause.text)
+    if not routes.is_empty() {
+      prove whole.marks_lead_to(text, text.size - 1, text.size)
+      prove whole.stands_at(text, members, text.size - 1 - members.size)
+      values.shows_its_part(text, members)
+    }
+  }
+
+  text
 }
 
 fn Style.clauses(edit self, steps: [Step]) -> List<Text> {
+  claim every value: Text {
+    if steps_have_value(steps, value) { one_shows(result, value) }
+  }
+
   var clauses = List<Text>()
-  for step in steps { clauses.push(@clause(step)) }
+  for at, step in steps {
+    invariant every value: Text {
+      if steps_have_value(steps[..at], value) { one_shows(clauses, value) }
+    }
+
+    clauses.push(@clause(step))
+  }
+
   clauses
 }
 
 // One "failed to" is enough for a whole sentence.
 fn Style.clause(edit self, step: Step) -> Text {
+  claim every value: Text {
+    if has_value(step.body, value) { shows(result, value) }
+  }
+
   var words = copy step.body
   if edit words.first() is some(first) { first.gap = " " }
   if not @has_filler { words = step.filler + words }

@@ -1,11 +1,15 @@
 // Writes tokens out, so that nothing sticks to a value once the text beside it has been cut.
 
 import ./tokens { Token, trailing_marks }
+import ./values { has_value, shows }
 import ./whole { ends_word, stands_in, starts_word, stays_in }
 
 // Returns the tokens as they were written, but on one line.
 pub fn spell(tokens: [Token]) -> Text {
   claim is_spelled(tokens, result)
+  claim every value: Text {
+    if has_value(tokens, value) { shows(result, value) }
+  }
 
   var text = ""
   for at, token in tokens {
@@ -45,6 +49,7 @@ pub spec fn is_spelled(tokens: [Token], text: [u8]) -> Bool {
 
 pub fn with_colons(clauses: [Text]) -> Text {
   claim every clause in clauses { stands_in(result, clause) }
+  claim values.shows_all(result, clauses) by { values.shows_its_parts(result, clauses) }
 
   var text = ""
   for at, clause in clauses {
@@ -65,6 +70,16 @@ pub fn with_colons(clauses: [Text]) -> Text {
   }
 
   text
+}
+
+pub fn with_semicolons(parts: [Text]) -> Text {
+  claim every part in parts { stands_in(result, part) } by {
+    whole.parts_stand_in_join(parts, "; ")
+  }
+
+  claim values.shows_all(result, parts) by { values.shows_its_parts(result, parts) }
+
+  parts.join("; ")
 }
 
 fn is_mark(token: Token) -> Bool {

@@ -6,6 +6,8 @@ import ./whole { stands_in }
 
 // The value stands whole in the wording, either bare or as all that's between some quotes.
 pub spec fn shows(wording: [u8], value: [u8]) -> Bool {
+  opaque
+
   any written: Text {
     stands_in(wording, written) and (written == value or value_of(written) == value)
   }
@@ -53,5 +55,28 @@ pub proof fn shows_its_part(wording: [u8], part: [u8]) {
     if stands_in(part, written) { stands_in(wording, written) }
   } by {
     whole.is_transitive(wording, part, written)
+  }
+}
+
+pub spec fn one_shows(parts: [Text], value: [u8]) -> Bool {
+  any part in parts { shows(part, value) }
+}
+
+pub spec fn shows_all(wording: [u8], parts: [Text]) -> Bool {
+  every value: Text {
+    if one_shows(parts, value) { shows(wording, value) }
+  }
+}
+
+pub proof fn shows_its_parts(wording: [u8], parts: [Text]) {
+  require every part in parts { stands_in(wording, part) }
+  claim shows_all(wording, parts)
+
+  prove every part in parts {
+    every value: Text {
+      if shows(part, value) { shows(wording, value) }
+    }
+  } by {
+    shows_its_part(wording, part)
   }
 }
