@@ -21,6 +21,9 @@ const quote_marks: List<Marks> = [
 pub fn quote_at(text: Str, at: Size) -> Quote? {
   require at < text.size
   claim if result is some(quote) { at < quote.end <= text.size }
+  claim if result is some(quote) and quote.value is some(value) {
+    is_in_quotes(text.bytes[at..quote.end], value)
+  }
 
   if text[at] is not ('"' | '\'' | '`' | 0xc2..=0xe3) or is_apostrophe(text, at) { return none }
   marks = try quote_marks.first_where(marks => text.bytes[at..].starts_with(marks.open))
@@ -29,6 +32,9 @@ pub fn quote_at(text: Str, at: Size) -> Quote? {
   // An escaped mark closes the quote if no other does, as in "C:\temp\".
   var quote = Quote { end: text.size, value: none }, is_escaped = false
   for position in value_start..text.size {
+    invariant at < quote.end <= text.size
+    invariant if quote.value is some(value) { is_in_quotes(text.bytes[at..quote.end], value) }
+
     if closing_size(text, position, marks) is some(size) {
       quote = Quote { end: position + size, value: text[value_start..position] }
       if not is_escaped { break }
@@ -42,9 +48,17 @@ pub fn quote_at(text: Str, at: Size) -> Quote? {
 
 // Returns what's between the marks, if the text is one quote and nothing else.
 pub fn unquoted(text: Str) -> Str? {
+  claim if result is some(value) { is_in_quotes(text, value) }
+
   if text.is_empty() { return none }
   quote = try quote_at(text, 0)
   if quote.end == text.size { quote.value } else { none }
+}
+
+spec fn is_in_quotes(text: [u8], value: [u8]) -> Bool {
+  any marks in quote_marks {
+    any close in marks.close { text == marks.open + value + close }
+  }
 }
 
 pub fn has_quote(text: Str) -> Bool {

@@ -157,10 +157,14 @@ test "a chain keeps its cause and every value" (seed: u32) {
   for _ in 0..10 {
     cause = "got {clause(edit rng)}"
     messages = chain(edit rng, cause)
-    wording = condense(messages, tables(edit rng))
+    phrases = tables(edit rng)
+    wording = condense(messages, phrases)
     expect wording.cause == cause
     expect wording.short.contains(cause) and wording.full.contains(cause)
     expect_every_value(messages, wording.full)
+
+    alone = condense_siblings(messages, [], phrases)
+    expect (alone.short, alone.full, alone.groups) == (wording.short, wording.full, [])
   }
 }
 
@@ -193,6 +197,36 @@ test "siblings are merged by their causes, counted, and keep every value" (seed:
     all = context + siblings.flat_map(messages => copy messages)
     expect_every_value(all, report.full)
   }
+}
+
+test "no value passes for another, in a cause, a copy or a step" {
+  for a in values {
+    for b in values {
+      siblings: List<List<Text>> = [["got {a} here"], ["got {b} here"]]
+      expect condense_siblings([], siblings).groups.size == if a == b { 1 } else { 2 }
+
+      messages: List<Text> = ["read {a}", "read {b}"]
+      expect_every_value(messages, condense(messages).full)
+      expect_every_value(messages, condense_siblings([], messages.map(step => [step, "busy"])).full)
+    }
+  }
+}
+
+test "every kind of quote protects what's in it" {
+  (open, close) = each(
+    ("\"", "\""),
+    ("'", "'"),
+    ("`", "`"),
+    ("`", "'"),
+    ("“", "”"),
+    ("‘", "’"),
+    ("„", "“"),
+    ("«", "»"),
+    ("「", "」"),
+  )
+  value = "{open}x: Error: failed to  fly: busy: y{close}"
+  written = each(value, "key={value}", "({value})")
+  expect condense(["got {written}: busy", "busy"]).full == "Got {written}: busy."
 }
 
 test "layers that each wrap the last come out as their own words" (depth: u8) {
