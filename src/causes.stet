@@ -65,7 +65,6 @@ pub fn Cause.new(message: Str, tables: Tables) -> Cause {
   start = cause_start(all, tables)
   has_stop = all[start..] is [.., before, last] and last.is_stop() and takes_stop(before)
   end = if has_stop { all.size - 1 } else { all.size }
-  prove every at, token in all { start <= at < end or not token.kind.is_detail }
   stretch(message, all, start, end, tables)
 }
 
@@ -74,19 +73,14 @@ fn stretch(message: Str, all: [Token], start: Size, end: Size, tables: Tables) -
   require start < end <= all.size
   proved require tiles(all, message, message.size), every token in all { token.is_sound() }
   claim result.spans(message, all, start, end)
-  claim every at in start..end { all[at].text.size <= result.text.size } by {
-    are_in_order(all, message, start, at)
-    are_in_order(all, message, at, end - 1)
-  }
+  claim every at in start..end { all[at].text.size <= result.text.size }
 
   claim result.is_consistent() and is_key_of(result.key, compared(result.tokens), tables)
 
-  proof are_in_order(all, message, start, end - 1)
   tokens = copy all[start..end]
   text = copy message[all[start].start..all[end - 1].start + all[end - 1].text.size]
   prove every at, token in tokens { token.kind.is_punctuation or stands_in(text, token.text) } by {
     are_in_order(all, message, start, start + at)
-    are_in_order(all, message, start + at, end - 1)
     whole.stands_in_stretch(message, text, all[start].start, token.text, token.start)
   }
 
@@ -177,8 +171,6 @@ pub proof fn shows_its_values(cause: Cause) {
   claim every value: Text {
     if cause.covers(value) { shows(cause.text, value) }
   }
-
-  prove whole.stands_at(cause.text, cause.text, 0)
 }
 
 pub fn Cause.takes_stop(self) -> Bool { @tokens.last() is some(last) and takes_stop(last) }

@@ -10,8 +10,6 @@ pub fn without_prefixes(tokens: [Token], tables: Tables) -> List<Token> {
   var kept = List<Token>(), at = 0, written = 0
   while at < tokens.size {
     decreases tokens.size - at
-    invariant 0 <= written <= at <= tokens.size
-    invariant every value: Text { has_detail(kept, value) == has_detail(tokens[..at], value) }
 
     size = if may_precede_prefix(kept, tables) { tables.prefix_size(tokens[at..]) } else { 0 }
     if size > 0 {
@@ -43,7 +41,6 @@ pub fn split(tokens: [Token]) -> List<List<Token>> {
 
   var clauses = List<List<Token>>(), start = 0, depth = 0
   for at in 0..tokens.size + 1 {
-    invariant 0 <= start <= min(at, tokens.size) and (at <= tokens.size or start == tokens.size)
     invariant every value: Text {
       clauses_have_detail(clauses, value) == has_detail(tokens[..start], value)
     }

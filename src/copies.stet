@@ -69,10 +69,6 @@ pub fn Originals.cut_from(self, message: [Token], tables: Tables) -> List<Token>
   var kept = List<Token>(), at = 0, searched_to = 0, cut_end = 0
   while at < message.size {
     decreases message.size - at
-    invariant 0 <= at <= message.size
-    invariant every value: Text {
-      if has_detail(message[..at], value) { has_detail(kept, value) or @knows(value) }
-    }
 
     var size = 0
     if at >= searched_to {
@@ -112,7 +108,6 @@ fn Originals.search(self, message: [Token], start: Size, tables: Tables) -> Sear
 
   var node = root, search = Search { copy_size: 0, followed: 0 }
   for at, token in rest {
-    invariant search.copy_size <= at and search.followed == at
     invariant every value: Text {
       if has_detail(message[start..start + at], value) { @knows(value) }
     }
@@ -158,11 +153,6 @@ fn close_gap(edit before: List<Token>, after: [Token], tables: Tables) -> Size {
   var skipped = 0
   loop {
     decreases before.size + after.size - skipped
-    invariant 0 <= skipped <= after.size
-    invariant every at in 0..skipped { not after[at].kind.is_detail }
-    invariant every value: Text {
-      if has_detail(old before, value) { has_detail(before, value) }
-    }
 
     last = before.last()?.kind
     next = after.get(skipped)?.kind

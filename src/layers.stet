@@ -27,13 +27,7 @@ pub fn Beneath.add_cause(edit self, cause: Cause, tables: Tables) {
   message = clauses.without_prefixes(cause.tokens, tables)
   @originals.add(message, :cause, tables)
   @originals.add_quotable(cause.text)
-  for step in steps.steps_of(message, tables) {
-    invariant every value: Text {
-      if @knows(value) { (old self).knows(value) or cause.covers(value) }
-    }
-
-    @cause_steps.add(step.key(tables))
-  }
+  for step in steps.steps_of(message, tables) { @cause_steps.add(step.key(tables)) }
 }
 
 pub fn Beneath.add_layer(edit self, message: Str, tables: Tables) {

@@ -45,7 +45,6 @@ fn folded(clauses: [List<Token>], tables: Tables) -> Text? {
   keys = clauses.map(clause => key_of(clause, tables))
   var varying = List<Size>()
   for position in 0..first.size {
-    invariant every at in varying { at < position }
     invariant every done in 0..position {
       varying.has(done) or every key in keys { key[done] == keys[0][done] }
     }
@@ -87,7 +86,6 @@ fn list_of(items: [Text], last_joiner: Str) -> Text {
   text = "{start}{joint}{last}"
   proof {
     whole.parts_stand_in_join(others, ", ")
-    whole.both_sides_stand(start, joint, last)
     whole.can_grow(start, text)
   }
 

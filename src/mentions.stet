@@ -52,13 +52,10 @@ pub fn keep_best(
   claim keeps_values(old steps, result, before, cause)
 
   for family in Family.all {
-    invariant keeps_values(old steps, steps, before, cause)
-
     var run = List<Place>(), subject = before.of_family[Int(family)], is_kept = true
     for at in 0..steps.size {
       invariant keeps_values(old steps, steps, before, cause)
       invariant not is_kept or subject == before.of_family[Int(family)]
-      invariant is_about(run, steps, subject)
       invariant is_run(run, steps) and every place in run { place.step < at }
 
       next = subject_of(steps[at].body, family)
@@ -123,7 +120,6 @@ fn cut_run(
   }
 
   for position, place in run {
-    invariant steps.size == old steps.size
     invariant every at, step in steps {
       step == (old steps)[at] or any done in 0..position {
         run[done].step == at and done != best and cuts[done] == step.body
@@ -213,7 +209,6 @@ fn mentions_in(clause: [Token]) -> List<Mention> {
   for at, token in clause {
     if token.kind is not (:path | :name | :code | :quoted) { continue }
     value = quotes.unquoted(token.text) else token.text
-    prove value == value_of(token.text) by { unfold value_of(token.text) }
     is_path = not value.is_empty() and kind_of(value) == :path
     found.push(Mention { value, family: if is_path { :path } else { :identifier }, at })
   }

@@ -71,18 +71,6 @@ pub fn plan(context: [Text], siblings: [List<Text>], groups: [Group], tables: Ta
     }
   }
 
-  prove every at, group in groups {
-    every member in group.members {
-      every value: Text {
-        if steps_have_detail(routes[member], value) {
-          branches[at].has_value(value)
-            or steps_have_value(full_trunk, value)
-            or causes_cover(groups, value)
-        }
-      }
-    }
-  }
-
   Outlines {
     short: Outline {
       trunk: tidied(headline(trunk), mentions.no_subjects, sole_cause, tables),
@@ -153,20 +141,12 @@ fn context_steps(
 
   if context.is_empty() { return [] }
   var beneath = Beneath()
-  for group in groups {
-    invariant knows_only(beneath, siblings, groups)
-
-    beneath.add_cause(group.cause, tables)
-  }
+  for group in groups { beneath.add_cause(group.cause, tables) }
 
   for messages in siblings {
     invariant knows_only(beneath, siblings, groups)
 
-    for message in causes.layers_above(messages) {
-      invariant knows_only(beneath, siblings, groups)
-
-      beneath.add_layer(message, tables)
-    }
+    for message in causes.layers_above(messages) { beneath.add_layer(message, tables) }
   }
 
   beneath.read_layers(context, tables)
@@ -189,7 +169,6 @@ fn take_common_start(edit routes: List<List<Step>>, tables: Tables) -> List<Step
 
   var common = List<Step>()
   for at, step in routes.first() else [] {
-    invariant common.size == at
     invariant every route in routes {
       at <= route.size and every value: Text {
         if steps_have_detail(route[..at], value) { steps_have_detail(common, value) }

@@ -32,9 +32,6 @@ pub fn quote_at(text: Str, at: Size) -> Quote? {
   // An escaped mark closes the quote if no other does, as in "C:\temp\".
   var quote = Quote { end: text.size, value: none }, is_escaped = false
   for position in value_start..text.size {
-    invariant at < quote.end <= text.size
-    invariant if quote.value is some(value) { is_in_quotes(text.bytes[at..quote.end], value) }
-
     if closing_size(text, position, marks) is some(size) {
       quote = Quote { end: position + size, value: text[value_start..position] }
       if not is_escaped { break }

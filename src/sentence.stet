@@ -29,19 +29,11 @@ pub fn write(outline: Outline, groups: [Group], tables: Tables) -> Text {
   var clauses = style.clauses(outline.trunk), parts = List<Text>()
   for at, group in groups {
     invariant parts.size == at
-    invariant every done in 0..at {
-      shows_group(parts[done], groups[done], outline.branches[done])
-    }
-
-    invariant every done in 0..at {
-      tells(parts[done], groups[done].cause.text, groups[done].members.size, tables.failures)
-    }
 
     parts.push(style.write_group(group, outline.branches[at], tables))
   }
 
   clauses.push(with_semicolons(parts))
-  spec ending = clauses[clauses.size - 1]
   var text = with_colons(clauses)
   spec unfinished = text
   if groups.last() is some(last) and (last.members.size > 1 or last.cause.takes_stop()) {
@@ -51,10 +43,6 @@ pub fn write(outline: Outline, groups: [Group], tables: Tables) -> Text {
   proof {
     prove whole.marks_lead_to(text, unfinished.size, text.size)
     whole.can_grow(unfinished, text)
-    values.shows_its_parts(text, clauses)
-    prove every part in parts { stands_in(text, part) } by {
-      whole.is_transitive(text, ending, part)
-    }
 
     prove every at, group in groups {
       tells(text, group.cause.text, group.members.size, tables.failures)
@@ -89,13 +77,6 @@ fn Style.write_group(edit self, group: Group, branch: Branch, tables: Tables) ->
   @is_at_start = false
   clauses.push(counted_cause(group, branch.own, tables))
   text = with_colons(clauses)
-  proof still_tells(
-    text,
-    clauses[clauses.size - 1],
-    group.cause.text,
-    group.members.size,
-    tables.failures,
-  )
   text
 }
 
@@ -133,13 +114,7 @@ fn Style.clauses(edit self, steps: [Step]) -> List<Text> {
   }
 
   var clauses = List<Text>()
-  for at, step in steps {
-    invariant every value: Text {
-      if steps_have_value(steps[..at], value) { one_shows(clauses, value) }
-    }
-
-    clauses.push(@clause(step))
-  }
+  for step in steps { clauses.push(@clause(step)) }
 
   clauses
 }

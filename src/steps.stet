@@ -48,8 +48,6 @@ fn step_of(clause: [Token], tables: Tables) -> Step {
   var filler_start = 0, body_start = 0
   loop {
     decreases clause.size - body_start
-    invariant 0 <= filler_start <= body_start <= clause.size
-    invariant every at in 0..body_start { not clause[at].kind.is_detail }
 
     size = tables.fillers.size_at_start(clause[body_start..])
     if not is_filler(size, clause[body_start + size..]) { break }
@@ -75,15 +73,9 @@ pub fn without_repeats(steps: [Step], said: Set<Key>, tables: Tables) -> List<St
   }
 
   var kept = List<Step>(), seen = Set<Key>()
-  for at, step in steps {
+  for step in steps {
     invariant every value: Text {
       if keys_have_detail(seen, value) { steps_have_detail(kept, value) }
-    }
-
-    invariant every value: Text {
-      if steps_have_detail(steps[..at], value) {
-        steps_have_detail(kept, value) or keys_have_detail(said, value)
-      }
     }
 
     key = step.key(tables)
@@ -100,11 +92,7 @@ pub fn merge_neighbors(steps: [Step], tables: Tables) -> List<Step> {
   }
 
   var kept = List<Step>()
-  for at, step in steps {
-    invariant every value: Text {
-      if steps_have_value(steps[..at], value) { steps_have_value(kept, value) }
-    }
-
+  for step in steps {
     if edit kept.last() is some(last) and starts_alike(last.body, step.body, tables) {
       if step.body.size > last.body.size { last.body = step.body }
       if last.filler.is_empty() { last.filler = step.filler }

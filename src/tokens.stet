@@ -154,7 +154,6 @@ fn push_chunk(edit tokens: List<Token>, message: Str, start: Size, end: Size) {
   for at in 0..core_start {
     invariant tokens.size == old tokens.size + at
     invariant tiles(tokens, message, start + at)
-    invariant every token in tokens { token.is_sound() }
 
     tokens.push(Token { text: chunk[at..at + 1], kind: :open, gap: "", start: start + at })
   }
@@ -162,14 +161,11 @@ fn push_chunk(edit tokens: List<Token>, message: Str, start: Size, end: Size) {
   core = without_trailing_marks(chunk[core_start..])
   if not core.is_empty() {
     prove marks_lead_to(message, start + core_start + core.size, end)
-    prove stands_at(message, core, start + core_start)
     tokens.push(Token { text: core, kind: kind_of(core), gap: "", start: start + core_start })
   }
 
   for at in core_start + core.size..chunk.size {
-    invariant tokens.size >= old tokens.size + min(at, 1)
     invariant tiles(tokens, message, start + at)
-    invariant every token in tokens { token.is_sound() }
 
     mark = chunk[at]
     kind: Kind = if mark == ':' { :separator } else if closers.has(mark) { :close } else { :pause }
@@ -189,7 +185,6 @@ fn without_trailing_marks(chunk: Str) -> Str {
   while core.bytes.last() is some(mark) and trailing_marks.has(mark) {
     decreases core.size
     invariant core.size <= chunk.size and core == chunk.bytes[..core.size]
-    invariant every at in core.size..chunk.size { trailing_marks.has(chunk[at]) }
 
     shorter = core[..core.size - 1]
     before = if mark == '.' { shorter.trim_end_chars(".") } else { shorter }

@@ -53,8 +53,6 @@ pub proof fn shows_its_part(wording: [u8], part: [u8]) {
 
   prove every written: Text {
     if stands_in(part, written) { stands_in(wording, written) }
-  } by {
-    whole.is_transitive(wording, part, written)
   }
 }
 

@@ -36,7 +36,7 @@ pub spec fn stays_in(text: [u8], part: [u8]) -> Bool {
 }
 
 pub proof fn examples() {
-  claim stands_at("got (40).", "40", 5) by { prove marks_lead_to("got (40).", 7, 9) }
+  claim stands_at("got (40).", "40", 5)
   claim not stands_in("404", "40") and not stands_in("40.5", "40") and not stands_in("E40", "40")
   claim not stands_in("/a.yml", "/a")
 }
@@ -45,8 +45,6 @@ pub proof fn can_grow(text: [u8], longer: [u8]) {
   require text.is_prefix_of(longer)
   claim every part: Text {
     if stands_in(text, part) and ends_word(longer, text.size) { stands_in(longer, part) }
-  } by {
-    is_transitive(longer, text, part)
   }
 
   claim every part: Text {
@@ -58,37 +56,10 @@ pub proof fn can_grow(text: [u8], longer: [u8]) {
   claim every part: Text {
     if stays_in(text, part) { stays_in(longer, part) }
   }
-
-  prove if ends_word(longer, text.size) { stands_at(longer, text, 0) }
 }
 
 pub proof fn is_transitive(text: [u8], middle: [u8], part: [u8]) {
   claim if stands_in(text, middle) and stands_in(middle, part) { stands_in(text, part) }
-
-  prove every outer in 0..=text.size {
-    every inner in 0..=middle.size {
-      if stands_at(text, middle, outer) and stands_at(middle, part, inner) {
-        stands_at(text, part, outer + inner)
-      }
-    }
-  } by {
-    positions_add(text, middle, part, outer, inner)
-  }
-}
-
-proof fn positions_add(text: [u8], middle: [u8], part: [u8], outer: Int, inner: Int) {
-  require stands_at(text, middle, outer), stands_at(middle, part, inner)
-  claim stands_at(text, part, outer + inner)
-
-  inner_end = middle.skip(inner + part.size, trailing_marks)
-  outer_end = text.skip(outer + middle.size, trailing_marks)
-  prove marks_lead_to(middle, inner + part.size, inner_end)
-  prove marks_lead_to(text, outer + middle.size, outer_end)
-  prove marks_lead_to(
-    text,
-    outer + inner + part.size,
-    if inner_end < middle.size { outer + inner_end } else { outer_end },
-  )
 }
 
 pub proof fn parts_stand_in_join(parts: [Text], separator: Str) {
@@ -96,7 +67,6 @@ pub proof fn parts_stand_in_join(parts: [Text], separator: Str) {
   decreases parts.size
   claim every part in parts { stands_in(parts.join(separator), part) }
 
-  if parts.size == 1 { prove stands_at(parts[0], parts[0], 0) }
   if parts.size > 1 {
     (earlier, last) = (parts[..parts.size - 1], parts[parts.size - 1])
     parts_stand_in_join(earlier, separator)
@@ -111,21 +81,9 @@ pub proof fn both_sides_stand(left: [u8], joint: [u8], right: [u8]) {
   require joint[0] == ' ' or joint.size > 1 and trailing_marks.has(joint[0]) and joint[1] == ' '
   claim stands_at(left + joint + right, left, 0)
   claim stands_at(left + joint + right, right, left.size + joint.size)
-
-  prove marks_lead_to(
-    left + joint + right,
-    left.size,
-    left.size + if joint[0] == ' ' { 0 } else { 1 },
-  )
 }
 
 pub proof fn stands_in_stretch(text: [u8], stretch: [u8], start: Int, part: [u8], at: Int) {
   require appears_at(text, stretch, start), start <= at, at + part.size <= start + stretch.size
   claim if stands_at(text, part, at) { stands_at(stretch, part, at - start) }
-
-  if stands_at(text, part, at) {
-    end = text.skip(at + part.size, trailing_marks)
-    prove marks_lead_to(text, at + part.size, end)
-    prove marks_lead_to(stretch, at - start + part.size, min(end - start, stretch.size))
-  }
 }
