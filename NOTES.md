@@ -21,6 +21,7 @@
 - A path with spaces and no quotes is read as several words. The package avoids cutting next to one, but only quotes make sure that it stays whole.
 - Copies and repeated steps are matched by the same rule about capitals as causes are.
 - A copy that was cut short or reworded isn't recognized, and stays. So does one that starts inside a near miss of more than 32 words and marks.
+- A mark that would read as more of a value is changed or set apart. A cut leaves `/etc/; retrying` and not `/etc/. retrying`, and a step ends as `fe80:: : busy`.
 - Line breaks in outer messages become colons. Those in the cause or in quotes stay, and so do control characters.
 - The sentence starts with a capital, unless it starts with the cause, a lone word or something that isn't a word. It ends with a stop, unless it ends in a bare path, name or number, or in the cause's own punctuation.
 - Groups are in the order of their first members, and show that member's spelling of the cause. A failure that wasn't merged has no count.

@@ -48,7 +48,7 @@ test "siblings" {
 Two causes match if they differ only in their leading prefixes, their spacing, their final stop, or the capital on a first word that's in `ordinary_words`. Any other word may be a name, so `Makefile: denied` and `makefile: denied` stay apart.
 
 ## Your own tables
-Both calls take an optional `Phrases`. Each field has an English default, and the default tables are public, as `english_fillers` and so on. Phrases match whole words in any case, and never match a path, a quoted value or a word with a digit in it.
+Both calls take an optional `Phrases`. Each field has an English default, and the default tables are public, as `english_fillers` and so on. Except in `ordinary_words`, phrases match whole words in any case. They never match a path, a quoted value or a word with a digit in it.
 
 | Field | For example | What happens |
 |-|-|-|
@@ -60,13 +60,16 @@ Both calls take an optional `Phrases`. Each field has an English default, and th
 | `failures`, `last_joiner`, `no_message` | failures, and, unknown error | The only words that the package adds. |
 
 ## What's proved
-These hold for every call that returns, whatever the messages and the tables.
-- The cause is in both wordings, and so is each group's. A cause is an unchanged stretch of the innermost message that isn't blank. That it's the right stretch is only tested.
-- Every sibling is in exactly one group, and a group's causes are equal after cleanup. What cleanup does to a cause is only tested.
-- Where siblings were merged, both wordings have the cause followed by the number in its group.
+These hold for both calls, whatever the messages and the tables. None rests on a check at run time.
+- **Every call returns.** Nothing panics or loops forever. Running out of memory isn't covered.
+- **The cause is in both wordings,** and so is each group's. With no siblings, it's the context's. A cause is the innermost message that isn't blank, unchanged and never empty. All that it can lose is the space around it, one final stop, and at its start, punctuation and words from `prefixes`. If every message is blank, it's read from `no_message`, and is empty if that is.
+- **Every path, number and quoted value that's found in a message is whole in the full wording,** bare or in quotes. It has a space, an opening bracket or nothing before it, and only punctuation between it and the next space or the end. So `404` doesn't count as showing `40`, nor `/etc/a.yml` as `/etc/a`. Every word with a digit from 0 to 9 or a slash in it is found.
+- **Siblings are merged exactly when their causes match.** That means the same words, values and punctuation, byte for byte, apart from spacing, a final `.` or `!`, and the capital on a first word from `ordinary_words`.
+- **The counts are right.** Every sibling is in exactly one group. Where some were merged, both wordings have the cause followed by the number in its group.
 
 ## What's only tested
-- Every distinct path, number and quoted value is in the full wording, unchanged. This is tested on generated chains and siblings, including with tables that ask for those values to be removed.
+- Finding the values that have no such digit or slash, such as `app.yml` or a quoted phrase, and where a quote ends. A bare word such as `Makefile` isn't taken for a path, and an unquoted path with spaces is read as several words.
+- That the punctuation after a value doesn't read as more of it, as a stop would after `/etc/`. The proof allows any, and would also accept a count of 4 failures as showing the number 4. Tests on generated failures accept neither.
+- That a cause does lose its prefixes, and only whole ones, and how a word is capitalized.
 - Which copies, prefixes, fillers and mentions go, and how the sentence reads.
-- No input causes a panic. Indexes that aren't proved are checked at run time.
-- Large inputs take about a second each: 50,000 siblings, or 1,000 layers that each copy the last (10 MB).
+- Large inputs give the right answer: 50,000 siblings, or 1,000 layers that each copy the last (10 MB). Each was measured at about a second.

@@ -76,8 +76,7 @@ fn Style.write_group(edit self, group: Group, branch: Branch, tables: Tables) ->
   var clauses = @clauses(branch.shared)
   @is_at_start = false
   clauses.push(counted_cause(group, branch.own, tables))
-  text = with_colons(clauses)
-  text
+  with_colons(clauses)
 }
 
 fn counted_cause(group: Group, routes: [List<Step>], tables: Tables) -> Text {
@@ -115,7 +114,6 @@ fn Style.clauses(edit self, steps: [Step]) -> List<Text> {
 
   var clauses = List<Text>()
   for step in steps { clauses.push(@clause(step)) }
-
   clauses
 }
 

@@ -2,7 +2,7 @@
 
 import ./tokens { Token, trailing_marks }
 import ./values { has_value, shows }
-import ./whole { ends_word, stands_in, starts_word, stays_in }
+import ./whole { stands_in, starts_word, stays_in }
 
 // Returns the tokens as they were written, but on one line.
 pub fn spell(tokens: [Token]) -> Text {

@@ -35,6 +35,7 @@ pub spec fn stays_in(text: [u8], part: [u8]) -> Bool {
   }
 }
 
+// These keep the definition from being loosened by mistake.
 pub proof fn examples() {
   claim stands_at("got (40).", "40", 5)
   claim not stands_in("404", "40") and not stands_in("40.5", "40") and not stands_in("E40", "40")
