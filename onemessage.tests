@@ -131,6 +131,7 @@ test "no mark sticks to a value and changes it" {
   expect full(["read /etc/ (busy). Giving up", "busy"]) == "Read /etc/; Giving up: busy."
   expect full(["read . (busy). Giving up", "busy"]) == "Read .; Giving up: busy."
   expect full(["read /etc/a (busy)! Giving up", "busy"]) == "Read /etc/a; Giving up: busy."
+  expect full(["read /etc/a (busy)!! Giving up", "busy"]) == "Read /etc/a; Giving up: busy."
   expect full(["bind fe80::", "busy"]) == "Bind fe80:: : busy."
   expect full(["call (bind fe80:: (busy): retry)", "busy"]) == "Call (bind fe80:: : retry): busy."
   expect condense_siblings([], [["bind fe80::", "listen", "busy"], ["busy"]]).full

@@ -26,7 +26,9 @@ pub fn spell(tokens: [Token]) -> Text {
       text.add(token.text)
     } else if token.gap.is_empty() and tokens[at - 1].kind != :open {
       if is_mark(token) {
-        text.add(mark_after(tokens[at - 1], token.text))
+        // One semicolon stands for a whole row of stops.
+        is_spare = text.ends_with(";") and token.text is "." | "!"
+        if not is_spare { text.add(mark_after(tokens[at - 1], token.text)) }
       } else {
         text.add(" {token.text}")
       }

@@ -119,9 +119,9 @@ fn bare(word: Str) -> Text {
     before = rest.first_bytes(rest.size - 1)
     is_punctuation = match mark {
       ')' | '\'' | ',' | ';' => true
-      '.' => before.bytes.last() is not (none | some('/' | '\\' | '.'))
+      '.' => before.trim_end_chars(".").bytes.last() is not (none | some('/' | '\\'))
       ':' => not before.ends_with(":")
-      '!' => before.bytes.last() is some(')' | '\'') or not (before.has('/') or before.has('\\'))
+      '!' => before.has(')') or before.has('\'') or not (before.has('/') or before.has('\\'))
       else => false
     }
 
@@ -142,6 +142,9 @@ test lost_values {
   ["got 40", "got 404"], "got 404 and 40.4"    => ["40"]
   ["read /etc/a"], "read /etc/a.yml"           => ["/etc/a"]
   ["read /etc/ 4"], "read /etc/. (4 failures)" => ["/etc/", "4"]
+  ["read /etc/a"], "read (/etc/a)!!"           => []
+  ["read /etc/a"], "read /etc/a!!"             => ["/etc/a"]
+  ["got 40", "read ."], "got 40... read .."    => ["."]
   ["got 40"], "got40"                          => ["40"]
   [`got "odd"`], `got "Error: odd"`            => [`"odd"`]
   ["read '/etc/a', 40."], "(/etc/a): 40"       => []
