@@ -137,3 +137,8 @@ test "no mark sticks to a value and changes it" {
   expect condense_siblings([], [["bind fe80::", "listen", "busy"], ["busy"]]).full
     == "busy (2 failures: bind fe80:: : listen)."
 }
+
+test "a name that starts the sentence keeps its case" {
+  expect full(["makefile is out of date", "denied"]) == "makefile is out of date: denied."
+  expect full(["deadbeef is not a commit", "bad ref"]) == "deadbeef is not a commit: bad ref."
+}
