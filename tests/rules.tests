@@ -3,6 +3,7 @@
 
 import onemessage { Phrases, condense, condense_siblings }
 import random { Rng }
+import unicode
 
 // Many of these are a part of another, or would be another with a mark after them.
 const values: List<Text> = paths + addresses + numbers + ["E40", "job_4", "job_40"]
@@ -211,6 +212,23 @@ test "no value passes for another, in a cause, a copy or a step" {
       messages: List<Text> = ["read {a}", "read {b}"]
       expect_every_value(messages, condense(messages).full)
       expect_every_value(messages, condense_siblings([], messages.map(step => [step, "busy"])).full)
+    }
+  }
+}
+
+// Any word may be the name of a file, so the package may drop one but mustn't make one up.
+test "a word that isn't in the tables is never respelled" (seed: u32) {
+  var rng = random.new(seed)
+  names: List<Text> = ["makefile", "deadbeef", "Gemfile", "écran", "rsync"]
+  for _ in 0..10 {
+    siblings = List.filled_by(1 + rng.below(3), _ => {
+      own = "{pick(edit rng, openings)}{pick(edit rng, names)} {clause(edit rng)}"
+      [own] + chain(edit rng, "{pick(edit rng, names)} broke")
+    })
+
+    report = condense_siblings([], siblings)
+    for word in "{report.short} {report.full}".words().map(word => bare(word)) {
+      expect names.has(word) == names.any(name => unicode.equals_no_case(name, word))
     }
   }
 }
