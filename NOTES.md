@@ -23,7 +23,7 @@
 - A copy that was cut short or reworded isn't recognized, and stays. So does one that starts inside a near miss of more than 32 words and marks.
 - A mark that would read as more of a value is changed or set apart. A cut leaves `/etc/; retrying` and not `/etc/. retrying`, and a step ends as `fe80:: : busy`.
 - Line breaks in outer messages become colons. Those in the cause or in quotes stay, and so do control characters.
-- The sentence starts with a capital, unless it starts with the cause, a lone word or something that isn't a word. It ends with a stop, unless it ends in a bare path, name or number, or in the cause's own punctuation.
+- The sentence is given a capital only if it starts with a filler, or with a step of several words whose first is in `ordinary_words`. Any other word may be a name, such as `makefile`. It ends with a stop, unless it ends in a bare path, name or number, or in the cause's own punctuation.
 - Groups are in the order of their first members, and show that member's spelling of the cause. A failure that wasn't merged has no count.
 - A failure whose messages are all blank has the cause `no_message`, and is counted like any other.
 - With no siblings, the context is condensed as one chain, and there are no groups.

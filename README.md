@@ -56,7 +56,7 @@ Both calls take an optional `Phrases`. Each field has an English default, and th
 | `prefixes` | Error, Caused by, [fatal] | Removed where a colon or a dash follows. One that ends in punctuation needs neither. |
 | `connectors` | because, due to, while | Mark where a copy starts or ends, and go with the copy that they lead up to. |
 | `prepositions` | from, in, to | Go with the mention that they lead up to. |
-| `ordinary_words` | no, timeout, permission | Written in lowercase. At the start of a clause, one matches itself with a capital. |
+| `ordinary_words` | no, timeout, permission | Written in lowercase. At the start of a clause, one matches itself with a capital, and at the start of the sentence it gets one. |
 | `failures`, `last_joiner`, `no_message` | failures, and, unknown error | The only words that the package adds. |
 
 ## What's proved

@@ -14,7 +14,7 @@ test "stacked prefixes and fillers are said once" {
 
 test "the first filler stays, wherever it is" {
   expect full(["checkout rejected", "could not charge card", "failed to call bank", "timeout"])
-    == "Checkout rejected: could not charge card: call bank: timeout."
+    == "checkout rejected: could not charge card: call bank: timeout."
 }
 
 test "a step that's repeated in other words is said once" {
@@ -32,8 +32,8 @@ test "layers that say nothing are left out" {
 }
 
 test "a value stays with its label" {
-  expect full(["retries: 3", "exit code: 3"]) == "Retries: 3: exit code: 3"
-  expect full(["log level: error", "bad setting"]) == "Log level: error: bad setting."
+  expect full(["retries: 3", "exit code: 3"]) == "retries: 3: exit code: 3"
+  expect full(["log level: error", "bad setting"]) == "log level: error: bad setting."
   expect full(["call (code: 5, error: busy)", "timeout"]) == "Call (code: 5, error: busy): timeout."
 }
 
@@ -57,7 +57,7 @@ test "a table can't remove a detail" {
 
 test "a name doesn't go with a mention, whatever the tables say" {
   phrases = Phrases { prepositions: ["src_dir"] }
-  expect condense(["scan src_dir /a", "no /a"], phrases).full == "Scan src_dir /a: no /a"
+  expect condense(["scan src_dir /a", "no /a"], phrases).full == "scan src_dir /a: no /a"
 }
 
 test "a copy goes wherever it is, and from however deep" {
@@ -66,7 +66,7 @@ test "a copy goes wherever it is, and from however deep" {
     "health check failed because could not reach api due to connection refused",
     "Could not reach api",
     "Connection refused",
-  ]) == "Deploy failed, rolling back: health check failed: Could not reach api: Connection refused."
+  ]) == "deploy failed, rolling back: health check failed: Could not reach api: Connection refused."
 }
 
 test "a copy is found with or without its prefixes" {
@@ -93,13 +93,13 @@ test "a mention in the cause is the one that stays" {
   expect full([`could not read config from "/a"`, "ENOENT: no such file, open '/a'"])
     == "Could not read config: ENOENT: no such file, open '/a'."
   expect full(["import (/a) for job_7", "connection to job_7 broke", "job_7 was killed"])
-    == "Import (/a): connection broke: job_7 was killed."
+    == "import (/a): connection broke: job_7 was killed."
 }
 
 test "a mention that its clause can't do without is the one that stays" {
   expect full(["failed to load the main config /a", "/a is locked", "timeout"])
     == "Failed to load the main config: /a is locked: timeout."
-  expect full(["import job_7 (/a)", "job_7 was killed"]) == "Import job_7 (/a): job_7 was killed."
+  expect full(["import job_7 (/a)", "job_7 was killed"]) == "import job_7 (/a): job_7 was killed."
 }
 
 test "the short wording keeps a path that the full one has further in" {
@@ -110,7 +110,7 @@ test "the short wording keeps a path that the full one has further in" {
 test "a mention stays if the reader would have to guess without it" {
   expect full(["copy /a to /b", "open /a", "missing"]) == "Copy /a to /b: open /a: missing."
   expect full(["load /a", "include /b", "open /a", "loop"]) == "Load /a: include /b: open /a: loop."
-  expect full(["attempt 3", "read shard 3", "timeout"]) == "Attempt 3: read shard 3: timeout."
+  expect full(["attempt 3", "read shard 3", "timeout"]) == "attempt 3: read shard 3: timeout."
 }
 
 test "paths that only look alike both stay" {
@@ -122,7 +122,7 @@ test "paths that only look alike both stay" {
 }
 
 test "a value that's a part of another stays" {
-  expect full(["wait 40: status 404", "status 404"]) == "Wait 40: status 404"
+  expect full(["wait 40: status 404", "status 404"]) == "wait 40: status 404"
   expect full(["open /etc/a", "open /etc/a.yml", "denied"])
     == "Open /etc/a: open /etc/a.yml: denied."
 }
@@ -132,7 +132,7 @@ test "no mark sticks to a value and changes it" {
   expect full(["read . (busy). Giving up", "busy"]) == "Read .; Giving up: busy."
   expect full(["read /etc/a (busy)! Giving up", "busy"]) == "Read /etc/a; Giving up: busy."
   expect full(["read /etc/a (busy)!! Giving up", "busy"]) == "Read /etc/a; Giving up: busy."
-  expect full(["bind fe80::", "busy"]) == "Bind fe80:: : busy."
+  expect full(["bind fe80::", "busy"]) == "bind fe80:: : busy."
   expect full(["call (bind fe80:: (busy): retry)", "busy"]) == "Call (bind fe80:: : retry): busy."
   expect condense_siblings([], [["bind fe80::", "listen", "busy"], ["busy"]]).full
     == "busy (2 failures: bind fe80:: : listen)."

@@ -26,7 +26,7 @@ pub fn write(outline: Outline, groups: [Group], tables: Tables) -> Text {
   }
 
   var style = Style {}
-  var clauses = style.clauses(outline.trunk), parts = List<Text>()
+  var clauses = style.clauses(outline.trunk, tables), parts = List<Text>()
   for at, group in groups {
     invariant parts.size == at
 
@@ -73,7 +73,7 @@ fn Style.write_group(edit self, group: Group, branch: Branch, tables: Tables) ->
   claim shows_group(result, group, branch)
   claim tells(result, group.cause.text, group.members.size, tables.failures)
 
-  var clauses = @clauses(branch.shared)
+  var clauses = @clauses(branch.shared, tables)
   @is_at_start = false
   clauses.push(counted_cause(group, branch.own, tables))
   with_colons(clauses)
@@ -107,18 +107,18 @@ fn counted_cause(group: Group, routes: [List<Step>], tables: Tables) -> Text {
   text
 }
 
-fn Style.clauses(edit self, steps: [Step]) -> List<Text> {
+fn Style.clauses(edit self, steps: [Step], tables: Tables) -> List<Text> {
   claim every value: Text {
     if steps_have_value(steps, value) { one_shows(result, value) }
   }
 
   var clauses = List<Text>()
-  for step in steps { clauses.push(@clause(step)) }
+  for step in steps { clauses.push(@clause(step, tables)) }
   clauses
 }
 
 // One "failed to" is enough for a whole sentence.
-fn Style.clause(edit self, step: Step) -> Text {
+fn Style.clause(edit self, step: Step, tables: Tables) -> Text {
   claim every value: Text {
     if has_value(step.body, value) { shows(result, value) }
   }
@@ -128,8 +128,12 @@ fn Style.clause(edit self, step: Step) -> Text {
   if not @has_filler { words = step.filler + words }
   if not step.filler.is_empty() { @has_filler = true }
 
-  // A word that stands alone is likely a program's name, so it keeps its case.
-  if @is_at_start and words.size > 1 and words[0].kind == :word {
+  // A word that stands alone, or that the tables don't know, may be the name of a program or a
+  // file.
+  if @is_at_start
+      and words.size > 1
+      and words[0].kind == :word
+      and (not step.filler.is_empty() or tables.capitals.has(words[0].text)) {
     words[0].text = capitalized(words[0].text)
   }
 

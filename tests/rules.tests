@@ -247,7 +247,7 @@ test "every kind of quote protects what's in it" {
   )
   value = "{open}x: Error: failed to  fly: busy: y{close}"
   written = each(value, "key={value}", "({value})")
-  expect condense(["got {written}: busy", "busy"]).full == "Got {written}: busy."
+  expect condense(["got {written}: busy", "busy"]).full == "got {written}: busy."
 }
 
 test "layers that each wrap the last come out as their own words" (depth: u8) {

@@ -59,7 +59,7 @@ test "the caller says which words are ordinary" {
 
 test "a context that lists the siblings' messages loses them" {
   siblings: List<List<Text>> = [["start web: no port", "no port"], ["stop db: busy", "busy"]]
-  expected = "Deploy failed: start web: no port; stop db: busy."
+  expected = "deploy failed: start web: no port; stop db: busy."
   expect full(["deploy failed: start web: no port\nstop db: busy"], siblings) == expected
   expect full(["deploy failed: [start web: no port, stop db: busy]"], siblings) == expected
   expect full(["deploy failed:\n\t* start web: no port\n\t* stop db: busy\n"], siblings) == expected
