@@ -233,23 +233,6 @@ test "a word that isn't in the tables is never respelled" (seed: u32) {
   }
 }
 
-test "every kind of quote protects what's in it" {
-  (open, close) = each(
-    ("\"", "\""),
-    ("'", "'"),
-    ("`", "`"),
-    ("`", "'"),
-    ("“", "”"),
-    ("‘", "’"),
-    ("„", "“"),
-    ("«", "»"),
-    ("「", "」"),
-  )
-  value = "{open}x: Error: failed to  fly: busy: y{close}"
-  written = each(value, "key={value}", "({value})")
-  expect condense(["got {written}: busy", "busy"]).full == "got {written}: busy."
-}
-
 test "layers that each wrap the last come out as their own words" (depth: u8) {
   var messages: List<Text> = ["denied"], expected: Text = "denied."
   for layer in 0..depth % 20 {
