@@ -17,6 +17,7 @@
 - A mention in the cause always stays, as does one that its clause can't do without. Otherwise the most useful is a quoted one, then the one in the shortest clause, then the outermost.
 - A number is never dropped as a repeated mention. It only goes with a whole clause that's repeated.
 - A quoted value is what's between the marks, so `"/a"` may be left to appear as `'/a'` or `/a`.
+- Quotes may be nested. A closing mark that's inside a value, unescaped and with no partner, ends the quote, as in `'the users' files'`. Between two backticks, an apostrophe doesn't.
 - An inner message that an outer one has in quotes is a quoted value, so it stays, unless it's exactly the cause.
 - A path with spaces and no quotes is read as several words. The package avoids cutting next to one, but only quotes make sure that it stays whole.
 - Copies and repeated steps are matched by the same rule about capitals as causes are.

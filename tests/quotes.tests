@@ -12,12 +12,18 @@ test "a mark inside a quoted value doesn't end it" {
     each(
       "`echo 'a'; error: b`",
       "`git commit -m 'x'`",
+      "`echo users' x: Error: y`",
+      "``x: Error: y''",
       "'l'été: Error: x'",
       "“a “b” c: Error: d”",
       `"a "b" c: Error: d"`,
       `"C:\a\" to "\\b\x: Error: y"`,
     )
   )
+}
+
+test "a mark that's quoted itself opens nothing" {
+  expect_kept(each("`&'a str`", "`'`", `"'"`, `'"'`, `""`, `" "`, `"""a"""`, "`a' or `)'", "« a »"))
 }
 
 test "German, Swedish and Japanese marks are quotes" {
@@ -85,13 +91,13 @@ fn quoted(edit rng: Rng, depth: Int) -> Text {
   "{open}{parts.join(" ")}{close}"
 }
 
-// The words between the quotes are condensed, so a quote that runs on fails this too.
+// The words between the quotes are condensed, so a quote that runs on fails this too. The clause
+// about job_1 keeps both, even if they're the same value.
 test "quotes end at their own marks, whatever is in them" (seed: u32) {
   var rng = random.new(seed)
   for _ in 0..20 {
     (first, second) = (quoted(edit rng, 0), quoted(edit rng, 0))
-    expect condense(["got {first}: Error: not {second} here: busy", "busy"]).full
-        == "got {first}: not {second} here: busy."
-      or first == second
+    expect condense(["got {first}: Error: in job_1: not {second} here: busy", "busy"]).full
+      == "got {first}: in job_1: not {second} here: busy."
   }
 }
