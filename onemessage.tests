@@ -142,3 +142,17 @@ test "a name that starts the sentence keeps its case" {
   expect full(["makefile is out of date", "denied"]) == "makefile is out of date: denied."
   expect full(["deadbeef is not a commit", "bad ref"]) == "deadbeef is not a commit: bad ref."
 }
+
+test "a name isn't taken for a copy of a message that starts with it" {
+  expect full(["tried a.txt, b.txt, c.txt", "b.txt: denied"])
+    == "tried a.txt, b.txt, c.txt: b.txt: denied."
+  expect full(["play /m/Ann - Title.mp3", "Title.mp3: corrupt"])
+    == "play /m/Ann - Title.mp3: Title.mp3: corrupt."
+}
+
+test "the outermost step is the headline, even if a retry repeats it" {
+  inner = "attempt 3: failed to connect: timeout"
+  wording = condense(["failed to connect: {inner}", inner, "failed to connect: timeout", "timeout"])
+  expect wording.short == "Failed to connect: timeout."
+  expect wording.full == "Failed to connect: attempt 3: timeout."
+}
