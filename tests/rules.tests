@@ -233,6 +233,21 @@ test "a word that isn't in the tables is never respelled" (seed: u32) {
   }
 }
 
+// No mention can go here, since the outer message is about two paths and two ids.
+test "a message loses a whole copy, and keeps words that only start like one" (seed: u32) {
+  var rng = random.new(seed)
+  for _ in 0..10 {
+    opening = pick(edit rng, ["b.txt", "/b", "job_2", "open b.txt", "shard 2", "web"])
+    inner = "{opening}: {pick(edit rng, ["denied", "read: denied", "no room left"])}"
+    before = "tried /a job_1 /c job_3{pick(edit rng, [", ", " - ", "; ", " with ", " after "])}"
+    after = pick(edit rng, ["", ", giving up", ": giving up", " while paused", " (twice)"])
+
+    own = "{before}{opening}{after}"
+    expect condense([own, inner]).full == "{own}: {inner}."
+    expect condense(["{own}: {inner}", inner]).full == "{own}: {inner}."
+  }
+}
+
 test "layers that each wrap the last come out as their own words" (depth: u8) {
   var messages: List<Text> = ["denied"], expected: Text = "denied."
   for layer in 0..depth % 20 {
