@@ -21,6 +21,7 @@
 - An inner message that an outer one has in quotes is a quoted value, so it stays, unless it's exactly the cause.
 - A path with spaces and no quotes is read as several words. The package avoids cutting next to one, but only quotes make sure that it stays whole.
 - Copies and repeated steps are matched by the same rule about capitals as causes are.
+- A clause is only cut as a copy if it ended the inner message, or is followed as it was there. So a list does lose an item that's all of an inner message.
 - A copy that was cut short or reworded isn't recognized, and stays. So does one that starts inside a near miss of more than 32 words and marks.
 - A mark that would read as more of a value is changed or set apart. A cut leaves `/etc/; retrying` and not `/etc/. retrying`, and a step ends as `fe80:: : busy`.
 - Line breaks in outer messages become colons. Those in the cause or in quotes stay, and so do control characters.

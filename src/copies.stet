@@ -13,10 +13,12 @@ const longest_false_start = 32
 
 const root = 0
 
-// The clauses of the inner layers, in a trie of their tokens.
+// The clauses of the inner layers, in a trie of their tokens. A clause that ends its message has
+// its last node in `message_ends`. Any other has it in `sequels`, with the token that came next.
 pub type Originals {
   children: Map<(Int, Spelling), Int> = Map(),
-  clause_ends: Map<Int, Source> = Map(),
+  message_ends: Map<Int, Source> = Map(),
+  sequels: Set<(Int, Spelling)> = Set(),
   causes: Set<Text> = Set(),
 }
 
@@ -35,7 +37,8 @@ pub spec fn Originals.knows(self, value: Text) -> Bool {
 pub fn Originals.add(edit self, message: [Token], source: Source, tables: Tables) {
   claim @knows_only(old self, message)
 
-  for clause in clauses.split(message) {
+  all = clauses.split(message)
+  for position, clause in all {
     invariant @knows_only(old self, message)
 
     var node = root
@@ -46,7 +49,11 @@ pub fn Originals.add(edit self, message: [Token], source: Source, tables: Tables
       node = @children.get_or_insert((node, spelling(token, tables, is_first: at == 0)), unused)
     }
 
-    if source == :cause or not @clause_ends.has(node) { @clause_ends[node] = source }
+    if all.get(position + 1)?.first() is some(next) {
+      @sequels.add((node, spelling(next, tables, is_first: true)))
+    } else if source == :cause or not @message_ends.has(node) {
+      @message_ends[node] = source
+    }
   }
 }
 
@@ -114,20 +121,28 @@ fn Originals.search(self, message: [Token], start: Size, tables: Tables) -> Sear
 
     node = @children.get((node, spelling(token, tables, is_first: at == 0))) else break
     search.followed = at + 1
-    source = @clause_ends.get(node) else continue
     after = rest[at + 1..]
-
-    // In "failed to load, giving up", the layer's own words need the step that they follow.
-    is_own_opening =
-      start == 0 and source == :step and not after.is_empty() and after[0].kind != :separator
-    if not is_own_opening
-        and may_start_copy(before, at + 1, tables)
-        and may_end_copy(after, tables) {
-      search.copy_size = at + 1
-    }
+    is_copy = @ends_message(node, start, after, tables)
+      or not token.is_joint() and @goes_on(node, after, tables)
+    if is_copy and may_start_copy(before, at + 1, tables) { search.copy_size = at + 1 }
   }
 
   search
+}
+
+fn Originals.ends_message(self, node: Int, start: Size, after: [Token], tables: Tables) -> Bool {
+  source = @message_ends.get(node) else return false
+
+  // In "failed to load, giving up", the layer's own words need the step that they follow.
+  is_own_opening =
+    start == 0 and source == :step and not after.is_empty() and after[0].kind != :separator
+  not is_own_opening and may_end_copy(after, tables)
+}
+
+// The b.txt in "tried a.txt, b.txt, c.txt" isn't a copy of "b.txt: denied".
+fn Originals.goes_on(self, node: Int, after: [Token], tables: Tables) -> Bool {
+  next = after.find_where(token => not token.is_joint()) else return false
+  next > 0 and @sequels.has((node, spelling(after[next], tables, is_first: true)))
 }
 
 // A copy of several words needs nothing before it, as in "upload hit connection reset".
