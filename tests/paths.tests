@@ -1,6 +1,7 @@
 // Paths that no quotes mark the ends of.
 
 import onemessage { condense, condense_siblings }
+import random { Rng }
 
 fn full(messages: List<Text>) -> Text { condense(messages).full }
 
@@ -26,4 +27,40 @@ test "a list doesn't split a path or a number" {
   expect listed(["upload Screenshot 1.png", "upload Screenshot 2.png"])
     == "busy (2 failures: upload Screenshot 1.png; upload Screenshot 2.png)."
   expect listed(["read 1 000", "read 2 000"]) == "busy (2 failures: read 1 000; read 2 000)."
+}
+
+fn pick(edit rng: Rng, choices: [Text]) -> Text { choices[rng.below(choices.size)] }
+
+// There are few words, so that paths often share a start or an end.
+fn spaced_path(edit rng: Rng) -> Text {
+  folder = pick(edit rng, ["", "", "/u/", `C:\`, "My Files/"])
+  first = pick(edit rng, ["Old", "New"])
+  rest =
+    List.filled_by(rng.below(3), _ => pick(edit rng, [" Scan", " 2", " - Copy", " (2)", " V_1"]))
+  ending = if folder.is_empty() or rng.below(2) == 0 {
+    pick(edit rng, [".pdf", " 1.png"])
+  } else {
+    ""
+  }
+
+  "{folder}{first}{rest.join("")}{ending}"
+}
+
+// Says whether the path is in the wording as all that follows a verb, or as an item of a list.
+fn has_path(wording: Str, path: Str) -> Bool {
+  ["pen ", "ead ", ", ", " and "].any(before => {
+    [": ", "; ", ", ", " and ", ")."].any(after => wording.contains("{before}{path}{after}"))
+  })
+}
+
+test "every path is whole, though it has spaces" (seed: u32) {
+  var rng = random.new(seed)
+  for _ in 0..20 {
+    paths = List.filled_by(2 + rng.below(2), _ => spaced_path(edit rng))
+    steps = paths.map(path => "{pick(edit rng, ["open", "open", "read"])} {path}")
+    for wording in [full(steps + ["busy"]), listed(steps)] {
+      expect paths.filter(path => not has_path(wording, path)).map(path => "{path} | {wording}")
+        == []
+    }
+  }
 }
