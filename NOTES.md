@@ -19,7 +19,7 @@
 - A quoted value is what's between the marks, so `"/a"` may be left to appear as `'/a'` or `/a`.
 - Quotes may be nested. A closing mark that's inside a value, unescaped and with no partner, ends the quote, as in `'the users' files'`. Between two backticks, an apostrophe doesn't.
 - An inner message that an outer one has in quotes is a quoted value, so it stays, unless it's exactly the cause.
-- A path with spaces and no quotes is read as several words. The package avoids cutting next to one, but only quotes make sure that it stays whole.
+- An unquoted path with spaces is taken to run from a slash to the next preposition or punctuation, and from a file's name back to the nearest lowercase word. Dashes and brackets may be in it. It isn't cut as a mention or split by a list, and nor is a number such as `1 000`.
 - Copies and repeated steps are matched by the same rule about capitals as causes are.
 - A clause is only cut as a copy if it ended the inner message, or is followed as it was there. So a list does lose an item that's all of an inner message.
 - A copy that was cut short or reworded isn't recognized, and stays. So does one that starts inside a near miss of more than 32 words and marks.

@@ -3,6 +3,7 @@
 import ./keys { key_of }
 import ./phrases { Tables }
 import ./spacing { spell, with_colons, with_semicolons }
+import ./spans
 import ./steps { Step, routes_have_value, steps_have_value }
 import ./tokens { Token }
 import ./values { has_value, shows }
@@ -96,12 +97,8 @@ fn list_of(items: [Text], last_joiner: Str) -> Text {
 fn can_stand_in_list(clause: [Token], at: Size, tables: Tables) -> Bool {
   require at < clause.size
 
-  if clause[at].kind.is_punctuation or clause[..at].any(token => token.may_hold_spaces()) {
-    return false
-  }
-
-  next = clause.get(at + 1) else return true
-  not clause[at].may_hold_spaces()
-    or next.kind.is_punctuation
-    or tables.prepositions.size_at_start(clause[at + 1..]) > 0
+  not clause[at].kind.is_punctuation
+    and not clause[..at].any(token => token.may_hold_spaces())
+    and not spans.may_join(clause, at, tables)
+    and not spans.may_join(clause, at + 1, tables)
 }

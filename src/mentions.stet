@@ -7,6 +7,7 @@
 import ./clauses
 import ./phrases { Tables }
 import ./quotes
+import ./spans
 import ./steps { Step, steps_have_value }
 import ./tokens { Token, kind_of }
 import ./values { has_value, is_value, value_of }
@@ -33,13 +34,15 @@ pub spec fn Subjects.has(self, value: Text) -> Bool {
   @of_family[0] == :one(value) or @of_family[1] == :one(value)
 }
 
-pub fn last_subjects(steps: [Step]) -> Subjects {
+pub fn last_subjects(steps: [Step], tables: Tables) -> Subjects {
   claim every value: Text {
     if result.has(value) { steps_have_value(steps, value) }
   }
 
   last = steps.last_where(step => not mentions_in(step.body).is_empty()) else return no_subjects
-  Subjects { of_family: [subject_of(last.body, :path), subject_of(last.body, :identifier)] }
+  Subjects {
+    of_family: [subject_of(last.body, :path, tables), subject_of(last.body, :identifier, tables)],
+  }
 }
 
 // The mentions `before` the steps and in the `cause` after them always stay.
@@ -58,7 +61,7 @@ pub fn keep_best(
       invariant not is_kept or subject == before.of_family[Int(family)]
       invariant is_run(run, steps) and every place in run { place.step < at }
 
-      next = subject_of(steps[at].body, family)
+      next = subject_of(steps[at].body, family, tables)
       if next == :nothing { continue }
       if next != subject {
         cut_run(edit steps, run, proof_only(subject), is_kept, tables)
@@ -67,7 +70,7 @@ pub fn keep_best(
         is_kept = false
       }
 
-      if sole_mention(steps[at].body, family) is some(mention) {
+      if sole_mention(steps[at].body, family, tables) is some(mention) {
         run.push(Place { step: at, at: mention.at })
       }
     }
@@ -76,7 +79,7 @@ pub fn keep_best(
       edit steps,
       run,
       proof_only(subject),
-      is_kept or subject_of(cause, family) == subject,
+      is_kept or subject_of(cause, family, tables) == subject,
       tables,
     )
   }
@@ -170,14 +173,12 @@ fn without_mention(clause: [Token], at: Size, tables: Tables) -> List<Token>? {
     return copy clauses.trimmed(before[..at - 1] + after[1..])
   }
 
-  // The mention might be the end of a path, as in /home/ann/backup 2024-01.
-  if before.last() is some(last) and last.may_hold_spaces() { return none }
   preposition_size = tables.prepositions.size_at_end(before)
 
   // A name stays even if a table calls it a preposition, since this may be its only mention.
   if before[at - preposition_size..].any(token => token.kind == :name) { return none }
   if after.first() is some(next) {
-    // The next word might be more of the same path, as in /home/ann/My Documents.
+    // The next word might be more of the same path, as in /home/ann/new folder.
     may_go_on = clause[at].may_hold_spaces() and not next.kind.is_punctuation
     if preposition_size == 0 or may_go_on { return none }
   }
@@ -185,21 +186,24 @@ fn without_mention(clause: [Token], at: Size, tables: Tables) -> List<Token>? {
   copy clauses.trimmed(clauses.trimmed(before[..at - preposition_size]) + after)
 }
 
-fn subject_of(clause: [Token], family: Family) -> Subject {
+fn subject_of(clause: [Token], family: Family, tables: Tables) -> Subject {
   claim if result is :one(value) { has_value(clause, value) }
-  claim if sole_mention(clause, family) is some(mention) { result == :one(mention.value) }
+  claim if sole_mention(clause, family, tables) is some(mention) { result == :one(mention.value) }
 
-  all = mentions_in(clause)
-  if all.is_empty() { return :nothing }
-  [only] = all.filter(mention => mention.family == family) else return :unclear
-  :one(only.value)
+  if sole_mention(clause, family, tables) is some(only) { return :one(only.value) }
+  if mentions_in(clause).is_empty() { :nothing } else { :unclear }
 }
 
-fn sole_mention(clause: [Token], family: Family) -> Mention? {
+fn sole_mention(clause: [Token], family: Family, tables: Tables) -> Mention? {
   claim if result is some(mention) { mention.is_in(clause) }
 
   [only] = mentions_in(clause).filter(mention => mention.family == family) else return none
-  only
+
+  // Neither Old Report.pdf nor /u/My Files is a mention of one of its words.
+  goes_on = clause.get(only.at + 1) is some(next)
+    and not spans.is_prose(next)
+    and spans.may_join(clause, only.at + 1, tables)
+  if goes_on or spans.may_join(clause, only.at, tables) { none } else { only }
 }
 
 fn mentions_in(clause: [Token]) -> List<Mention> {

@@ -63,7 +63,7 @@ pub fn plan(context: [Text], siblings: [List<Text>], groups: [Group], tables: Ta
   sole_cause: [Token] = if groups is [group] { group.cause.tokens } else { [] }
   is_direct = routes.all(route => route.is_empty())
   full_trunk = tidied(trunk, mentions.no_subjects, if is_direct { sole_cause } else { [] }, tables)
-  subjects = mentions.last_subjects(full_trunk)
+  subjects = mentions.last_subjects(full_trunk, tables)
   branches = groups.map(group => branch_of(tidied_routes(group, routes, subjects, tables), tables))
   prove every value: Text {
     if steps_have_detail(trunk, value) {

@@ -3,6 +3,7 @@
 import ./clauses
 import ./keys { Key, key_has_detail, key_has_value, key_of, keys_have_detail }
 import ./phrases { Tables }
+import ./spans
 import ./tokens { Token }
 import ./values { has_detail, has_value }
 
@@ -104,6 +105,7 @@ pub fn merge_neighbors(steps: [Step], tables: Tables) -> List<Step> {
   kept
 }
 
+// /u/New folder isn't the start of /u/New folder (2), but another path.
 fn starts_alike(a: [Token], b: [Token], tables: Tables) -> Bool {
   claim every value: Text {
     if result and a.size <= b.size and has_value(a, value) { has_value(b, value) }
@@ -115,4 +117,6 @@ fn starts_alike(a: [Token], b: [Token], tables: Tables) -> Bool {
 
   size = min(a.size, b.size)
   key_of(a[..size], tables) == key_of(b[..size], tables)
+    and not spans.may_join(a, size, tables)
+    and not spans.may_join(b, size, tables)
 }

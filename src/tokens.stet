@@ -216,12 +216,13 @@ pub fn kind_of(text: Str) -> Kind {
   :word
 }
 
-// A number may have a sign and a unit, as in -1.5s.
+// A number may have a sign and a unit, as in -1.5s. But 1.png is a file.
 fn is_number(text: Str) -> Bool {
   unit_start = text.bytes.skip(0, numeral_marks)
   numeral = text[..unit_start]
   numeral.bytes.any(b => b.is_digit())
     and numeral.count(".") <= 1
+    and not numeral.ends_with(".")
     and text.bytes[unit_start..].all(b => b.is_letter() or b == '%')
 }
 

@@ -29,6 +29,7 @@ test kind_of {
   "-1.5s"               => :number
   "1,024"               => :number
   "app.yaml"            => :path
+  "1.png"               => :path
   `C:\temp`             => :path
   "10.0.0.1:5432"       => :path
   ".."                  => :path

@@ -1,0 +1,58 @@
+// Guesses where a path or a number with spaces in it runs over several tokens.
+//
+// A pass asks here before it cuts a clause or makes a list. A wrong yes only costs a repeat.
+
+import unicode
+import ./phrases { Tables }
+import ./tokens { Token }
+
+// Whether the token at `at` and the one before it may be parts of one path or number.
+pub fn may_join(clause: [Token], at: Size, tables: Tables) -> Bool {
+  if at == 0 or at >= clause.size { return false }
+  (before, after) = (clause[..at], clause[at..])
+  if before[at - 1].kind == :number and after[0].kind == :number { return true }
+  if after[0].kind == :close or is_rooted(after[0]) or ends_path(after, tables) { return false }
+  is_after_slash(before, tables) or is_in_file_name(before, after)
+}
+
+// A lowercase word is more likely the message's own than a part of a name.
+pub fn is_prose(token: Token) -> Bool {
+  token.kind == :word
+    and not (token.text.bytes.decode_char(0) is some((first, _)) and unicode.is_upper(first))
+}
+
+// Any word may be more of a path that has a slash, as in /home/ann/new folder.
+fn is_after_slash(before: [Token], tables: Tables) -> Bool {
+  for at, token in reverse before {
+    if token.may_hold_spaces() { return true }
+    if ends_path(before[at..], tables) { return false }
+  }
+
+  false
+}
+
+// Nothing shows where Old Report.pdf starts, so it's taken to run back to the nearest prose.
+fn is_in_file_name(before: [Token], after: [Token]) -> Bool {
+  previous = before.last_where(token => not is_bracket_or_dash(token)) else return false
+  last = after.first_where(token => token.kind == :path or not fits_name(token)) else return false
+  fits_name(previous) and last.kind == :path and not is_rooted(last)
+}
+
+fn ends_path(rest: [Token], tables: Tables) -> Bool {
+  next = rest.first() else return true
+  if is_prose(next) { tables.prepositions.size_at_start(rest) > 0 } else { not fits_name(next) }
+}
+
+fn fits_name(token: Token) -> Bool {
+  is_bracket_or_dash(token) or not (token.is_joint() or token.kind == :quoted or is_prose(token))
+}
+
+fn is_bracket_or_dash(token: Token) -> Bool { token.kind is :open | :close or token.is_dash() }
+
+// The path plainly starts here, as /a, ./a, ~/a, C:\a and https://a do.
+fn is_rooted(token: Token) -> Bool {
+  token.kind == :path
+    and (token.text.get(0) is some('/' | '\\' | '.' | '~')
+      or token.text.contains(":/")
+      or token.text.contains(":\\"))
+}
