@@ -156,3 +156,15 @@ test "the outermost step is the headline, even if a retry repeats it" {
   expect wording.short == "Failed to connect: timeout."
   expect wording.full == "Failed to connect: attempt 3: timeout."
 }
+
+test "a mention doesn't leave half a phrase behind" {
+  for (outer, kept) in [
+    ("stopped due to job_7", "stopped due to job_7"),
+    ("no link with job_7", "No link with job_7"),
+    ("stopped (for job_7, twice)", "stopped (for job_7, twice)"),
+    ("stopped (for job_7)", "stopped (for job_7)"),
+    ("stopped for (job_7)", "stopped"),
+  ] {
+    expect full([outer, "job_7 was killed"]) == "{kept}: job_7 was killed."
+  }
+}
