@@ -248,6 +248,25 @@ test "a message loses a whole copy, and keeps words that only start like one" (s
   }
 }
 
+test "a mention goes with all that leads up to it, or stays" {
+  mention = "job_7"
+  for lead in onemessage.english_connectors + onemessage.english_prepositions {
+    for phrase in [
+      "{lead} {mention}",
+      "{lead} ({mention})",
+      "({lead} {mention})",
+      "(({mention}))",
+    ] {
+      for (before, after) in [("halted ", ""), ("halted ", ", twice"), ("halted (once, ", ")")] {
+        outer = "{before}{phrase}{after}"
+        without = before.trim_end_chars(ascii_set(", ")) + after
+        step = condense([outer, "{mention} died"]).full.trim_suffix(": {mention} died.")
+        expect step == if step.contains(mention) { outer } else { without }
+      }
+    }
+  }
+}
+
 test "layers that each wrap the last come out as their own words" (depth: u8) {
   var messages: List<Text> = ["denied"], expected: Text = "denied."
   for layer in 0..depth % 20 {
