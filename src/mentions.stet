@@ -168,22 +168,31 @@ fn without_mention(clause: [Token], at: Size, tables: Tables) -> List<Token>? {
     }
   }
 
-  (before, after) = (clause[..at], clause[at + 1..])
-  if before.last()?.kind == :open and after.first()?.kind == :close {
-    return copy clauses.trimmed(before[..at - 1] + after[1..])
+  is_bracketed = clause[..at].last()?.kind == :open and clause.get(at + 1)?.kind == :close
+  (before, after) = if is_bracketed {
+    (clause[..at - 1], clause[at + 2..])
+  } else {
+    (clause[..at], clause[at + 1..])
   }
 
   preposition_size = tables.prepositions.size_at_end(before)
+  lead_start = before.size - preposition_size
 
   // A name stays even if a table calls it a preposition, since this may be its only mention.
-  if before[at - preposition_size..].any(token => token.kind == :name) { return none }
-  if after.first() is some(next) {
+  if before[lead_start..].any(token => token.kind == :name) { return none }
+  if not is_bracketed and after.first() is some(next) {
     // The next word might be more of the same path, as in /home/ann/new folder.
     may_go_on = clause[at].may_hold_spaces() and not next.kind.is_punctuation
     if preposition_size == 0 or may_go_on { return none }
   }
 
-  copy clauses.trimmed(clauses.trimmed(before[..at - preposition_size]) + after)
+  // "stopped due to" and "stopped (for" need what follows them.
+  kept = clauses.trimmed(before[..lead_start])
+  if tables.connectors.size_at_end(before) > preposition_size or kept.last()?.kind == :open {
+    return none
+  }
+
+  copy clauses.trimmed(kept + after)
 }
 
 fn subject_of(clause: [Token], family: Family, tables: Tables) -> Subject {
