@@ -64,3 +64,11 @@ test "every path is whole, though it has spaces" (seed: u32) {
     }
   }
 }
+
+test "the paths * and - aren't punctuation" {
+  expect full(["cannot remove *", "busy"]) == "Cannot remove *: busy."
+  expect full(["cannot remove * because busy", "busy"]) == "Cannot remove *: busy."
+  expect full(["cannot read -", "busy"]) == "Cannot read -: busy."
+  expect full(["failed to sync: cannot read -: busy", "cannot read -\n", "busy"])
+    == "Failed to sync: read -: busy."
+}
