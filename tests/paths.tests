@@ -72,3 +72,17 @@ test "the paths * and - aren't punctuation" {
   expect full(["failed to sync: cannot read -: busy", "cannot read -\n", "busy"])
     == "Failed to sync: read -: busy."
 }
+
+test "any short path that ends a step is shown" {
+  characters = "a1./\\~*-_?$%@+#".char_list()
+  for first in characters {
+    for rest in [""] + characters.map(second => "{second}") {
+      path = "{first}{rest}"
+
+      // A final dot is a stop unless it follows a dot or a slash.
+      if rest == "." and first is not ('.' | '/' | '\\') { continue }
+      expect full(["cannot open {path}", "busy"]) == "Cannot open {path}: busy."
+      expect full(["cannot open {path}: busy", "busy"]) == "Cannot open {path}: busy."
+    }
+  }
+}
