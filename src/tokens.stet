@@ -29,6 +29,8 @@ pub data Token { text: Text, kind: Kind, gap: Gap, start: Size }
 pub type Gap = Text where it.is_empty() or whitespace.has(it[0]) and whitespace.has(it[it.size - 1])
 
 pub const whitespace = ascii_set(" \t\r\n")
+const blanks = ascii_set(" \t")
+const line_breaks = ascii_set("\r\n")
 pub const openers = ascii_set("([\{")
 const closers = ascii_set(")]}")
 pub const trailing_marks = ascii_set(")]}.,;:!")
@@ -143,7 +145,7 @@ fn push_chunk(edit tokens: List<Token>, message: Str, start: Size, end: Size) {
   claim every token in tokens { token.is_sound() }
 
   chunk = message[start..end]
-  if dashes.has(chunk) {
+  if dashes.has(chunk) and is_between_clauses(message[..start], chunk, message[end..]) {
     tokens.push(Token { text: chunk, kind: :pause, gap: "", start })
     return
   }
@@ -171,6 +173,12 @@ fn push_chunk(edit tokens: List<Token>, message: Str, start: Size, end: Size) {
     kind: Kind = if mark == ':' { :separator } else if closers.has(mark) { :close } else { :pause }
     tokens.push(Token { text: chunk[at..at + 1], kind, gap: "", start: start + at })
   }
+}
+
+// A dash that ends the message joins nothing, and a star is only a bullet where an item can start.
+fn is_between_clauses(before: Str, dash: Str, after: Str) -> Bool {
+  if after.trim_start_chars(line_breaks).is_empty() { return false }
+  dash != "*" or before.trim_end_chars(blanks).bytes.last() is none | some('\r' | '\n' | ':')
 }
 
 // Leaves the marks that belong to the text, as in f(x), fe80:: and ../..
@@ -228,7 +236,8 @@ fn is_number(text: Str) -> Bool {
 
 // A dotted name is taken for a file or a host, unless it ends like a type, as java.io.File does.
 fn is_path(text: Str) -> Bool {
-  if text.bytes.find_in(slashes) is not none or text.starts_with(".") or text == "~" { return true }
+  if text.bytes.find_in(slashes) is not none or text.starts_with(".") { return true }
+  if text is "~" | "*" | "-" { return true }
   (_, ending) = text.cut_last('.')
   ending is some(last) and (last == last.lower_ascii() or last == last.upper_ascii())
 }
