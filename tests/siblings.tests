@@ -91,6 +91,14 @@ test "a quoted copy stays if its group shows the cause in another spelling" {
   expect full([], [["busy"], [`lock: "Busy"`, "Busy"]]) == `busy (2 failures: lock: "Busy").`
 }
 
+test "a copy goes even if its group's cause breaks its lines elsewhere" {
+  siblings: List<List<Text>> = [
+    ["upload a: disk full", "disk full"],
+    ["upload b: disk\nfull", "disk\nfull"],
+  ]
+  expect full([], siblings) == "disk full (2 failures: upload a and b)."
+}
+
 test "identical and blank siblings all count" {
   expect full(["failed to fetch"], List.filled(3, ["dial", "timeout"]))
     == "Failed to fetch: dial: timeout (3 failures)."
