@@ -203,6 +203,28 @@ test "siblings are merged by their causes, counted, and keep every value" (seed:
   }
 }
 
+test "a merged cause is said once, however each sibling spells it" (seed: u32) {
+  var rng = random.new(seed)
+  siblings = List.filled_by(2 + rng.below(3), at => {
+    var cause = pick(edit rng, ["", "Error: "]) + pick(edit rng, ["disk", "Disk"])
+    for word in ["is", "full", "again"] {
+      cause += pick(edit rng, [" ", "  ", "\n", "\r\n "]) + word
+    }
+
+    cause += pick(edit rng, ["", ".", "!"])
+    joint = pick(edit rng, [": ", ", ", " because ", "\n"])
+    messages: List<Text> = ["upload {at}{joint}{cause}", cause]
+    messages
+  })
+
+  context = "failed to sync: " + siblings.map(messages => messages[0]).join("\n")
+  report = condense_siblings([context], siblings)
+  expect report.full.starts_with("Failed to sync: {report.groups[0].cause} ({siblings.size} fail")
+  expect ["isk", " is", "full", "again"].all(word => {
+    report.full.count(word) == report.groups[0].cause.count(word)
+  })
+}
+
 test "no value passes for another, in a cause, a copy or a step" {
   for a in values {
     for b in values {
