@@ -85,7 +85,7 @@ fn report_on(context: [Text], siblings: [List<Text>], tables: Tables) -> Report 
     }
   }
 
-  outlines = outline.plan(context, siblings, merged, tables)
+  outlines = outline.plan(context, siblings, found, merged, tables)
   Report {
     short: sentence.write(outlines.short, merged, tables),
     full: sentence.write(outlines.full, merged, tables),

@@ -2,6 +2,7 @@
 
 import ./causes { Cause }
 import ./keys { Key }
+import ./values { has_value }
 
 // `members` are positions among the siblings, in order. `cause` is the first member's.
 pub data Group { cause: Cause, members: List<Size> }
@@ -65,4 +66,13 @@ pub spec fn are_groups_of(groups: [Group], total: Int) -> Bool {
 
 pub spec fn causes_cover(groups: [Group], value: [u8]) -> Bool {
   any group in groups { group.cause.covers(value) }
+}
+
+// A member's own cause has no value that the groups don't show.
+pub spec fn stand_for(groups: [Group], causes: [Cause]) -> Bool {
+  every cause in causes {
+    every value: Text {
+      if has_value(cause.tokens, value) { causes_cover(groups, value) }
+    }
+  }
 }

@@ -7,7 +7,7 @@ import ./keys { Key, keys_have_detail }
 import ./phrases { Tables }
 import ./steps { Step, steps_have_detail }
 import ./tokens { tokenize }
-import ./values { message_has, messages_have }
+import ./values { has_value, message_has, messages_have }
 
 // All that's been said beneath the layer that's being read.
 pub type Beneath { originals: Originals = Originals.new(), cause_steps: Set<Key> = Set() }
@@ -18,16 +18,23 @@ pub spec fn Beneath.knows(self, value: Text) -> Bool {
   @originals.knows(value) or keys_have_detail(@cause_steps, value)
 }
 
-// Requires that the wording shows this very cause, and not just one that matches it.
 pub fn Beneath.add_cause(edit self, cause: Cause, tables: Tables) {
   claim every value: Text {
-    if @knows(value) { (old self).knows(value) or cause.covers(value) }
+    if @knows(value) { (old self).knows(value) or has_value(cause.tokens, value) }
   }
 
   message = clauses.without_prefixes(cause.tokens, tables)
   @originals.add(message, :cause, tables)
-  @originals.add_quotable(cause.text)
   for step in steps.steps_of(message, tables) { @cause_steps.add(step.key(tables)) }
+}
+
+// Requires that the wording shows this very text as a cause, and not just one that matches it.
+pub fn Beneath.add_quotable(edit self, cause: Str) {
+  claim every value: Text {
+    if @knows(value) { (old self).knows(value) or value == cause }
+  }
+
+  @originals.add_quotable(cause)
 }
 
 pub fn Beneath.add_layer(edit self, message: Str, tables: Tables) {

@@ -1,7 +1,7 @@
 // Decides which steps the wordings have, and where each of them goes.
 
-import ./causes
-import ./groups { Group, are_groups_of, causes_cover }
+import ./causes { Cause }
+import ./groups { Group, are_groups_of, causes_cover, stand_for }
 import ./keys { Key, key_has_value }
 import ./layers { Beneath }
 import ./mentions
@@ -33,8 +33,16 @@ pub spec fn layers_have(siblings: [List<Text>], value: [u8]) -> Bool {
   any messages in siblings { messages_have(causes.layers_above(messages), value) }
 }
 
-pub fn plan(context: [Text], siblings: [List<Text>], groups: [Group], tables: Tables) -> Outlines {
+// `own_causes` has each sibling's cause as its own layers would have copied it.
+pub fn plan(
+  context: [Text],
+  siblings: [List<Text>],
+  own_causes: [Cause],
+  groups: [Group],
+  tables: Tables,
+) -> Outlines {
   proved require are_groups_of(groups, siblings.size)
+  proved require own_causes.size == siblings.size, stand_for(groups, own_causes)
   claim result.short.branches.size == groups.size and result.full.branches.size == groups.size
   claim every at, group in groups {
     result.short.branches[at].suits(group) and result.full.branches[at].suits(group)
@@ -46,8 +54,9 @@ pub fn plan(context: [Text], siblings: [List<Text>], groups: [Group], tables: Ta
     }
   }
 
-  var routes = sibling_steps(siblings, groups, tables)
-  outer = context_steps(context, siblings, groups, tables) + take_common_start(edit routes, tables)
+  var routes = sibling_steps(siblings, own_causes, groups, tables)
+  outer = context_steps(context, siblings, own_causes, groups, tables)
+    + take_common_start(edit routes, tables)
   trunk = steps.without_repeats(outer, Set(), tables)
   in_trunk = Set.of(trunk.map(step => step.key(tables)))
   for edit route in routes { route = steps.without_repeats(route, in_trunk, tables) }
@@ -81,8 +90,14 @@ pub fn plan(context: [Text], siblings: [List<Text>], groups: [Group], tables: Ta
 }
 
 // Returns the steps from each sibling's outermost message to its cause.
-fn sibling_steps(siblings: [List<Text>], groups: [Group], tables: Tables) -> List<List<Step>> {
+fn sibling_steps(
+  siblings: [List<Text>],
+  own_causes: [Cause],
+  groups: [Group],
+  tables: Tables,
+) -> List<List<Step>> {
   proved require are_groups_of(groups, siblings.size)
+  proved require own_causes.size == siblings.size, stand_for(groups, own_causes)
   claim result.size == siblings.size
   claim every value: Text {
     if layers_have(siblings, value) {
@@ -101,7 +116,8 @@ fn sibling_steps(siblings: [List<Text>], groups: [Group], tables: Tables) -> Lis
       invariant are_read(group.members[..position], routes, siblings, groups)
 
       var beneath = Beneath()
-      beneath.add_cause(group.cause, tables)
+      beneath.add_cause(own_causes[member], tables)
+      if own_causes[member].text == group.cause.text { beneath.add_quotable(group.cause.text) }
       routes[member] = beneath.read_layers(causes.layers_above(siblings[member]), tables)
     }
   }
@@ -128,9 +144,11 @@ spec fn are_read(
 fn context_steps(
   context: [Text],
   siblings: [List<Text>],
+  own_causes: [Cause],
   groups: [Group],
   tables: Tables,
 ) -> List<Step> {
+  proved require stand_for(groups, own_causes)
   claim every value: Text {
     if messages_have(context, value) {
       steps_have_detail(result, value)
@@ -141,7 +159,8 @@ fn context_steps(
 
   if context.is_empty() { return [] }
   var beneath = Beneath()
-  for group in groups { beneath.add_cause(group.cause, tables) }
+  for cause in own_causes { beneath.add_cause(cause, tables) }
+  for group in groups { beneath.add_quotable(group.cause.text) }
 
   for messages in siblings {
     invariant knows_only(beneath, siblings, groups)
