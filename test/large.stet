@@ -14,7 +14,32 @@ fn check(input: Str, is_right: fn() -> Bool) {
   Console.print("{input}: {(Clock.monotonic() - start).ms()} ms")
 }
 
+type TooSlow { input: Text }
+
+TooSlow is Shown {
+  fn text(self) -> Text { "too slow for {@input}" }
+}
+
+fn time_of(context: [Text], siblings: [List<Text>]) -> Duration {
+  start = Clock.monotonic()
+  report = condense_siblings(context, siblings)
+  if report.groups.size != 1 { fail WrongAnswer { input: "siblings with one cause" } }
+  Clock.monotonic() - start
+}
+
+// One large sibling or context, and many small siblings, take about as long together as apart.
+fn check_sum(input: Str, context: [Text], first: List<Text>) {
+  many: List<List<Text>> = List.filled(40_000, ["write", "disk full"])
+  apart = time_of(context, [first]) + time_of([], many)
+  together = time_of(context, [first] + many)
+  Console.print("{input}: {apart.ms()} ms apart, and {together.ms()} ms together")
+  if together > apart * 3 + 2s { fail TooSlow { input } }
+}
+
 fn main() {
+  body = "x".repeat(4_000_000)
+  check_sum("a large value in the context", ["failed to send '{body}'"], ["disk full"])
+
   check("1,000 layers that each copy the last", () => {
     var messages: List<Text> = ["denied"]
     for layer in 0..1_000 { messages.insert(0, "failed to run {layer}: {messages[0]}") }
