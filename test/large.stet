@@ -36,10 +36,19 @@ fn check_sum(input: Str, context: [Text], first: List<Text>) {
   if together > apart * 3 + 2s { fail TooSlow { input } }
 }
 
-fn main() {
-  body = "x".repeat(4_000_000)
-  check_sum("a large value in the context", ["failed to send '{body}'"], ["disk full"])
+// Puts something large in each place that the siblings share.
+fn check_sums() {
+  large = "x".repeat(2_000_000)
+  for (kind, value) in [("quote", "'{large}'"), ("path", "/{large}"), ("word", large)] {
+    check_sum("a large {kind} in the context", ["failed to send {value}"], ["disk full"])
+    check_sum("a large {kind} in the first sibling", [], ["write {value}", "disk full"])
+  }
 
+  check_sum("a large gap in the first cause", [], ["disk{" ".repeat(large.size)}full"])
+}
+
+fn main() {
+  check_sums()
   check("1,000 layers that each copy the last", () => {
     var messages: List<Text> = ["denied"]
     for layer in 0..1_000 { messages.insert(0, "failed to run {layer}: {messages[0]}") }
