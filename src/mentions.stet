@@ -16,8 +16,11 @@ import ./values { has_value, is_value, value_of }
 // Numbers have no family, since the 3 of "attempt 3" isn't the one of "shard 3".
 type Family = path | identifier
 
-// What a clause mentions, seen from one family.
-type Subject = nothing | one(Text) | unclear
+// What a clause mentions, seen from one family. Every sibling starts with the context's subject, so
+// the value is shared and not copied.
+type Subject = nothing | one(Frozen<Text>) | unclear
+
+spec fn Subject.is_of(self, value: Text) -> Bool { self is :one(own) and own.value == value }
 
 // `at` is the position of the token in its clause.
 data Mention { value: Text, family: Family, at: Size }
@@ -31,7 +34,7 @@ pub type Subjects { of_family: [Subject; 2] }
 pub const no_subjects = Subjects { of_family: [:unclear, :unclear] }
 
 pub spec fn Subjects.has(self, value: Text) -> Bool {
-  @of_family[0] == :one(value) or @of_family[1] == :one(value)
+  @of_family[0].is_of(value) or @of_family[1].is_of(value)
 }
 
 pub fn last_subjects(steps: [Step], tables: Tables) -> Subjects {
@@ -111,7 +114,7 @@ fn cut_run(
 
   claim every value: Text {
     if steps_have_value(old steps, value) {
-      steps_have_value(steps, value) or is_kept and subject == :one(value)
+      steps_have_value(steps, value) or is_kept and subject.is_of(value)
     }
   }
 
@@ -146,7 +149,7 @@ spec fn is_about(run: [Place], steps: [Step], subject: Subject) -> Bool {
     subject is :one(value)
       and steps.get(place.step) is some(step)
       and step.body.get(place.at) is some(token)
-      and is_value(token.text, token.kind, value)
+      and is_value(token.text, token.kind, value.value)
   }
 }
 
@@ -196,10 +199,10 @@ fn without_mention(clause: [Token], at: Size, tables: Tables) -> List<Token>? {
 }
 
 fn subject_of(clause: [Token], family: Family, tables: Tables) -> Subject {
-  claim if result is :one(value) { has_value(clause, value) }
-  claim if sole_mention(clause, family, tables) is some(mention) { result == :one(mention.value) }
+  claim if result is :one(value) { has_value(clause, value.value) }
+  claim if sole_mention(clause, family, tables) is some(mention) { result.is_of(mention.value) }
 
-  if sole_mention(clause, family, tables) is some(only) { return :one(only.value) }
+  if sole_mention(clause, family, tables) is some(only) { return :one(Frozen.of(only.value)) }
   if mentions_in(clause).is_empty() { :nothing } else { :unclear }
 }
 
