@@ -207,6 +207,7 @@ fn subject_of(clause: [Token], family: Family, tables: Tables) -> Subject {
 }
 
 fn sole_mention(clause: [Token], family: Family, tables: Tables) -> Mention? {
+  claim never panics
   claim if result is some(mention) { mention.is_in(clause) }
 
   [only] = mentions_in(clause).filter(mention => mention.family == family) else return none

@@ -54,6 +54,9 @@ pub fn Token.is_line_break(self) -> Bool { @kind == :separator and @text.is_empt
 pub fn Token.is_dash(self) -> Bool { @kind == :pause and dashes.has(@text) }
 
 pub fn tokenize(message: Str) -> List<Token> {
+  claim never panics
+  claim terminates
+
   // Nothing but space is left out.
   claim tiles(result, message, message.size)
   claim every token in result { token.is_sound() }
