@@ -148,7 +148,7 @@ fn push_chunk(edit tokens: List<Token>, message: Str, start: Size, end: Size) {
   claim every token in tokens { token.is_sound() }
 
   chunk = message[start..end]
-  if dashes.has(chunk) and is_between_clauses(message[..start], chunk, message[end..]) {
+  if dashes.has(chunk) and is_between_clauses(tokens, message[..start], chunk, message[end..]) {
     tokens.push(Token { text: chunk, kind: :pause, gap: "", start })
     return
   }
@@ -178,10 +178,13 @@ fn push_chunk(edit tokens: List<Token>, message: Str, start: Size, end: Size) {
   }
 }
 
-// A dash that ends the message joins nothing, and a star is only a bullet where an item can start.
-fn is_between_clauses(before: Str, dash: Str, after: Str) -> Bool {
+// A dash that ends the message joins nothing. A star is only a bullet where a list can start, or
+// once one has.
+fn is_between_clauses(earlier: [Token], before: Str, dash: Str, after: Str) -> Bool {
   if after.trim_start_chars(line_breaks).is_empty() { return false }
-  dash != "*" or before.trim_end_chars(blanks).bytes.last() is none | some('\r' | '\n' | ':')
+  dash != "*"
+    or before.trim_end_chars(blanks).bytes.last() is none | some('\r' | '\n' | ':')
+    or earlier.last_where(token => token.text == "*")?.kind == :pause
 }
 
 // Leaves the marks that belong to the text, as in f(x), fe80:: and ../..

@@ -63,6 +63,7 @@ test "a context that lists the siblings' messages loses them" {
   expect full(["deploy failed: start web: no port\nstop db: busy"], siblings) == expected
   expect full(["deploy failed: [start web: no port, stop db: busy]"], siblings) == expected
   expect full(["deploy failed:\n\t* start web: no port\n\t* stop db: busy\n"], siblings) == expected
+  expect full(["deploy failed: * start web: no port * stop db: busy"], siblings) == expected
 }
 
 test "what all the siblings start with is said once, and is the headline" {
