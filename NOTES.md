@@ -4,6 +4,9 @@
 - **Is the cause the whole innermost message, or only its last clause?** Here it's the whole message, less the prefixes at its start. The last clause of `invalid type: string` says nothing alone. So two siblings whose only messages are `open a.txt: denied` and `open b.txt: denied` aren't merged.
 - **May a path be named twice?** Here it may, if dropping a mention would leave the reader guessing. `copy /a to /b: open /a: no such file` keeps both, since `open` alone doesn't say which file is missing.
 - **How much may matching causes differ?** Here only in their leading prefixes, their spacing, their final stop and the capital on a first word that's in `ordinary_words`. Only a list of words can tell `Disk not found` from `Makefile not found`. A wrong merge loses a name and a missed one only repeats a cause, so a word that isn't listed keeps its case.
+- **How far should it guess at a path that has spaces and no quotes?** Here it goes by slashes and capitals, as Other rules says. So `upload my photo.jpg` and `upload my scan.jpg` are listed as `upload my photo.jpg and scan.jpg`, `/u/Notes - Error - 2024.txt` loses `Error` as a prefix, and causes that differ only in a path's double space are merged. Each looks just like ordinary text, so the alternative is to stop condensing that.
+- **Should the default fillers go where they carry meaning?** Here a filler goes from any step but the first that has one. So `error rate above 5%` can become `rate above 5%`, and `cannot be blank` can become `be blank`. A cause is never touched. Taking `error` and `cannot` out of the table would stop that, and leave every `error loading` and `cannot open` in.
+- **May a wording have line breaks and control characters?** Here a cause and a quoted value keep theirs, since both have to appear unchanged. So a caller who prints to a terminal or a log has to escape them. The alternative is to escape them here.
 
 ## Rules that must always hold
 1. I see the innermost cause in both wordings. With siblings, I see every group's cause.
@@ -13,9 +16,9 @@
 5. Reporting an error never causes another: any messages and any tables give a wording.
 
 ## Other rules
-- The short wording has the outermost step and the causes. It passes over a step of one word, such as a program's name, if there's a longer one.
+- The short wording has the outermost step that isn't a copy, and the causes. It passes over a step of one word, such as a program's name, if there's a longer one.
 - A mention in the cause always stays, as does one that its clause can't do without. Otherwise the most useful is a quoted one, then the one in the shortest clause, then the outermost.
-- A number is never dropped as a repeated mention. It only goes with a whole clause that's repeated.
+- A bare decimal number is never dropped as a repeated mention. It only goes with a whole clause that's repeated. `"3"` and `0x1F` count as identifiers.
 - A quoted value is what's between the marks, so `"/a"` may be left to appear as `'/a'` or `/a`.
 - Quotes may be nested. A closing mark that's inside a value, unescaped and with no partner, ends the quote, as in `'the users' files'`. Between two backticks, an apostrophe doesn't.
 - An inner message that an outer one has in quotes is a quoted value, so it stays, unless it's exactly the cause.
@@ -25,8 +28,8 @@
 - A clause is only cut as a copy if it ended the inner message, or is followed as it was there. So a list does lose an item that's all of an inner message.
 - A copy that was cut short or reworded isn't recognized, and stays. So does one that starts inside a near miss of more than 32 words and marks.
 - A mark that would read as more of a value is changed or set apart. A cut leaves `/etc/; retrying` and not `/etc/. retrying`, and a step ends as `fe80:: : busy`.
-- Line breaks in outer messages become colons. Those in the cause or in quotes stay, and so do control characters.
+- Line breaks in outer messages become colons, or spaces inside brackets. A no-break space or another Unicode space is a part of its word.
 - The sentence is given a capital only if it starts with a filler, or with a step of several words whose first is in `ordinary_words`. Any other word may be a name, such as `makefile`. It ends with a stop, unless it ends in a bare path, name or number, or in the cause's own punctuation.
-- Groups are in the order of their first members, and show that member's spelling of the cause. A failure that wasn't merged has no count.
+- Groups are in the order of their first members, and show that member's spelling of the cause. A failure that wasn't merged has no count. The list after a count has each distinct step once, so it may have fewer items than the count.
 - A failure whose messages are all blank has the cause `no_message`, and is counted like any other.
 - With no siblings, the context is condensed as one chain, and there are no groups.

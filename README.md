@@ -64,12 +64,14 @@ These hold for both calls, whatever the messages and the tables. None rests on a
 - **Every call returns.** Nothing panics or loops forever. Running out of memory isn't covered.
 - **The cause is in both wordings,** and so is each group's. With no siblings, it's the context's. A cause is the innermost message that isn't blank, unchanged and never empty. All that it can lose is the space around it, one final stop, and at its start, punctuation and words from `prefixes`. If every message is blank, it's read from `no_message`, and is empty if that is.
 - **Every path, number and quoted value that's found in a message is whole in the full wording,** bare or in quotes. It has a space, an opening bracket or nothing before it, and only punctuation between it and the next space or the end. So `404` doesn't count as showing `40`, nor `/etc/a.yml` as `/etc/a`. Every word with a digit from 0 to 9 or a slash in it is found.
-- **Siblings are merged exactly when their causes match.** That means the same words, values and punctuation, byte for byte, apart from spacing, a final `.` or `!`, and the capital on a first word from `ordinary_words`.
+- **Siblings are merged exactly when their causes match.** That means the same words, values and punctuation, byte for byte, apart from the ASCII spaces and line breaks between them, a final `.` or `!`, and the capital on a first word from `ordinary_words`. A mark that's read as a path, as in `open .`, doesn't match one that's punctuation.
 - **The counts are right.** Every sibling is in exactly one group. Where some were merged, both wordings have the cause followed by the number in its group.
 
 ## What's only tested
-- Finding the values that have no such digit or slash, such as `app.yml` or a quoted phrase, and where a quote ends. A bare word such as `Makefile` isn't taken for a path, and an unquoted path with spaces is read as several words.
+- Finding the values that have no such digit or slash, such as `app.yml` or a quoted phrase, and where a quote ends.
+- That a bare word such as `makefile` keeps its case, and that an unquoted path with spaces stays whole. The proofs see neither as one value. Where such a path ends is a guess, so quote it if you can.
+- That the cause is a clause of its own, and that no count is written but the groups'. The proofs only find the cause and its count somewhere in the wording.
 - That the punctuation after a value doesn't read as more of it, as a stop would after `/etc/`. The proof allows any, and would also accept a count of 4 failures as showing the number 4. Tests on generated failures accept neither.
 - That a cause does lose its prefixes, and only whole ones, and how a word is capitalized.
 - Which copies, prefixes, fillers and mentions go, and how the sentence reads.
-- Large inputs give the right answer: 50,000 siblings, or 1,000 layers that each copy the last (10 MB). Each was measured at about a second.
+- Large inputs give the right answer: 50,000 siblings, or 1,000 layers that each copy the last (10 MB). Each was measured at about a second. Memory grows with the longest messages: two of 10 MB took 1.5 GB.
