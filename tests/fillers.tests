@@ -1,6 +1,7 @@
 // Words that look like a filler, but carry the meaning.
 
-import onemessage { condense, condense_siblings }
+import onemessage { condense, condense_siblings, english_fillers }
+import random { Rng }
 
 fn full(messages: List<Text>) -> Text { condense(messages).full }
 
@@ -33,4 +34,73 @@ test "no filler goes before be" {
 test "words that stay aren't the sentence's first filler" {
   expect full(["error rate above 5%", "failed to reach db", "timeout"])
     == "Error rate above 5%: failed to reach db: timeout."
+}
+
+fn pick(edit rng: Rng, choices: [Text]) -> Text { choices[rng.below(choices.size)] }
+
+// `bare` is the text without its filler, so it's all of the text if there's none.
+data Drawn { text: Text, bare: Text }
+
+const openings: List<Text> = english_fillers + ["cannot", "can't", "error", "error"]
+
+fn drawn_step(edit rng: Rng, id: Int) -> Drawn {
+  opening = pick(edit rng, openings)
+  (next, is_ing_word) = [
+    ("be", false),
+    ("BE", false),
+    ("begin", false),
+    ("exceed", false),
+    ("rate", false),
+    ("ingest", false),
+    ("user_{id}_setting", false),
+    ("max{"X".repeat(id)}Setting", false),
+    ("/{id}/thing", false),
+    ("being", true),
+    ("loading", true),
+    ("LOADING", true),
+  ][rng.below(12)]
+
+  rest = "{next} row {id}"
+  text = "{pick(edit rng, [opening, opening.upper_ascii()])} {rest}"
+  has_meaning =
+    opening is "cannot" | "can't" or next is "be" | "BE" or opening == "error" and not is_ing_word
+  Drawn { text, bare: if has_meaning { text } else { rest } }
+}
+
+test "a step loses a filler that isn't the first, and no other word" (seed: u32) {
+  var rng = random.new(seed)
+  for _ in 0..10 {
+    drawn = List.filled_by(1 + rng.below(4), id => drawn_step(edit rng, id))
+    first = drawn.find_where(step => step.bare != step.text)
+    said =
+      List.filled_by(drawn.size, at => if at == first { drawn[at].text } else { drawn[at].bare })
+    steps = drawn.map(step => step.text)
+    expect full(["job"] + steps + ["busy"]) == "job: {said.join(": ")}: busy."
+
+    // The same steps are shared out between a context and one of its siblings.
+    cut = rng.below(steps.size + 1)
+    context: List<Text> = ["job"] + steps[..cut]
+    expect condense_siblings(context, [steps[cut..] + ["busy"], ["late"]]).full
+      == "job: {said.join(": ")}: busy; late."
+
+    // A count says that they failed, so its list has no filler at all.
+    expect condense_siblings([], [steps + ["busy"], ["busy"]]).full
+      == "busy (2 failures: {drawn.map(step => step.bare).join(": ")})."
+  }
+}
+
+test "a step keeps its meaning, though an inner message has the rest of its words" {
+  for (opening, rest) in [
+    ("cannot", "exceed the limit"),
+    ("Can't", "exceed the limit"),
+    ("error", "rate too high"),
+    ("could not", "be reached"),
+  ] {
+    step = "{opening} {rest}"
+    expect full(["failed to run", step, rest]) == "Failed to run: {step}: {rest}."
+    expect full(["failed to run: {step}: busy", "{rest}: busy", "busy"])
+      == "Failed to run: {step}: {rest}: busy."
+    expect condense_siblings(["failed to run", "it {step}"], [[rest], ["busy"]]).full
+      == "Failed to run: it {step}: {rest}; busy."
+  }
 }
