@@ -5,7 +5,7 @@
 - **May a path be named twice?** Here it may, if dropping a mention would leave the reader guessing. `copy /a to /b: open /a: no such file` keeps both, since `open` alone doesn't say which file is missing.
 - **How much may matching causes differ?** Here only in their leading prefixes, their spacing, their final stop and the capital on a first word that's in `ordinary_words`. Only a list of words can tell `Disk not found` from `Makefile not found`. A wrong merge loses a name and a missed one only repeats a cause, so a word that isn't listed keeps its case.
 - **How far should it guess at a path that has spaces and no quotes?** Here it goes by slashes and capitals, as Other rules says. So `upload my photo.jpg` and `upload my scan.jpg` are listed as `upload my photo.jpg and scan.jpg`, `/u/Notes - Error - 2024.txt` loses `Error` as a prefix, and causes that differ only in a path's double space are merged. Each looks just like ordinary text, so the alternative is to stop condensing that.
-- **Should the default fillers go where they carry meaning?** Here a filler goes from any step but the first that has one. So `error rate above 5%` can become `rate above 5%`, and `cannot be blank` can become `be blank`. A cause is never touched. Taking `error` and `cannot` out of the table would stop that, and leave every `error loading` and `cannot open` in.
+- **Do the rules about `error` and `be` hold for a caller's own fillers too?** The ticket gave them for the default tables. Here they hold for any table, so that adding one phrase to `english_fillers` can't bring back `be blank`. The cost is that a caller who lists `error` can't have it removed from `error al abrir`.
 - **May a wording have line breaks and control characters?** Here a cause and a quoted value keep theirs, since both have to appear unchanged. So a caller who prints to a terminal or a log has to escape them. The alternative is to escape them here.
 
 ## Rules that must always hold
@@ -14,6 +14,7 @@
 3. My failures are merged only when their causes match after cleanup.
 4. The count that I read is the number of failures that were merged, and no failure is lost or counted twice.
 5. Reporting an error never causes another: any messages and any tables give a wording.
+6. With the default tables, a step never loses a `cannot` or a `can't` as a filler, nor a filler before `be`, nor a lone `error` that isn't before an "ing" word.
 
 ## Other rules
 - The short wording has the outermost step that isn't a copy, and the causes. It passes over a step of one word, such as a program's name, if there's a longer one.
@@ -26,6 +27,7 @@
 - A `-` that ends a message is a path. So is a `*`, unless it's a bullet: at the start of a line, after a colon or after another bullet.
 - Copies and repeated steps are matched by the same rule about capitals as causes are.
 - A clause is only cut as a copy if it ended the inner message, or is followed as it was there. So a list does lose an item that's all of an inner message.
+- The words right after a filler, a `cannot` or a `can't` aren't cut as a copy, so `cannot exceed the limit` stays whole above `exceed the limit`.
 - A copy that was cut short or reworded isn't recognized, and stays. So does one that starts inside a near miss of more than 32 words and marks.
 - A mark that would read as more of a value is changed or set apart. A cut leaves `/etc/; retrying` and not `/etc/. retrying`, and a step ends as `fe80:: : busy`.
 - Line breaks in outer messages become colons, or spaces inside brackets. A no-break space or another Unicode space is a part of its word.

@@ -59,6 +59,15 @@ Both calls take an optional `Phrases`. Each field has an English default, and th
 | `ordinary_words` | no, timeout, permission | Written in lowercase. At the start of a clause, one matches itself with a capital, and at the start of the sentence it gets one. |
 | `failures`, `last_joiner`, `no_message` | failures, and, unknown error | The only words that the package adds. |
 
+## Words that stay
+A reader can't tell that words are gone, so a repeat is better than a wrong cut. These rules are for the steps of a chain, of siblings and of their context.
+- `cannot` and `can't` aren't default fillers, so `cannot exceed 40 characters` stays whole. You may list them.
+- The lone word `error` is a filler only before a word that ends in "ing". It goes from `error loading config`, and stays in `error rate above 5%`. `Error:` is still a prefix, and `error while` a filler.
+- No filler is removed before the word `be`, as in `could not be reached`.
+- Words that stay by these rules aren't the sentence's first filler, so a later `failed to` may be the one that's kept.
+
+The rules go by spelling, and only look at the next word in the clause. So after the sentence's first filler, `error string too long` still becomes `string too long`, and `could not have been sent` becomes `have been sent`. If your messages read like that, take those fillers out of the table.
+
 ## What's proved
 These hold for both calls, whatever the messages and the tables. None rests on a check at run time.
 - **Every call returns.** Nothing panics or loops forever. Running out of memory isn't covered.
@@ -73,5 +82,5 @@ These hold for both calls, whatever the messages and the tables. None rests on a
 - That the cause is a clause of its own, and that no count is written but the groups'. The proofs only find the cause and its count somewhere in the wording.
 - That the punctuation after a value doesn't read as more of it, as a stop would after `/etc/`. The proof allows any, and would also accept a count of 4 failures as showing the number 4. Tests on generated failures accept neither.
 - That a cause does lose its prefixes, and only whole ones, and how a word is capitalized.
-- Which copies, prefixes, fillers and mentions go, and how the sentence reads.
+- Which copies, prefixes, fillers and mentions go, the rules under "Words that stay", and how the sentence reads.
 - Large inputs give the right answer: 50,000 siblings, or 1,000 layers that each copy the last (10 MB). Each was measured at about a second. Memory grows with the longest messages: two of 10 MB took 1.5 GB.

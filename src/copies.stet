@@ -145,11 +145,14 @@ fn Originals.goes_on(self, node: Int, after: [Token], tables: Tables) -> Bool {
   next > 0 and @sequels.has((node, spelling(after[next], tables, is_first: true)))
 }
 
-// A copy of several words needs nothing before it, as in "upload hit connection reset".
+// A copy of several words needs nothing before it, as in "upload hit connection reset". But the
+// words after "failed to" or "cannot" are the layer's own.
 fn may_start_copy(before: [Token], size: Size, tables: Tables) -> Bool {
   last = before.last() else return true
   if last.kind.is_punctuation or tables.connectors.size_at_end(before) > 0 { return true }
-  size > 1 and tables.fillers.size_at_end(before) == 0
+  size > 1
+    and tables.fillers.size_at_end(before) == 0
+    and last.text.lower_ascii() is not ("cannot" | "can't")
 }
 
 fn may_end_copy(after: [Token], tables: Tables) -> Bool {

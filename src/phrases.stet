@@ -6,7 +6,8 @@ import ./tokens { Token, tokenize }
 // The words that the package may remove or add. A field that's left out keeps its English default.
 // Phrases match whole words in any case, and never match a path, a number or a quoted value.
 pub data Phrases {
-  // Openings that only say that something went wrong. A wording keeps the first of them.
+  // Openings that only say that something went wrong. A wording keeps the first of them. None is a
+  // filler before "be", and the lone word "error" is only one before a word that ends in "ing".
   fillers: List<Text> = english_fillers,
 
   // Labels such as "Error", which are removed where a colon or a dash follows. One that ends in
@@ -39,8 +40,6 @@ pub const english_fillers: List<Text> = [
   "unable to",
   "could not",
   "couldn't",
-  "cannot",
-  "can't",
   "error",
   "error while",
   "failed while",

@@ -51,7 +51,7 @@ fn step_of(clause: [Token], tables: Tables) -> Step {
     decreases clause.size - body_start
 
     size = tables.fillers.size_at_start(clause[body_start..])
-    if not is_filler(size, clause[body_start + size..]) { break }
+    if not is_filler(clause[body_start..body_start + size], clause[body_start + size..]) { break }
     filler_start = body_start
     body_start += size
   }
@@ -59,10 +59,16 @@ fn step_of(clause: [Token], tables: Tables) -> Step {
   Step { filler: clause[filler_start..body_start], body: clause[body_start..] }
 }
 
-// A filler's words mean something in "level: error", "error 404" and "error, retrying".
-fn is_filler(size: Size, after: [Token]) -> Bool {
-  next = after.first() else return size > 1
-  size > 0 and not next.is_joint() and next.kind != :number
+// A filler's words mean something in "level: error", "error 404", "could not be reached" and
+// "error rate above 5%".
+fn is_filler(phrase: [Token], after: [Token]) -> Bool {
+  next = after.first() else return phrase.size > 1
+  if phrase.is_empty() or next.is_joint() or next.kind == :number { return false }
+  if phrase is [word] and word.text.equals_no_case_ascii("error") {
+    return next.kind == :word and next.text.lower_ascii().ends_with("ing")
+  }
+
+  not next.text.equals_no_case_ascii("be")
 }
 
 // Keeps the first of each step, unless it's among those that are `said` elsewhere.

@@ -1,6 +1,6 @@
 // Words that look like a filler, but carry the meaning.
 
-import onemessage { condense, condense_siblings, english_fillers }
+import onemessage { Phrases, condense, condense_siblings, english_fillers }
 import random { Rng }
 
 fn full(messages: List<Text>) -> Text { condense(messages).full }
@@ -103,4 +103,15 @@ test "a step keeps its meaning, though an inner message has the rest of its word
     expect condense_siblings(["failed to run", "it {step}"], [[rest], ["busy"]]).full
       == "Failed to run: it {step}: {rest}; busy."
   }
+}
+
+test "a caller may list cannot, and it still stays before be" {
+  phrases = Phrases { fillers: english_fillers + ["cannot"] }
+  messages: List<Text> = ["failed to save", "cannot open db", "cannot be locked", "busy"]
+  expect condense(messages, phrases).full == "Failed to save: open db: cannot be locked: busy."
+}
+
+test "the rules only go by the spelling of the next word" {
+  expect full(["failed to save", "error string too long", "could not have been sent", "busy"])
+    == "Failed to save: string too long: have been sent: busy."
 }

@@ -70,7 +70,7 @@ test "the paths * and - aren't punctuation" {
   expect full(["cannot remove * because busy", "busy"]) == "Cannot remove *: busy."
   expect full(["cannot read -", "busy"]) == "Cannot read -: busy."
   expect full(["failed to sync: cannot read -: busy", "cannot read -\n", "busy"])
-    == "Failed to sync: read -: busy."
+    == "Failed to sync: cannot read -: busy."
 }
 
 test "any short path that ends a step is shown" {
