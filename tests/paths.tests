@@ -86,3 +86,10 @@ test "any short path that ends a step is shown" {
     }
   }
 }
+
+test "a prefix isn't cut out of a path" {
+  path = "/u/Notes - Error - 2024.txt"
+  expect full(["failed to open {path}", "denied"]) == "Failed to open {path}: denied."
+  expect full(["Error - failed to open {path}: Error: denied", "denied"])
+    == "Failed to open {path}: denied."
+}
