@@ -1,6 +1,6 @@
 // Paths that no quotes mark the ends of.
 
-import onemessage { condense, condense_siblings }
+import onemessage { Phrases, condense, condense_siblings, english_prefixes }
 import random { Rng }
 
 fn full(messages: List<Text>) -> Text { condense(messages).full }
@@ -92,4 +92,66 @@ test "a prefix isn't cut out of a path" {
   expect full(["failed to open {path}", "denied"]) == "Failed to open {path}: denied."
   expect full(["Error - failed to open {path}: Error: denied", "denied"])
     == "Failed to open {path}: denied."
+}
+
+// A clause as it's written, and as it should be shown.
+data Clause { written: Text, shown: Text }
+
+const labels: List<Text> = ["Error", "FATAL", "caused by", "[error]", "Draft", "Old - Copy"]
+
+fn clause_with_labels(edit rng: Rng, id: Int) -> Clause {
+  (name, has_bare_slash) = [
+    ("/u/{id}", true),
+    ("C:\\{id} (old)", true),
+    ("My Files/{id} new", true),
+    ("'/u/{id}'", false),
+    ("{id}.txt", false),
+  ][rng.below(5)]
+
+  lead = pick(edit rng, ["", "Error - ", "fatal: "])
+  var clause = Clause { written: "{lead}stat {name}", shown: "stat {name}" }
+  for part in 0..=rng.below(3) {
+    dash = pick(edit rng, ["-", "-", "--", "–", "—", "->", "|"])
+    label = pick(edit rng, labels)
+    (before, prefix, after) = match rng.below(4) {
+      0 => ("", "", "")
+      1 => ("new (", "{label} {dash} ", ")")
+      2 => ("", "{label} {dash} {label} {dash} ", "")
+      else => ("", "{label} {dash} ", "")
+    }
+
+    clause.written += " {dash} {before}{prefix}v{id}_{part}{after}"
+    clause.shown += " {dash} {before}{if has_bare_slash { prefix } else { "" }}v{id}_{part}{after}"
+  }
+
+  clause
+}
+
+test "every prefix goes, except among the dashes after a path in its clause" (seed: u32) {
+  var rng = random.new(seed)
+  phrases = Phrases { prefixes: english_prefixes + ["Draft", "Old - Copy"] }
+  for _ in 0..10 {
+    clauses = List.filled_by(1 + rng.below(3), id => clause_with_labels(edit rng, id))
+    message = clauses.map(clause => clause.written).join(pick(edit rng, [": ", "\n"]))
+    shown = clauses.map(clause => clause.shown).join(": ")
+
+    // A layer that's only a prefix says nothing, but it could pass for the original of a copy.
+    chain: List<Text> = [message, pick(edit rng, ["", pick(edit rng, labels)]), "busy"]
+    expect condense(chain, phrases).full == "{shown}: busy."
+    expect condense(["job: {message}: busy"] + chain, phrases).full == "job: {shown}: busy."
+    expect condense_siblings([message], [chain[1..], ["late"]], phrases).full
+      == "{shown}: busy; late."
+    expect condense_siblings([], [chain, ["busy"]], phrases).full == "busy (2 failures: {shown})."
+  }
+}
+
+test "no table reaches past the dash after a path" {
+  step = "stat /u/Notes, v - Error - - 2024.txt"
+  for prefix in ["v - Error", "v - Error -", "Error", "Error -", "-", "- 2024.txt"] {
+    expect condense([step, "busy"], Phrases { prefixes: [prefix] }).full == "{step}: busy."
+  }
+}
+
+test "a prefix after a path's dash stays, though it's all that a copy leaves" {
+  expect full(["no file /u/a - Error: no file /u/a", "no file /u/a"]) == "Error: no file /u/a"
 }
