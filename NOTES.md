@@ -4,7 +4,7 @@
 - **Is the cause the whole innermost message, or only its last clause?** Here it's the whole message, less the prefixes at its start. The last clause of `invalid type: string` says nothing alone. So two siblings whose only messages are `open a.txt: denied` and `open b.txt: denied` aren't merged.
 - **May a path be named twice?** Here it may, if dropping a mention would leave the reader guessing. `copy /a to /b: open /a: no such file` keeps both, since `open` alone doesn't say which file is missing.
 - **How much may matching causes differ?** Here only in their leading prefixes, their spacing, their final stop and the capital on a first word that's in `ordinary_words`. Only a list of words can tell `Disk not found` from `Makefile not found`. A wrong merge loses a name and a missed one only repeats a cause, so a word that isn't listed keeps its case.
-- **How far should it guess at a path that has spaces and no quotes?** Here it goes by slashes and capitals, as Other rules says. So `upload my photo.jpg` and `upload my scan.jpg` are listed as `upload my photo.jpg and scan.jpg`, `/u/Notes - Error - 2024.txt` loses `Error` as a prefix, and causes that differ only in a path's double space are merged. Each looks just like ordinary text, so the alternative is to stop condensing that.
+- **How far should it guess at a path that has spaces and no quotes?** Here it goes by slashes and capitals, as Other rules says. So `upload my photo.jpg` and `upload my scan.jpg` are listed as `upload my photo.jpg and scan.jpg`, and causes that differ only in a path's double space are merged. Each looks just like ordinary text, so the alternative is to stop condensing that.
 - **Do the rules about `error` and `be` hold for a caller's own fillers too?** The ticket gave them for the default tables. Here they hold for any table, so that adding one phrase to `english_fillers` can't bring back `be blank`. The cost is that a caller who lists `error` can't have it removed from `error al abrir`.
 - **May a wording have line breaks and control characters?** Here a cause and a quoted value keep theirs, since both have to appear unchanged. So a caller who prints to a terminal or a log has to escape them. The alternative is to escape them here.
 
@@ -15,6 +15,7 @@
 4. The count that I read is the number of failures that were merged, and no failure is lost or counted twice.
 5. Reporting an error never causes another: any messages and any tables give a wording.
 6. With the default tables, a step never loses a `cannot` or a `can't` as a filler, nor a filler before `be`, nor a lone `error` that isn't before an "ing" word.
+7. No prefix is ever cut from among the dashes that follow an unquoted path in its clause, whatever the tables say.
 
 ## Other rules
 - The short wording has the outermost step that isn't a copy, and the causes. It passes over a step of one word, such as a program's name, if there's a longer one.
@@ -24,6 +25,7 @@
 - Quotes may be nested. A closing mark that's inside a value, unescaped and with no partner, ends the quote, as in `'the users' files'`. Between two backticks, an apostrophe doesn't.
 - An inner message that an outer one has in quotes is a quoted value, so it stays, unless it's exactly the cause.
 - An unquoted path with spaces is taken to run from a slash to the next preposition or punctuation, and from a file's name back to the nearest lowercase word. Dashes and brackets may be in it. It isn't cut as a mention or split by a list, and nor is a number such as `1 000`.
+- A prefix that stays after a path's dash isn't cut as the copy of an inner message that says only that, such as `Error`. One that's also a connector, such as `caused by`, still goes with a copy that it leads up to.
 - A `-` that ends a message is a path. So is a `*`, unless it's a bullet: at the start of a line, after a colon or after another bullet.
 - Copies and repeated steps are matched by the same rule about capitals as causes are.
 - A clause is only cut as a copy if it ended the inner message, or is followed as it was there. So a list does lose an item that's all of an inner message.

@@ -68,6 +68,8 @@ A reader can't tell that words are gone, so a repeat is better than a wrong cut.
 
 The rules go by spelling, and only look at the next word in the clause. So after the sentence's first filler, `error string too long` still becomes `string too long`, and `could not have been sent` becomes `have been sent`. If your messages read like that, take those fillers out of the table.
 
+Once a clause has an unquoted path with a slash or a backslash in it, nothing after a later dash in that clause is removed as a prefix, whatever the tables say. So `/u/Notes - Error - 2024.txt` stays whole, and `open /a - Error: denied` keeps its `Error`. A colon or a line break ends the clause.
+
 ## What's proved
 These hold for both calls, whatever the messages and the tables. None rests on a check at run time.
 - **Every call returns.** Nothing panics or loops forever. Running out of memory isn't covered.

@@ -4,7 +4,7 @@ import ./clauses
 import ./keys { Spelling, spelling }
 import ./phrases { Tables }
 import ./quotes
-import ./tokens { Token }
+import ./tokens { Token, touches_dashed_path }
 import ./values { has_detail, is_detail }
 
 // After following a clause for this many tokens to no end, the search doesn't go back over them.
@@ -124,7 +124,11 @@ fn Originals.search(self, message: [Token], start: Size, tables: Tables) -> Sear
     after = rest[at + 1..]
     is_copy = @ends_message(node, start, after, tables)
       or not token.is_joint() and @goes_on(node, after, tables)
-    if is_copy and may_start_copy(before, at + 1, tables) { search.copy_size = at + 1 }
+    if is_copy
+        and may_start_copy(before, at + 1, tables)
+        and not is_prefix_in_path(rest[..=at], tables) {
+      search.copy_size = at + 1
+    }
   }
 
   search
@@ -153,6 +157,11 @@ fn may_start_copy(before: [Token], size: Size, tables: Tables) -> Bool {
   size > 1
     and tables.fillers.size_at_end(before) == 0
     and last.text.lower_ascii() is not ("cannot" | "can't")
+}
+
+// An inner message that only says "Error" mustn't take that word from /u/Notes - Error - 2024.txt.
+fn is_prefix_in_path(tokens: [Token], tables: Tables) -> Bool {
+  tables.is_only_prefix(tokens) and touches_dashed_path(tokens)
 }
 
 fn may_end_copy(after: [Token], tables: Tables) -> Bool {

@@ -1,7 +1,7 @@
 // The caller's tables of phrases, and how they're matched.
 
 import unicode
-import ./tokens { Token, tokenize }
+import ./tokens { Token, tokenize, touches_dashed_path }
 
 // The words that the package may remove or add. A field that's left out keeps its English default.
 // Phrases match whole words in any case, and never match a path, a number or a quoted value.
@@ -11,7 +11,8 @@ pub data Phrases {
   fillers: List<Text> = english_fillers,
 
   // Labels such as "Error", which are removed where a colon or a dash follows. One that ends in
-  // its own punctuation, such as "[error]", needs neither.
+  // its own punctuation, such as "[error]", needs neither. None is removed after a dash that
+  // follows an unquoted path with a slash in its clause.
   prefixes: List<Text> = english_prefixes,
 
   // Words that tie a copy of an inner message to the text around it, and go when the copy does.
@@ -198,14 +199,17 @@ pub fn Tables.prefix_size(self, tokens: [Token]) -> Size {
   for phrase in @prefixes.phrases {
     size = phrase.size
     if size > tokens.size or not is_phrase(tokens[..size], phrase) { continue }
-    if tokens.get(size) is some(next) and (next.kind == :separator or next.is_dash()) {
-      return size + 1
-    }
-
-    if tokens[size - 1].kind.is_punctuation { return size }
+    has_joint = tokens.get(size) is some(next) and (next.kind == :separator or next.is_dash())
+    end = if has_joint { size + 1 } else { size }
+    if tokens[end - 1].kind.is_punctuation and not touches_dashed_path(tokens[..end]) { return end }
   }
 
   0
+}
+
+// Whether the tokens are one prefix and nothing else.
+pub fn Tables.is_only_prefix(self, tokens: [Token]) -> Bool {
+  @prefixes.size_at_start(tokens) == tokens.size
 }
 
 fn is_phrase(tokens: [Token], phrase: [Token]) -> Bool {

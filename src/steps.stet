@@ -4,7 +4,7 @@ import ./clauses
 import ./keys { Key, key_has_detail, key_has_value, key_of, keys_have_detail }
 import ./phrases { Tables }
 import ./spans
-import ./tokens { Token }
+import ./tokens { Token, touches_dashed_path }
 import ./values { has_detail, has_value }
 
 // In "failed to load config", the filler is "failed to" and the body is "load config".
@@ -39,7 +39,7 @@ pub fn steps_of(message: [Token], tables: Tables) -> List<Step> {
     steps_have_detail(result, value) == has_detail(message, value)
   }
 
-  if tables.prefixes.size_at_start(message) == message.size { return [] }
+  if tables.is_only_prefix(message) and not touches_dashed_path(message) { return [] }
   clauses.split(message).map(clause => step_of(clause, tables)).filter(step => step.body.size > 0)
 }
 

@@ -21,8 +21,10 @@ pub table Kind | is_detail: Bool | is_punctuation: Bool {
   close        | false           | true
 }
 
-// `gap` is the space before the token, and `start` is the token's position in its message.
-pub data Token { text: Text, kind: Kind, gap: Gap, start: Size }
+// `gap` is the space before the token, and `start` is the token's position in its message. A token
+// `is_in_dashed_path` if its clause has an unquoted path with a slash, then a dash, and then it, as
+// with the Error of /u/Notes - Error - 2024.txt.
+pub data Token { text: Text, kind: Kind, gap: Gap, start: Size, is_in_dashed_path: Bool = false }
   where kind != :open or text.size == 1 and openers.has(text[0])
 
 // Only its ends are stated, since they're all that touches a token.
@@ -52,6 +54,9 @@ pub fn Token.is_stop(self) -> Bool { @kind == :pause and @text == "." }
 pub fn Token.is_line_break(self) -> Bool { @kind == :separator and @text.is_empty() }
 
 pub fn Token.is_dash(self) -> Bool { @kind == :pause and dashes.has(@text) }
+
+// Such tokens are never removed as a prefix, since what's left could name another file.
+pub fn touches_dashed_path(tokens: [Token]) -> Bool { tokens.any(token => token.is_in_dashed_path) }
 
 pub fn tokenize(message: Str) -> List<Token> {
   claim never panics
@@ -87,7 +92,23 @@ pub fn tokenize(message: Str) -> List<Token> {
     tokens[first].gap = gap
   }
 
+  mark_dashed_paths(edit tokens)
   tokens
+}
+
+// This is done before anything is cut, since a cut may take the path, the dash or a colon.
+fn mark_dashed_paths(edit tokens: List<Token>) {
+  var has_path = false, has_dash = false
+  for edit token in tokens {
+    if token.kind == :separator {
+      has_path = false
+      has_dash = false
+    }
+
+    token.is_in_dashed_path = has_dash
+    if token.may_hold_spaces() { has_path = true }
+    if has_path and token.is_dash() { has_dash = true }
+  }
 }
 
 // Each token is where it says, and up to `end` there's only space before, between and after them.
