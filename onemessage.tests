@@ -168,3 +168,18 @@ test "a mention doesn't leave half a phrase behind" {
     expect full([outer, "job_7 was killed"]) == "{kept}: job_7 was killed."
   }
 }
+
+test "a copy is found though a common noun starts it with a capital" {
+  expect full(["failed to log in: token expired", "Token expired."])
+    == "Failed to log in: Token expired."
+  for (noun, capital) in [
+    ("host", "Host"),
+    ("key", "Key"),
+    ("password", "Password"),
+    ("session", "Session"),
+    ("user", "User"),
+  ] {
+    expect full(["failed to log in: {noun} unknown", "{capital} unknown."])
+      == "Failed to log in: {capital} unknown."
+  }
+}

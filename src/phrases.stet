@@ -88,12 +88,12 @@ pub const english_ordinary_words: List<Text> = [
   "canceled", "cancelled", "cannot", "certificate", "close", "connect", "connection", "copy",
   "could", "couldn't", "create", "database", "deadline", "delete", "denied", "device", "dial",
   "directory", "disk", "download", "empty", "error", "expected", "failed", "fetch", "file",
-  "forbidden", "illegal", "input", "insufficient", "internal", "invalid", "is", "load", "lock",
-  "malformed", "missing", "network", "no", "not", "open", "operation", "out", "parse", "permission",
-  "quota", "rate", "read", "remove", "rename", "request", "resource", "save", "send", "server",
-  "service", "start", "status", "stop", "sync", "the", "timed", "timeout", "too", "unable",
-  "unauthorized", "unavailable", "unexpected", "unknown", "unsupported", "update", "upload",
-  "write",
+  "forbidden", "host", "illegal", "input", "insufficient", "internal", "invalid", "is", "key",
+  "load", "lock", "malformed", "missing", "network", "no", "not", "open", "operation", "out",
+  "parse", "password", "permission", "quota", "rate", "read", "remove", "rename", "request",
+  "resource", "save", "send", "server", "service", "session", "start", "status", "stop", "sync",
+  "the", "timed", "timeout", "token", "too", "unable", "unauthorized", "unavailable", "unexpected",
+  "unknown", "unsupported", "update", "upload", "user", "write",
 ]
 
 // Phrases that have been split into tokens.
