@@ -75,6 +75,7 @@ pub fn tokenize(message: Str) -> List<Token> {
     invariant at == 0 or at == text.size or whitespace.has(text[at])
     invariant tiles(tokens, message, at)
     invariant every token in tokens { token.is_sound() }
+    invariant tokens.is_empty() or not tokens[0].text.is_empty()
 
     start = text.bytes.skip(at, whitespace)
     var gap: Gap = text[at..start]
