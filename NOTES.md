@@ -1,12 +1,8 @@
 # Notes
 
 ## Open questions
-- **Is the cause the whole innermost message, or only its last clause?** Here it's the whole message, less the prefixes at its start. The last clause of `invalid type: string` says nothing alone. So two siblings whose only messages are `open a.txt: denied` and `open b.txt: denied` aren't merged.
-- **May a path be named twice?** Here it may, if dropping a mention would leave the reader guessing. `copy /a to /b: open /a: no such file` keeps both, since `open` alone doesn't say which file is missing.
-- **How much may matching causes differ?** Here only in their leading prefixes, their spacing, their final stop and the capital on a first word that's in `ordinary_words`. Only a list of words can tell `Disk not found` from `Makefile not found`. A wrong merge loses a name and a missed one only repeats a cause, so a word that isn't listed keeps its case.
-- **How far should it guess at a path that has spaces and no quotes?** Here it goes by slashes and capitals, as Other rules says. So `upload my photo.jpg` and `upload my scan.jpg` are listed as `upload my photo.jpg and scan.jpg`, and causes that differ only in a path's double space are merged. Each looks just like ordinary text, so the alternative is to stop condensing that.
 - **Do the rules about `error` and `be` hold for a caller's own fillers too?** The ticket gave them for the default tables. Here they hold for any table, so that adding one phrase to `english_fillers` can't bring back `be blank`. The cost is that a caller who lists `error` can't have it removed from `error al abrir`.
-- **May a wording have line breaks and control characters?** Here a cause and a quoted value keep theirs, since both have to appear unchanged. So a caller who prints to a terminal or a log has to escape them. The alternative is to escape them here.
+- **Should a copy stay among a path's dashes, as a prefix does?** Here it's cut, since the other guesses about such paths were to stay as they are. So above the cause `denied`, `/u/Notes - denied - 2024.txt` becomes `/u/Notes - 2024.txt`, which names another file. Keeping it would also keep the repeat in `open /a - denied - retrying`.
 
 ## Rules that must always hold
 1. I see the innermost cause in both wordings. With siblings, I see every group's cause.
@@ -19,12 +15,14 @@
 
 ## Other rules
 - The short wording has the outermost step that isn't a copy, and the causes. It passes over a step of one word, such as a program's name, if there's a longer one.
+- A path is named twice where dropping a mention would leave the reader guessing, as in `copy /a to /b: open /a: no such file`.
 - A mention in the cause always stays, as does one that its clause can't do without. Otherwise the most useful is a quoted one, then the one in the shortest clause, then the outermost.
 - A bare decimal number is never dropped as a repeated mention. It only goes with a whole clause that's repeated. `"3"` and `0x1F` count as identifiers.
 - A quoted value is what's between the marks, so `"/a"` may be left to appear as `'/a'` or `/a`.
 - Quotes may be nested. A closing mark that's inside a value, unescaped and with no partner, ends the quote, as in `'the users' files'`. Between two backticks, an apostrophe doesn't.
 - An inner message that an outer one has in quotes is a quoted value, so it stays, unless it's exactly the cause.
 - An unquoted path with spaces is taken to run from a slash to the next preposition or punctuation, and from a file's name back to the nearest lowercase word. Dashes and brackets may be in it. It isn't cut as a mention or split by a list, and nor is a number such as `1 000`.
+- Causes that differ only in a double space are merged, even if it's in an unquoted path.
 - A prefix that stays after a path's dash isn't cut as the copy of an inner message that says only that, such as `Error`. One that's also a connector, such as `caused by`, still goes with a copy that it leads up to.
 - A `-` that ends a message is a path. So is a `*`, unless it's a bullet: at the start of a line, after a colon or after another bullet.
 - Copies and repeated steps are matched by the same rule about capitals as causes are.

@@ -25,6 +25,10 @@ test "one failure" {
 
 The last message that isn't blank is the cause. It loses the prefixes at its start, and is never reworded. So if all you have is one long string, split it into layers first, as with `text.split_text(": ").map(part => copy part)`.
 
+**Quote a path that has spaces in it.** Without quotes, where it starts and ends is a guess. `my photo.jpg` looks like a word and then a file, so siblings that say `upload my photo.jpg` and `upload my scan.jpg` are listed as `upload my photo.jpg and scan.jpg`.
+
+**Escape a wording before it goes to a terminal or a log.** Causes and quoted values keep their line breaks and control characters.
+
 ## Sibling failures
 Pass the messages that wrap them all, if there are any, and then a chain for each sibling.
 
@@ -45,7 +49,7 @@ test "siblings" {
 }
 ```
 
-Two causes match if they differ only in their leading prefixes, their spacing, their final stop, or the capital on a first word that's in `ordinary_words`. Any other word may be a name, so `Makefile: denied` and `makefile: denied` stay apart.
+Two causes match if they differ only in their leading prefixes, their spacing, their final stop, or the capital on a first word that's in `ordinary_words`. Any other word may be a name, so `Makefile: denied` and `makefile: denied` stay apart. The cause is the whole innermost message, so `open a.txt: denied` and `open b.txt: denied` are only merged if each is split into layers.
 
 ## Your own tables
 Both calls take an optional `Phrases`. Each field has an English default, and the default tables are public, as `english_fillers` and so on. Except in `ordinary_words`, phrases match whole words in any case. They never match a path, a quoted value or a word with a digit in it.
@@ -68,7 +72,7 @@ A reader can't tell that words are gone, so a repeat is better than a wrong cut.
 
 The rules go by spelling, and only look at the next word in the clause. So after the sentence's first filler, `error string too long` still becomes `string too long`, and `could not have been sent` becomes `have been sent`. If your messages read like that, take those fillers out of the table.
 
-Once a clause has an unquoted path with a slash or a backslash in it, nothing after a later dash in that clause is removed as a prefix, whatever the tables say. So `/u/Notes - Error - 2024.txt` stays whole, and `open /a - Error: denied` keeps its `Error`. A colon or a line break ends the clause.
+Once a clause has an unquoted path with a slash or a backslash in it, nothing after a later dash in that clause is removed as a prefix, whatever the tables say. So `/u/Notes - Error - 2024.txt` stays whole, and `open /a - Error: denied` keeps its `Error`. A colon or a line break ends the clause. The rule doesn't cover a name with no slash, such as `Notes - Error - 2024.txt`, or a prefix before the first dash, as in `/u/Notes (Error - 2024).txt`, and a part of a path that repeats an inner message can still be cut as a copy. Quotes prevent all three.
 
 ## What's proved
 These hold for both calls, whatever the messages and the tables. None rests on a check at run time.
@@ -80,7 +84,7 @@ These hold for both calls, whatever the messages and the tables. None rests on a
 
 ## What's only tested
 - Finding the values that have no such digit or slash, such as `app.yml` or a quoted phrase, and where a quote ends.
-- That a bare word such as `makefile` keeps its case, and that an unquoted path with spaces stays whole. The proofs see neither as one value. Where such a path ends is a guess, so quote it if you can.
+- That a bare word such as `makefile` keeps its case, and that an unquoted path with spaces stays whole. The proofs see neither as one value.
 - That the cause is a clause of its own, and that no count is written but the groups'. The proofs only find the cause and its count somewhere in the wording.
 - That the punctuation after a value doesn't read as more of it, as a stop would after `/etc/`. The proof allows any, and would also accept a count of 4 failures as showing the number 4. Tests on generated failures accept neither.
 - That a cause does lose its prefixes, and only whole ones, and how a word is capitalized.

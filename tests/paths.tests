@@ -155,3 +155,15 @@ test "no table reaches past the dash after a path" {
 test "a prefix after a path's dash stays, though it's all that a copy leaves" {
   expect full(["no file /u/a - Error: no file /u/a", "no file /u/a"]) == "Error: no file /u/a"
 }
+
+test "a path that looks like prose needs its quotes" {
+  expect listed(["upload my photo.jpg", "upload my scan.jpg"])
+    == "busy (2 failures: upload my photo.jpg and scan.jpg)."
+  expect listed(["upload 'my photo.jpg'", "upload 'my scan.jpg'"])
+    == "busy (2 failures: upload 'my photo.jpg' and 'my scan.jpg')."
+}
+
+test "the rule about dashes needs a slash, and then a dash before the prefix" {
+  expect full(["open Notes - Error - 2024.txt", "busy"]) == "Open Notes - 2024.txt: busy."
+  expect full(["open /u/Notes (Error - 2024).txt", "busy"]) == "Open /u/Notes (2024).txt: busy."
+}
