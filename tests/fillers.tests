@@ -115,3 +115,17 @@ test "the rules only go by the spelling of the next word" {
   expect full(["failed to save", "error string too long", "could not have been sent", "busy"])
     == "Failed to save: string too long: have been sent: busy."
 }
+
+test "no filler goes before a be that starts the next clause" {
+  for filler in english_fillers {
+    // At the end of a line, a lone error is a prefix.
+    kept = if filler == "error" { "" } else { "{filler}: " }
+    for joint in ["\n", "\r\n  "] {
+      expect full(["failed to send", "{filler}{joint}be reached", "timeout"])
+        == "Failed to send: {kept}be reached: timeout."
+    }
+  }
+
+  expect full(["failed to send", "could not\nreach db", "timeout"])
+    == "Failed to send: reach db: timeout."
+}
