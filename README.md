@@ -70,7 +70,7 @@ A reader can't tell that words are gone, so a repeat is better than a wrong cut.
 - No filler is removed before the word `be`, as in `could not be reached`.
 - Words that stay by these rules aren't the sentence's first filler, so a later `failed to` may be the one that's kept.
 
-The rules go by spelling, and only look at the next word in the clause. So after the sentence's first filler, `error string too long` still becomes `string too long`, and `could not have been sent` becomes `have been sent`. If your messages read like that, take those fillers out of the table.
+The rules go by spelling, and only look at the next word in the message. So after the sentence's first filler, `error string too long` still becomes `string too long`, and `could not have been sent` becomes `have been sent`. If your messages read like that, take those fillers out of the table.
 
 Once a clause has an unquoted path with a slash or a backslash in it, nothing after a later dash in that clause is removed as a prefix, whatever the tables say. So `/u/Notes - Error - 2024.txt` stays whole, and `open /a - Error: denied` keeps its `Error`. A colon or a line break ends the clause. The rule doesn't cover a name with no slash, such as `Notes - Error - 2024.txt`, or a prefix before the first dash, as in `/u/Notes (Error - 2024).txt`, and a part of a path that repeats an inner message can still be cut as a copy. Quotes prevent all three.
 

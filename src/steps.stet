@@ -40,18 +40,21 @@ pub fn steps_of(message: [Token], tables: Tables) -> List<Step> {
   }
 
   if tables.is_only_prefix(message) and not touches_dashed_path(message) { return [] }
-  clauses.split(message).map(clause => step_of(clause, tables)).filter(step => step.body.size > 0)
+  all = clauses.split(message)
+  found = List.filled_by(all.size, at => step_of(all[at], all.get(at + 1) else [], tables))
+  found.filter(step => step.body.size > 0)
 }
 
-fn step_of(clause: [Token], tables: Tables) -> Step {
+fn step_of(clause: [Token], next_clause: [Token], tables: Tables) -> Step {
   claim every value: Text { has_detail(result.body, value) == has_detail(clause, value) }
 
   var filler_start = 0, body_start = 0
   loop {
     decreases clause.size - body_start
 
-    size = tables.fillers.size_at_start(clause[body_start..])
-    if not is_filler(clause[body_start..body_start + size], clause[body_start + size..]) { break }
+    rest = clause[body_start..]
+    size = tables.fillers.size_at_start(rest)
+    if not is_filler(rest[..size], rest[size..], next_clause) { break }
     filler_start = body_start
     body_start += size
   }
@@ -61,14 +64,18 @@ fn step_of(clause: [Token], tables: Tables) -> Step {
 
 // A filler's words mean something in "level: error", "error 404", "could not be reached" and
 // "error rate above 5%".
-fn is_filler(phrase: [Token], after: [Token]) -> Bool {
-  next = after.first() else return phrase.size > 1
+fn is_filler(phrase: [Token], after: [Token], next_clause: [Token]) -> Bool {
+  next = after.first() else return phrase.size > 1 and not starts_with_be(next_clause)
   if phrase.is_empty() or next.is_joint() or next.kind == :number { return false }
   if phrase is [word] and word.text.equals_no_case_ascii("error") {
     return next.kind == :word and next.text.lower_ascii().ends_with("ing")
   }
 
-  not next.text.equals_no_case_ascii("be")
+  not starts_with_be(after)
+}
+
+fn starts_with_be(tokens: [Token]) -> Bool {
+  tokens.first() is some(first) and first.text.equals_no_case_ascii("be")
 }
 
 // Keeps the first of each step, unless it's among those that are `said` elsewhere.
