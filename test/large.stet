@@ -86,6 +86,8 @@ fn main() {
     "failed to ",
     "with ",
     "/a ",
+    "/a - error - ",
+    "error loading: ",
     "(",
     ")",
     ".",
