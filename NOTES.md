@@ -27,7 +27,7 @@
 - A `-` that ends a message is a path. So is a `*`, unless it's a bullet: at the start of a line, after a colon or after another bullet.
 - Copies and repeated steps are matched by the same rule about capitals as causes are.
 - A clause is only cut as a copy if it ended the inner message, or is followed as it was there. So a list does lose an item that's all of an inner message.
-- The words right after a filler, a `cannot` or a `can't` aren't cut as a copy, so `cannot exceed the limit` stays whole above `exceed the limit`.
+- The words right after a `cannot` or a `can't` aren't cut as a copy, so `cannot exceed the limit` stays whole above `exceed the limit`.
 - A copy that was cut short or reworded isn't recognized, and stays. So does one that starts inside a near miss of more than 32 words and marks.
 - A mark that would read as more of a value is changed or set apart. A cut leaves `/etc/; retrying` and not `/etc/. retrying`, and a step ends as `fe80:: : busy`.
 - Line breaks in outer messages become colons, or spaces inside brackets. A no-break space or another Unicode space is a part of its word.

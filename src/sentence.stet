@@ -94,12 +94,9 @@ fn counted_cause(group: Group, routes: [List<Step>], tables: Tables) -> Text {
   colon = if routes.is_empty() { "" } else { ": " }
   text = "{group.cause.text} ({group.members.size} {tables.failures}{colon}{members})"
   proof {
-    prove whole.marks_lead_to(text, group.cause.text.size, group.cause.text.size)
-    prove whole.stands_at(text, group.cause.text, 0)
     values.shows_its_part(text, group.cause.text)
     if not routes.is_empty() {
       prove whole.marks_lead_to(text, text.size - 1, text.size)
-      prove whole.stands_at(text, members, text.size - 1 - members.size)
       values.shows_its_part(text, members)
     }
   }

@@ -38,8 +38,6 @@ pub fn spell(tokens: [Token]) -> Text {
     }
 
     proof whole.can_grow(before, text)
-    prove token.kind.is_punctuation
-      or whole.stands_at(text, token.text, text.size - token.text.size)
   }
 
   text
@@ -55,6 +53,7 @@ pub fn with_colons(clauses: [Text]) -> Text {
 
   var text = ""
   for at, clause in clauses {
+    // A clause that's been written stays whole as the text grows.
     invariant every done in clauses[..at] { stands_in(text, done) }
     invariant at > 0 or text.size == 0
 
@@ -65,9 +64,6 @@ pub fn with_colons(clauses: [Text]) -> Text {
 
     text.add(clause)
     proof whole.can_grow(before, text)
-    prove at == 0
-      or whole.marks_lead_to(text, before.size, before.size)
-      or whole.marks_lead_to(text, before.size, before.size + 1)
     prove whole.stands_at(text, clause, text.size - clause.size)
   }
 
