@@ -1,17 +1,18 @@
 # Notes
 
 ## Open questions
-- **Do the rules about `error` and `be` hold for a caller's own fillers too?** The ticket gave them for the default tables. Here they hold for any table, so that adding one phrase to `english_fillers` can't bring back `be blank`. The cost is that a caller who lists `error` can't have it removed from `error al abrir`.
-- **Should a copy stay among a path's dashes, as a prefix does?** Here it's cut, since the other guesses about such paths were to stay as they are. So above the cause `denied`, `/u/Notes - denied - 2024.txt` becomes `/u/Notes - 2024.txt`, which names another file. Keeping it would also keep the repeat in `open /a - denied - retrying`.
+- **With `look_inside`, should a quoted copy of the whole message go?** The ticket says that a copy of the original message still goes, and also that every quoted value is in the full wording. Once the cause is shortened, `run "open /a: no room"` above `open /a: no room` can't have both. Here the quote stays, by rule 2.
 
 ## Rules that must always hold
 1. I see the innermost cause in both wordings. With siblings, I see every group's cause.
 2. Every distinct path, number and quoted value is in the full wording, unchanged, whatever the tables say.
-3. My failures are merged only when their causes match after cleanup.
+3. My failures are merged only when their causes match after cleanup. With `look_inside`, they're merged exactly when their reasons do.
 4. The count that I read is the number of failures that were merged, and no failure is lost or counted twice.
 5. Reporting an error never causes another: any messages and any tables give a wording.
 6. With the default tables, a step never loses a `cannot` or a `can't` as a filler, nor a filler before `be`, nor a lone `error` that isn't before an "ing" word.
 7. No prefix is ever cut from among the dashes that follow an unquoted path in its clause, whatever the tables say.
+8. A cause that `look_inside` shortens is one unchanged stretch of an innermost message, and has a word in it.
+9. Without `look_inside`, no message is split into a cause and steps, and no cause loses its subject.
 
 ## Other rules
 - The short wording has the outermost step that isn't a copy, and the causes. It passes over a step of one word, such as a program's name, if there's a longer one.
@@ -20,7 +21,7 @@
 - A bare decimal number is never dropped as a repeated mention. It only goes with a whole clause that's repeated. `"3"` and `0x1F` count as identifiers.
 - A quoted value is what's between the marks, so `"/a"` may be left to appear as `'/a'` or `/a`.
 - Quotes may be nested. A closing mark that's inside a value, unescaped and with no partner, ends the quote, as in `'the users' files'`. Between two backticks, an apostrophe doesn't.
-- An inner message that an outer one has in quotes is a quoted value, so it stays, unless it's exactly the cause.
+- An inner message that an outer one has in quotes is a quoted value, so it stays, unless it's exactly the cause that the wording shows.
 - An unquoted path with spaces is taken to run from a slash to the next preposition or punctuation, and from a file's name back to the nearest lowercase word. Dashes and brackets may be in it. It isn't cut as a mention or split by a list, and nor is a number such as `1 000`.
 - Causes that differ only in a double space are merged, even if it's in an unquoted path.
 - A prefix that stays after a path's dash isn't cut as the copy of an inner message that says only that, such as `Error`. One that's also a connector, such as `caused by`, still goes with a copy that it leads up to.
@@ -35,3 +36,15 @@
 - Groups are in the order of their first members, and show that member's spelling of the cause. A failure that wasn't merged has no count. The list after a count has each distinct step once, so it may have fewer items than the count.
 - A failure whose messages are all blank has the cause `no_message`, and is counted like any other.
 - With no siblings, the context is condensed as one chain, and there are no groups.
+
+## Other rules with `look_inside`
+- Brackets are round, square or curly, and count in the middle of a word too, as in `Status(code: not ready)`. One that's never closed runs to the end of the message, as a quote does.
+- A colon that's a part of a value, as in `fe80:: busy`, doesn't end a part.
+- A name such as `KeyError` is a word. One with a quote in it, such as `key="a"`, is a value, and is neither a word nor a subject.
+- A part is just an ordinary word even with a capital, a prefix, a bullet or a final stop. A last `error` with no colon after it isn't a prefix, so it can be the cause.
+- Prefixes are found in the whole message, so one may end a part, as in `Could not load. Error: no room`, or have a colon in it.
+- A filler stays if the next part starts with `be`.
+- `no_message` is never looked inside.
+- A final `.` or `!` doesn't stop a subject from ending its cause. A reason loses its leading prefixes and its final stop, as a cause does.
+- A file's name, a URL, an address and anything else with a slash or a dotted ending, such as `1.2.3`, count as paths, so each can be a subject.
+- A subject is listed after the count even if the context names it, or every member has it. It only gives way to a better mention in its own member's steps.
