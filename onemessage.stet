@@ -5,10 +5,10 @@ pub module
 // Reporting an error must never cause another.
 must not panic
 
-import ./src/causes
 import ./src/groups
 import ./src/outline
 import ./src/phrases { Tables }
+import ./src/readings { reading_of }
 import ./src/sentence
 import ./src/values
 
@@ -30,14 +30,19 @@ pub data Report { short: Text, full: Text, groups: List<Group> }
 // The siblings that had this cause, by their positions in the list that was passed.
 pub data Group { cause: Text, siblings: List<Size> }
 
-// Condenses one failure's messages, which go from the outermost to the innermost.
-pub fn condense(messages: [Text], phrases: Phrases = Phrases {}) -> Wording {
+// Condenses one failure's messages, which go from the outermost to the innermost. With
+// `look_inside`, the cause is found inside the innermost message, and what's before it is steps.
+pub fn condense(
+  messages: [Text],
+  phrases: Phrases = Phrases {},
+  look_inside: Bool = false,
+) -> Wording {
   claim terminates
-  claim result.cause == causes.cause_of(messages, Tables(phrases)).text
+  claim result.cause == reading_of(messages, Tables(phrases), look_inside).cause.text
   claim result.short.contains(result.cause) and result.full.contains(result.cause)
   claim shows_every_value(result.full, messages)
 
-  report = report_on([], [copy messages], Tables(phrases))
+  report = report_on([], [copy messages], Tables(phrases), look_inside)
   Wording { short: report.short, full: report.full, cause: report.groups[0].cause }
 }
 
@@ -47,41 +52,42 @@ pub fn condense_siblings(
   context: [Text],
   siblings: [List<Text>],
   phrases: Phrases = Phrases {},
+  look_inside: Bool = false,
 ) -> Report {
   claim terminates
   claim result.tells_every_group(phrases.failures)
   claim shows_every_value(result.full, context)
   claim every messages in siblings { shows_every_value(result.full, messages) }
   claim result.counts_each_once(siblings.size)
-  claim every group in result.groups { group.has_one_cause(siblings, Tables(phrases)) }
-  claim result.merges_every_match(siblings, Tables(phrases))
+  claim every group in result.groups { group.has_one_cause(siblings, Tables(phrases), look_inside) }
+  claim result.merges_every_match(siblings, Tables(phrases), look_inside)
 
   // With no siblings there are no groups, and the cause is the context's.
-  spec cause = causes.cause_of(context, Tables(phrases)).text
+  spec cause = reading_of(context, Tables(phrases), look_inside).cause.text
 
   claim if siblings.is_empty() { result.short.contains(cause) and result.full.contains(cause) }
 
   if siblings.is_empty() {
-    wording = condense(context, phrases)
+    wording = condense(context, phrases, look_inside)
     return Report { short: wording.short, full: wording.full, groups: [] }
   }
 
-  report_on(context, siblings, Tables(phrases))
+  report_on(context, siblings, Tables(phrases), look_inside)
 }
 
-fn report_on(context: [Text], siblings: [List<Text>], tables: Tables) -> Report {
+fn report_on(context: [Text], siblings: [List<Text>], tables: Tables, look_inside: Bool) -> Report {
   claim result.tells_every_group(tables.failures)
   claim shows_every_value(result.full, context)
   claim every messages in siblings { shows_every_value(result.full, messages) }
   claim result.counts_each_once(siblings.size)
-  claim every group in result.groups { group.has_one_cause(siblings, tables) }
-  claim result.merges_every_match(siblings, tables)
+  claim every group in result.groups { group.has_one_cause(siblings, tables, look_inside) }
+  claim result.merges_every_match(siblings, tables, look_inside)
 
-  found = siblings.map(messages => causes.cause_of(messages, tables))
+  found = siblings.map(messages => reading_of(messages, tables, look_inside))
   merged = groups.by_cause(found)
-  prove every cause in found {
+  prove every reading in found {
     every value: Text {
-      if values.has_value(cause.tokens, value) { groups.causes_cover(merged, value) }
+      if values.has_value(reading.cause.tokens, value) { groups.causes_cover(merged, value) }
     }
   }
 
@@ -115,28 +121,33 @@ spec fn Report.counts_each_once(self, total: Int) -> Bool {
 }
 
 // The group shows its first sibling's cause, and the causes of the others match that.
-spec fn Group.has_one_cause(self, all: [List<Text>], tables: Tables) -> Bool {
+spec fn Group.has_one_cause(self, all: [List<Text>], tables: Tables, look_inside: Bool) -> Bool {
   @siblings.size > 0
     and (every sibling in @siblings { sibling < all.size })
-    and causes.cause_of(all[@siblings[0]], tables).text == @cause
+    and reading_of(all[@siblings[0]], tables, look_inside).cause.text == @cause
     and every sibling in @siblings {
-      have_matching_causes(all[sibling], all[@siblings[0]], tables)
+      have_matching_causes(all[sibling], all[@siblings[0]], tables, look_inside)
     }
 }
 
 // No two groups could have been one.
-spec fn Report.merges_every_match(self, all: [List<Text>], tables: Tables) -> Bool {
+spec fn Report.merges_every_match(
+  self,
+  all: [List<Text>],
+  tables: Tables,
+  look_inside: Bool,
+) -> Bool {
   every a in 0..@groups.size {
     every b in 0..a {
       @groups[a].siblings.first() is some(one)
         and @groups[b].siblings.first() is some(other)
         and one < all.size
         and other < all.size
-        and not have_matching_causes(all[one], all[other], tables)
+        and not have_matching_causes(all[one], all[other], tables, look_inside)
     }
   }
 }
 
-spec fn have_matching_causes(a: [Text], b: [Text], tables: Tables) -> Bool {
-  causes.cause_of(a, tables).matches(causes.cause_of(b, tables), tables)
+spec fn have_matching_causes(a: [Text], b: [Text], tables: Tables, look_inside: Bool) -> Bool {
+  reading_of(a, tables, look_inside).cause.matches(reading_of(b, tables, look_inside).cause, tables)
 }

@@ -44,7 +44,7 @@ pub fn cause_of(messages: [Text], tables: Tables) -> Cause {
 
 pub fn layers_above(messages: [Text]) -> [Text] { messages[..innermost(messages) else 0] }
 
-fn innermost(messages: [Text]) -> Size? {
+pub fn innermost(messages: [Text]) -> Size? {
   messages.find_last_where(message => not message.is_blank())
 }
 
@@ -62,10 +62,16 @@ pub fn Cause.new(message: Str, tables: Tables) -> Cause {
     return Cause { text: "", tokens: [], key: [] }
   }
 
-  start = cause_start(all, tables)
-  has_stop = all[start..] is [.., before, last] and last.is_stop() and takes_stop(before)
-  end = if has_stop { all.size - 1 } else { all.size }
-  stretch(message, all, start, end, tables)
+  less_stop(message, all, cause_start(all, tables), all.size, tables)
+}
+
+// Returns the cause that `all[start..end]` spell, without a stop that only ends its sentence.
+pub fn less_stop(message: Str, all: [Token], start: Size, end: Size, tables: Tables) -> Cause {
+  require start < end <= all.size
+  proved require tiles(all, message, message.size), every token in all { token.is_sound() }
+
+  has_stop = all[start..end] is [.., before, last] and last.is_stop() and takes_stop(before)
+  stretch(message, all, start, if has_stop { end - 1 } else { end }, tables)
 }
 
 // Returns the part of the message that `all[start..end]` were read from.

@@ -4,9 +4,11 @@ import ./causes { Cause }
 import ./clauses
 import ./copies { Originals }
 import ./keys { Key, keys_have_detail }
+import ./parts
 import ./phrases { Tables }
+import ./readings { Reading }
 import ./steps { Step, steps_have_detail }
-import ./tokens { tokenize }
+import ./tokens { Token, tokenize }
 import ./values { has_value, message_has, messages_have }
 
 // All that's been said beneath the layer that's being read.
@@ -46,15 +48,48 @@ pub fn Beneath.add_layer(edit self, message: Str, tables: Tables) {
   @originals.add(clauses.without_prefixes(tokenize(message), tables), :step, tables)
 }
 
-// Reads the layers from the inside out, and returns their steps from the outside in.
-pub fn Beneath.read_layers(edit self, messages: [Text], tables: Tables) -> List<Step> {
+pub fn Beneath.add_lead(edit self, reading: Reading, tables: Tables) {
+  for part in parts.split(reading.lead, tables) { @originals.add(part, :step, tables) }
+  @add_whole(reading, tables)
+}
+
+// An outer layer copies the message as it was, and not a part at a time.
+fn Beneath.add_whole(edit self, reading: Reading, tables: Tables) {
+  if reading.lead.is_empty() { return }
+  message = clauses.without_prefixes(reading.lead + reading.cause.tokens, tables)
+  @originals.add(message, :cause, tables)
+}
+
+// Reads the parts before a cause as layers, and returns their steps from the outside in.
+pub fn Beneath.read_lead(edit self, reading: Reading, tables: Tables) -> List<Step> {
+  var found = List<Step>()
+  for part in reverse parts.split(reading.lead, tables) {
+    if part.all(token => token.is_joint() or token.kind == :word and token.text.is_blank()) {
+      continue
+    }
+
+    found.append(@read(part, tables).reversed())
+  }
+
+  @add_whole(reading, tables)
+  found.reversed()
+}
+
+// Reads the layers from the inside out, and returns their steps from the outside in. `inner` has
+// the steps that come after them.
+pub fn Beneath.read_layers(
+  edit self,
+  messages: [Text],
+  inner: [Step],
+  tables: Tables,
+) -> List<Step> {
   claim every value: Text {
     if messages_have(messages, value) {
       steps_have_detail(result, value) or (old self).knows(value)
     }
   }
 
-  var found = List<Step>()
+  var found = inner.reversed()
   for at, text in reverse messages {
     invariant every value: Text {
       if @knows(value) or messages_have(messages[at..], value) {
@@ -63,11 +98,16 @@ pub fn Beneath.read_layers(edit self, messages: [Text], tables: Tables) -> List<
     }
 
     if text.is_blank() { continue }
-    message = clauses.without_prefixes(tokenize(text), tables)
-    found.append(steps.steps_of(@originals.cut_from(message, tables), tables).reversed())
-    @originals.add(message, :step, tables)
+    found.append(@read(clauses.without_prefixes(tokenize(text), tables), tables).reversed())
   }
 
   found.reverse()
   steps.without_repeats(found, @cause_steps, tables)
+}
+
+// Returns a layer's own steps, and remembers it for the layers above.
+fn Beneath.read(edit self, message: [Token], tables: Tables) -> List<Step> {
+  own = steps.steps_of(@originals.cut_from(message, tables), tables)
+  @originals.add(message, :step, tables)
+  own
 }

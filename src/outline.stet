@@ -1,11 +1,12 @@
 // Decides which steps the wordings have, and where each of them goes.
 
-import ./causes { Cause }
+import ./causes
 import ./groups { Group, are_groups_of, causes_cover, stand_for }
 import ./keys { Key, key_has_value }
 import ./layers { Beneath }
 import ./mentions
 import ./phrases { Tables }
+import ./readings { Reading }
 import ./steps { Step, routes_have_detail, routes_have_value, steps_have_detail, steps_have_value }
 import ./tokens { Token }
 import ./values { has_value, messages_have }
@@ -33,16 +34,16 @@ pub spec fn layers_have(siblings: [List<Text>], value: [u8]) -> Bool {
   any messages in siblings { messages_have(causes.layers_above(messages), value) }
 }
 
-// `own_causes` has each sibling's cause as its own layers would have copied it.
+// `readings` has each sibling's innermost message as its own layers would have copied it.
 pub fn plan(
   context: [Text],
   siblings: [List<Text>],
-  own_causes: [Cause],
+  readings: [Reading],
   groups: [Group],
   tables: Tables,
 ) -> Outlines {
   proved require are_groups_of(groups, siblings.size)
-  proved require own_causes.size == siblings.size, stand_for(groups, own_causes)
+  proved require readings.size == siblings.size, stand_for(groups, readings)
   claim result.short.branches.size == groups.size and result.full.branches.size == groups.size
   claim every at, group in groups {
     result.short.branches[at].suits(group) and result.full.branches[at].suits(group)
@@ -54,8 +55,8 @@ pub fn plan(
     }
   }
 
-  var routes = sibling_steps(siblings, own_causes, groups, tables)
-  outer = context_steps(context, siblings, own_causes, groups, tables)
+  var routes = sibling_steps(siblings, readings, groups, tables)
+  outer = context_steps(context, siblings, readings, groups, tables)
     + take_common_start(edit routes, tables)
   trunk = steps.without_repeats(outer, Set(), tables)
   in_trunk = Set.of(trunk.map(step => step.key(tables)))
@@ -92,12 +93,12 @@ pub fn plan(
 // Returns the steps from each sibling's outermost message to its cause.
 fn sibling_steps(
   siblings: [List<Text>],
-  own_causes: [Cause],
+  readings: [Reading],
   groups: [Group],
   tables: Tables,
 ) -> List<List<Step>> {
   proved require are_groups_of(groups, siblings.size)
-  proved require own_causes.size == siblings.size, stand_for(groups, own_causes)
+  proved require readings.size == siblings.size, stand_for(groups, readings)
   claim result.size == siblings.size
   claim every value: Text {
     if layers_have(siblings, value) {
@@ -116,9 +117,11 @@ fn sibling_steps(
       invariant are_read(group.members[..position], routes, siblings, groups)
 
       var beneath = Beneath()
-      beneath.add_cause(own_causes[member], tables)
-      if own_causes[member].text == group.cause.text { beneath.add_quotable(group.cause.text) }
-      routes[member] = beneath.read_layers(causes.layers_above(siblings[member]), tables)
+      reading = readings[member]
+      beneath.add_cause(reading.cause, tables)
+      if reading.cause.text == group.cause.text { beneath.add_quotable(group.cause.text) }
+      lead = beneath.read_lead(reading, tables)
+      routes[member] = beneath.read_layers(causes.layers_above(siblings[member]), lead, tables)
     }
   }
 
@@ -144,11 +147,11 @@ spec fn are_read(
 fn context_steps(
   context: [Text],
   siblings: [List<Text>],
-  own_causes: [Cause],
+  readings: [Reading],
   groups: [Group],
   tables: Tables,
 ) -> List<Step> {
-  proved require stand_for(groups, own_causes)
+  proved require stand_for(groups, readings)
   claim every value: Text {
     if messages_have(context, value) {
       steps_have_detail(result, value)
@@ -159,7 +162,11 @@ fn context_steps(
 
   if context.is_empty() { return [] }
   var beneath = Beneath()
-  for cause in own_causes { beneath.add_cause(cause, tables) }
+  for reading in readings {
+    beneath.add_cause(reading.cause, tables)
+    beneath.add_lead(reading, tables)
+  }
+
   for group in groups { beneath.add_quotable(group.cause.text) }
 
   for messages in siblings {
@@ -168,7 +175,7 @@ fn context_steps(
     for message in causes.layers_above(messages) { beneath.add_layer(message, tables) }
   }
 
-  beneath.read_layers(context, tables)
+  beneath.read_layers(context, [], tables)
 }
 
 spec fn knows_only(beneath: Beneath, siblings: [List<Text>], groups: [Group]) -> Bool {

@@ -212,6 +212,11 @@ pub fn Tables.is_only_prefix(self, tokens: [Token]) -> Bool {
   @prefixes.size_at_start(tokens) == tokens.size
 }
 
+// Whether this is one of the ordinary words, with or without its capital.
+pub fn Tables.is_ordinary(self, word: Str) -> Bool {
+  @capitals.any((lowercase, capital) => word == lowercase or word == capital)
+}
+
 fn is_phrase(tokens: [Token], phrase: [Token]) -> Bool {
   require tokens.size == phrase.size
 

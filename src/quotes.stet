@@ -140,6 +140,23 @@ pub fn has_quote(text: Str) -> Bool {
   false
 }
 
+// Returns the bytes that are left once every quote is taken out, marks and all.
+pub fn outside_quotes(text: Str) -> List<u8> {
+  var outside = List<u8>(), at = 0
+  while at < text.size {
+    decreases text.size - at
+
+    if quote_at(text, at) is some(quote) {
+      at = quote.end
+    } else {
+      outside.push(text[at])
+      at += 1
+    }
+  }
+
+  outside
+}
+
 // The marks in can't and 5" open nothing, but the one in Python's b'bytes' does.
 fn is_apostrophe(text: Str, at: Size) -> Bool {
   require at < text.size

@@ -34,7 +34,7 @@ pub const whitespace = ascii_set(" \t\r\n")
 const blanks = ascii_set(" \t")
 const line_breaks = ascii_set("\r\n")
 pub const openers = ascii_set("([\{")
-const closers = ascii_set(")]}")
+pub const closers = ascii_set(")]}")
 pub const trailing_marks = ascii_set(")]}.,;:!")
 const slashes = ascii_set("/\\")
 const name_marks = ascii_set("_.:@=")

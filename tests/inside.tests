@@ -1,0 +1,129 @@
+// Finding the cause inside a message.
+
+import onemessage { Phrases, condense, condense_siblings, english_prefixes }
+
+fn cause(message: Text) -> Text { condense([message], look_inside: true).cause }
+
+fn full(messages: List<Text>) -> Text { condense(messages, look_inside: true).full }
+
+test "one printed string is condensed, but only with the setting on" {
+  message = "Error: failed to start: failed to load config /etc/app.yml: "
+    + "Error: failed to open /etc/app.yml: permission denied: permission denied"
+  wording = condense([message], look_inside: true)
+  expect wording.cause == "permission denied"
+  expect wording.short == "Failed to start: permission denied."
+  expect wording.full == "Failed to start: load config: open /etc/app.yml: permission denied."
+  expect condense_siblings([message], [], look_inside: true).full == wording.full
+  expect condense([message]).cause == message.trim_prefix("Error: ")
+}
+
+test "a message with a line for each cause is condensed" {
+  message = "error: failed to get 'serde'\n\nCaused by:\n  failed to read /src/Cargo.toml\n\n"
+    + "Caused by:\n  No such file or directory (os error 2)"
+  wording = condense([message], look_inside: true)
+  expect wording.short == "Failed to get 'serde': No such file or directory (os error 2)."
+  expect wording.full
+    == "Failed to get 'serde': read /src/Cargo.toml: No such file or directory (os error 2)."
+}
+
+test "a part ends at a line break or a spaced colon, outside quotes and brackets" {
+  for inner in [
+    "bad reply (status: not ready)",
+    "bad reply [a (b): not ready]",
+    "bad reply \{ status:\nnot ready }",
+    "bad reply Status(code: not ready)",
+    "bad reply (never closed: not ready",
+    "bad reply 'status: not ready'",
+    "bad reply \"status\nnot ready\"",
+    "bad reply status:not ready",
+    "bad reply from fe80:: not ready",
+  ] {
+    expect cause("failed to call: {inner}") == inner
+  }
+
+  for outer in ["call f(x)", "call f(x y)", "read '('", "read a='('", "1) call", "dial [::1]:80"] {
+    for joint in [": ", " : ", ":\t", ":\n", "\n", "\r\n\r\n  "] {
+      expect cause("{outer}{joint}not ready") == "not ready"
+    }
+  }
+}
+
+test cause {
+  "failed to query: no such table: users"  => "no such table: users"
+  "KeyError: 'email'"                      => "KeyError: 'email'"
+  "Error: KeyError: 'email'."              => "KeyError: 'email'"
+  "run it: bad reply: 404"                 => "bad reply: 404"
+  "run it: bad reply: E42 /a 'b c' status" => "bad reply: E42 /a 'b c' status"
+  "run it: bad reply: + & status"          => "bad reply: + & status"
+  "run it: bad user_id"                    => "bad user_id"
+  "run it: échec 失敗"                     => "échec 失敗"
+  "run it: timeout"                        => "timeout"
+  "run it: [error] Timeout."               => "Timeout"
+  "run it: TIMEOUT"                        => "run it: TIMEOUT"
+  "run it: timeout 30"                     => "run it: timeout 30"
+  "run it: i/o timeout"                    => "run it: i/o timeout"
+  "run it: error"                          => "error"
+  "run it: Error: 404"                     => "run it: Error: 404"
+  "run it\nCaused by:\n  404"              => "run it\nCaused by:\n  404"
+  "run it: parse error: 404"               => "parse error: 404"
+  "run it: Fatal - no  room."              => "no  room"
+  "run it: no room: "                      => "no room:"
+  "fatal: error:"                          => "error:"
+  " "                                      => "unknown error"
+}
+
+test "the caller's tables apply to the parts" {
+  phrases = Phrases {
+    fillers: ["impossible de"],
+    prefixes: ["erreur", "panic: runtime error"],
+    ordinary_words: ["refusé", "404"],
+    no_message: "no message: sorry about that",
+  }
+
+  for (message, expected) in [
+    (
+      "Erreur : impossible de lancer : impossible de lire : refusé",
+      "Impossible de lancer: lire: refusé.",
+    ),
+    ("panic: runtime error: index 3: not there", "index 3: not there."),
+    ("lire la page: 404", "lire la page: 404"),
+  ] {
+    expect condense([message], phrases, look_inside: true).full == expected
+  }
+
+  expect condense(["lire la page: 404"], phrases, look_inside: true).cause == "lire la page: 404"
+  expect condense([], phrases, look_inside: true).cause == phrases.no_message
+}
+
+test "a part loses a prefix that ends it, and a blank part is left out" {
+  expect full(["Could not load. Error: no room"]) == "Could not load: no room."
+  expect full(["open /u/Notes - Error - 2024.txt: no room"])
+    == "Open /u/Notes - Error - 2024.txt: no room."
+  expect full(["run it\n\u{a0}\nno room"]) == "run it: no room."
+}
+
+test "a layer or a context loses its copy of the whole message" {
+  for inner in ["open /a: no room", "tries: 3: open /a\nno room", "open /a. Error: no room."] {
+    alone = full(["failed to sync", inner])
+    for outer in ["failed to sync: {inner}", "failed to sync ({inner})", "failed to sync {inner}"] {
+      expect full([outer, inner]) == alone
+      expect condense_siblings([outer], [[inner]], look_inside: true).full == alone
+    }
+  }
+}
+
+test "a quoted copy only goes if it's exactly the cause" {
+  expect full([`run: "no room"`, "open /a: no room"]) == "run: open /a: no room."
+  expect full([`run: "open /a: no room"`, "open /a: no room"])
+    == `run: "open /a: no room": open /a: no room.`
+}
+
+test "siblings are merged by the causes inside their messages" {
+  siblings: List<List<Text>> = [
+    ["run a.sh: exit status 1"],
+    ["run b.sh: exit status 2"],
+    ["run c.sh: exit status 1"],
+  ]
+  expect condense_siblings(["failed to build"], siblings, look_inside: true).full
+    == "Failed to build: exit status 1 (2 failures: run a.sh and c.sh); run b.sh: exit status 2"
+}
