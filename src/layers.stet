@@ -62,13 +62,15 @@ fn Beneath.add_whole(edit self, reading: Reading, tables: Tables) {
 
 // Reads the parts before a cause as layers, and returns their steps from the outside in.
 pub fn Beneath.read_lead(edit self, reading: Reading, tables: Tables) -> List<Step> {
-  var found = List<Step>()
-  for part in reverse parts.split(reading.lead, tables) {
+  all = parts.split(reading.lead, tables)
+  var found = List<Step>(), following = clauses.trimmed(reading.cause.tokens)
+  for part in reverse all {
     if part.all(token => token.is_joint() or token.kind == :word and token.text.is_blank()) {
       continue
     }
 
-    found.append(@read(part, tables).reversed())
+    found.append(@read(part, following, tables).reversed())
+    following = clauses.trimmed(part)
   }
 
   @add_whole(reading, tables)
@@ -98,7 +100,7 @@ pub fn Beneath.read_layers(
     }
 
     if text.is_blank() { continue }
-    found.append(@read(clauses.without_prefixes(tokenize(text), tables), tables).reversed())
+    found.append(@read(clauses.without_prefixes(tokenize(text), tables), [], tables).reversed())
   }
 
   found.reverse()
@@ -106,8 +108,8 @@ pub fn Beneath.read_layers(
 }
 
 // Returns a layer's own steps, and remembers it for the layers above.
-fn Beneath.read(edit self, message: [Token], tables: Tables) -> List<Step> {
-  own = steps.steps_of(@originals.cut_from(message, tables), tables)
+fn Beneath.read(edit self, message: [Token], following: [Token], tables: Tables) -> List<Step> {
+  own = steps.steps_of(@originals.cut_from(message, tables), tables, following)
   @originals.add(message, :step, tables)
   own
 }

@@ -33,15 +33,16 @@ pub spec fn routes_have_value(routes: [List<Step>], value: [u8]) -> Bool {
   any route in routes { steps_have_value(route, value) }
 }
 
-// Leaves out the clauses that are nothing but filler, and a message that's only a prefix.
-pub fn steps_of(message: [Token], tables: Tables) -> List<Step> {
+// Leaves out the clauses that are nothing but filler, and a message that's only a prefix. If this
+// is only a part of a message, `following` is the next part.
+pub fn steps_of(message: [Token], tables: Tables, following: [Token] = []) -> List<Step> {
   claim every value: Text {
     steps_have_detail(result, value) == has_detail(message, value)
   }
 
   if tables.is_only_prefix(message) and not touches_dashed_path(message) { return [] }
   all = clauses.split(message)
-  found = List.filled_by(all.size, at => step_of(all[at], all.get(at + 1) else [], tables))
+  found = List.filled_by(all.size, at => step_of(all[at], all.get(at + 1) else following, tables))
   found.filter(step => step.body.size > 0)
 }
 

@@ -1,6 +1,6 @@
 // Finding the cause inside a message.
 
-import onemessage { Phrases, condense, condense_siblings, english_prefixes }
+import onemessage { Phrases, condense, condense_siblings, english_fillers }
 
 fn cause(message: Text) -> Text { condense([message], look_inside: true).cause }
 
@@ -126,4 +126,24 @@ test "siblings are merged by the causes inside their messages" {
   ]
   expect condense_siblings(["failed to build"], siblings, look_inside: true).full
     == "Failed to build: exit status 1 (2 failures: run a.sh and c.sh); run b.sh: exit status 2"
+}
+
+test "the words that carry a part's meaning stay" {
+  expect full(["failed to save: name: can't be blank: error rate above 5%: rolled back"])
+    == "Failed to save: name: can't be blank: error rate above 5%: rolled back."
+  expect full(["failed to save: cannot exceed the limit: exceed the limit"])
+    == "Failed to save: cannot exceed the limit: exceed the limit."
+}
+
+test "no filler goes before a be that starts the next part" {
+  for filler in english_fillers.filter(filler => filler != "error") {
+    for joint in ["\n", ": ", "\nError:\n"] {
+      for rest in ["be reached", "be reached: timeout"] {
+        expect full(["failed to send: {filler}{joint}{rest}"])
+          == "Failed to send: {filler}: {rest}."
+      }
+    }
+  }
+
+  expect full(["failed to send: could not\nreach db"]) == "Failed to send: reach db."
 }
