@@ -94,7 +94,7 @@ fn stretch(message: Str, all: [Token], start: Size, end: Size, tables: Tables) -
 }
 
 // A message that's nothing but prefixes keeps its last.
-fn cause_start(tokens: [Token], tables: Tables) -> Size {
+pub fn cause_start(tokens: [Token], tables: Tables) -> Size {
   require tokens.size > 0
   claim result < tokens.size and are_prefixes(tokens[..result], tables)
   claim result == 0 or not tokens[result].is_line_break()
@@ -165,7 +165,7 @@ fn match_key(tokens: [Token], tables: Tables) -> Key {
   claim every value: Text { key_has_value(result, value) == has_value(tokens, value) }
 
   var words = tokens.filter(token => not token.text.is_empty())
-  if words is [.., last] and last.kind == :pause and last.text is "." | "!" { _ = words.pop() }
+  if words is [.., last] and last.is_final_mark() { _ = words.pop() }
   key_of(words, tables)
 }
 

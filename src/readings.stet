@@ -3,10 +3,12 @@
 import ./causes { Cause }
 import ./parts
 import ./phrases { Tables }
+import ./subjects { Split }
 import ./tokens { Token, tokenize }
 
-// `lead` is what the message says before its cause. It's empty unless the message is looked inside.
-pub data Reading { cause: Cause, lead: List<Token> = [] }
+// `lead` is what the message says before its cause, and there's a `split` if the cause has a
+// subject. A message that isn't looked inside has neither.
+pub data Reading { cause: Cause, lead: List<Token> = [], split: Split? = none }
 
 pub fn reading_of(messages: [Text], tables: Tables, look_inside: Bool) -> Reading {
   if look_inside and causes.innermost(messages) is some(at) { return inside(messages[at], tables) }
@@ -15,6 +17,11 @@ pub fn reading_of(messages: [Text], tables: Tables, look_inside: Bool) -> Readin
 
 fn inside(message: Str, tables: Tables) -> Reading {
   all = tokenize(message)
-  start = parts.cause_start(all, tables) else return Reading { cause: Cause(message, tables) }
-  Reading { cause: causes.less_stop(message, all, start, all.size, tables), lead: all[..start] }
+  if all.is_empty() { return Reading { cause: Cause(message, tables) } }
+  start = parts.cause_start(all, tables) else causes.cause_start(all, tables)
+  Reading {
+    cause: causes.less_stop(message, all, start, all.size, tables),
+    lead: all[..start],
+    split: subjects.split(message, all, start, tables),
+  }
 }
