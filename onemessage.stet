@@ -48,6 +48,8 @@ pub fn condense(
 
 // Condenses several failures from one job, and merges those that have the same cause. `context`
 // has the messages that wrap them all. It and each sibling go from the outermost to the innermost.
+// With `look_inside`, each cause is found as `condense` finds it, and causes that differ only in
+// their subject, such as a file, are merged too.
 pub fn condense_siblings(
   context: [Text],
   siblings: [List<Text>],
@@ -59,7 +61,10 @@ pub fn condense_siblings(
   claim shows_every_value(result.full, context)
   claim every messages in siblings { shows_every_value(result.full, messages) }
   claim result.counts_each_once(siblings.size)
-  claim every group in result.groups { group.has_one_cause(siblings, Tables(phrases), look_inside) }
+  claim every group in result.groups {
+    group.has_one_reason(siblings, Tables(phrases), look_inside)
+  }
+
   claim result.merges_every_match(siblings, Tables(phrases), look_inside)
 
   // With no siblings there are no groups, and the cause is the context's.
@@ -80,11 +85,11 @@ fn report_on(context: [Text], siblings: [List<Text>], tables: Tables, look_insid
   claim shows_every_value(result.full, context)
   claim every messages in siblings { shows_every_value(result.full, messages) }
   claim result.counts_each_once(siblings.size)
-  claim every group in result.groups { group.has_one_cause(siblings, tables, look_inside) }
+  claim every group in result.groups { group.has_one_reason(siblings, tables, look_inside) }
   claim result.merges_every_match(siblings, tables, look_inside)
 
   found = siblings.map(messages => reading_of(messages, tables, look_inside))
-  merged = groups.by_cause(found)
+  merged = groups.by_reason(found)
   prove every reading in found {
     every value: Text {
       if values.has_value(reading.cause.tokens, value) { groups.causes_cover(merged, value) }
@@ -120,13 +125,18 @@ spec fn Report.counts_each_once(self, total: Int) -> Bool {
   }
 }
 
-// The group shows its first sibling's cause, and the causes of the others match that.
-spec fn Group.has_one_cause(self, all: [List<Text>], tables: Tables, look_inside: Bool) -> Bool {
-  @siblings.size > 0
-    and (every sibling in @siblings { sibling < all.size })
-    and reading_of(all[@siblings[0]], tables, look_inside).cause.text == @cause
+// Its siblings' reasons all match the first one's. It shows that sibling's cause if their causes
+// match too, and otherwise its reason.
+spec fn Group.has_one_reason(self, all: [List<Text>], tables: Tables, look_inside: Bool) -> Bool {
+  if @siblings.size == 0 or any sibling in @siblings { sibling >= all.size } { return false }
+  first = reading_of(all[@siblings[0]], tables, look_inside)
+  has_same_causes = every sibling in @siblings {
+    reading_of(all[sibling], tables, look_inside).cause.matches(first.cause, tables)
+  }
+
+  @cause == (if has_same_causes { first.cause.text } else { first.reason().text })
     and every sibling in @siblings {
-      have_matching_causes(all[sibling], all[@siblings[0]], tables, look_inside)
+      have_matching_reasons(all[sibling], all[@siblings[0]], tables, look_inside)
     }
 }
 
@@ -143,11 +153,13 @@ spec fn Report.merges_every_match(
         and @groups[b].siblings.first() is some(other)
         and one < all.size
         and other < all.size
-        and not have_matching_causes(all[one], all[other], tables, look_inside)
+        and not have_matching_reasons(all[one], all[other], tables, look_inside)
     }
   }
 }
 
-spec fn have_matching_causes(a: [Text], b: [Text], tables: Tables, look_inside: Bool) -> Bool {
-  reading_of(a, tables, look_inside).cause.matches(reading_of(b, tables, look_inside).cause, tables)
+spec fn have_matching_reasons(a: [Text], b: [Text], tables: Tables, look_inside: Bool) -> Bool {
+  reading_of(a, tables, look_inside)
+    .reason()
+    .matches(reading_of(b, tables, look_inside).reason(), tables)
 }

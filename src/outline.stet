@@ -74,7 +74,11 @@ pub fn plan(
   is_direct = routes.all(route => route.is_empty())
   full_trunk = tidied(trunk, mentions.no_subjects, if is_direct { sole_cause } else { [] }, tables)
   subjects = mentions.last_subjects(full_trunk, tables)
-  branches = groups.map(group => branch_of(tidied_routes(group, routes, subjects, tables), tables))
+  branches = groups.map(group => {
+    ends = subject_steps(group, readings, tables)
+    branch_of(tidied_routes(group, routes, ends, subjects, tables), ends, tables)
+  })
+
   prove every value: Text {
     if steps_have_detail(trunk, value) {
       steps_have_value(full_trunk, value) or causes_cover(groups, value)
@@ -119,7 +123,9 @@ fn sibling_steps(
       var beneath = Beneath()
       reading = readings[member]
       beneath.add_cause(reading.cause, tables)
-      if reading.cause.text == group.cause.text { beneath.add_quotable(group.cause.text) }
+      if group.lists_subjects { beneath.add_cause(reading.reason(), tables) }
+      own_text = if group.lists_subjects { reading.reason().text } else { reading.cause.text }
+      if own_text == group.cause.text { beneath.add_quotable(group.cause.text) }
       lead = beneath.read_lead(reading, tables)
       routes[member] = beneath.read_layers(causes.layers_above(siblings[member]), lead, tables)
     }
@@ -167,7 +173,10 @@ fn context_steps(
     beneath.add_lead(reading, tables)
   }
 
-  for group in groups { beneath.add_quotable(group.cause.text) }
+  for group in groups {
+    if group.lists_subjects { beneath.add_cause(group.cause, tables) }
+    beneath.add_quotable(group.cause.text)
+  }
 
   for messages in siblings {
     invariant knows_only(beneath, siblings, groups)
@@ -210,9 +219,19 @@ fn take_common_start(edit routes: List<List<Step>>, tables: Tables) -> List<Step
   common
 }
 
+// Returns what each member's subject adds to its route, which is nothing if the cause shows it.
+fn subject_steps(group: Group, readings: [Reading], tables: Tables) -> List<List<Step>> {
+  proved require every member in group.members { member < readings.size }
+
+  group.members.map(member => {
+    if group.lists_subjects { steps.steps_of(readings[member].subject(), tables) } else { [] }
+  })
+}
+
 fn tidied_routes(
   group: Group,
   routes: [List<Step>],
+  ends: [List<Step>],
   before: mentions.Subjects,
   tables: Tables,
 ) -> List<List<Step>> {
@@ -226,7 +245,23 @@ fn tidied_routes(
     }
   }
 
-  group.members.map(member => tidied(routes[member], before, group.cause.tokens, tables))
+  List.filled_by(ends.size, at => {
+    tidied_with_end(routes[group.members[at]], ends[at], before, group.cause.tokens, tables)
+  })
+}
+
+// The subject at the `end` tells a member from the others, so it isn't left to the trunk or the
+// cause to mention.
+fn tidied_with_end(
+  route: [Step],
+  end: [Step],
+  before: mentions.Subjects,
+  cause: [Token],
+  tables: Tables,
+) -> List<Step> {
+  if end.is_empty() { return tidied(route, before, cause, tables) }
+  others = steps.without_repeats(route, Set.of(end.map(step => step.key(tables))), tables)
+  tidied(tidied(others, before, cause, tables) + end, mentions.no_subjects, [], tables)
 }
 
 fn tidied(route: [Step], before: mentions.Subjects, cause: [Token], tables: Tables) -> List<Step> {
@@ -241,7 +276,8 @@ fn headline(trunk: [Step]) -> [Step] {
   trunk[at..].first_items(1)
 }
 
-fn branch_of(routes: [List<Step>], tables: Tables) -> Branch {
+// The `ends` are subjects, which are listed after the count even if every member has them.
+fn branch_of(routes: [List<Step>], ends: [List<Step>], tables: Tables) -> Branch {
   require routes.size > 0
   claim routes.size > 1 or result.own.is_empty()
   claim every value: Text {
@@ -252,6 +288,10 @@ fn branch_of(routes: [List<Step>], tables: Tables) -> Branch {
   var uses = Map<Key, Int>()
   for route in routes {
     for key in Set.of(route.map(step => step.key(tables))) { uses.increment(key) }
+  }
+
+  for end in ends {
+    for step in end { _ = uses.swap_remove(step.key(tables)) }
   }
 
   shared = routes[0].filter(step => uses.get(step.key(tables)) == routes.size)

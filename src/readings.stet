@@ -10,6 +10,15 @@ import ./tokens { Token, tokenize }
 // subject. A message that isn't looked inside has neither.
 pub data Reading { cause: Cause, lead: List<Token> = [], split: Split? = none }
 
+// A cause with no subject is its own reason.
+pub fn Reading.reason(self) -> read Cause {
+  if @split is some(split) { split.reason } else { @cause }
+}
+
+pub fn Reading.subject(self) -> [Token] {
+  if @split is some(split) { split.subject } else { [] }
+}
+
 pub fn reading_of(messages: [Text], tables: Tables, look_inside: Bool) -> Reading {
   if look_inside and causes.innermost(messages) is some(at) { return inside(messages[at], tables) }
   Reading { cause: causes.cause_of(messages, tables) }
