@@ -318,8 +318,10 @@ test "any text and any tables give a wording" (
   siblings: List<List<Text>>,
   phrases: Phrases,
 ) {
-  report = condense_siblings(context, siblings, phrases)
-  expect report.groups.sum(group => group.siblings.size) == siblings.size
+  for look_inside in [false, true] {
+    report = condense_siblings(context, siblings, phrases, look_inside)
+    expect report.groups.sum(group => group.siblings.size) == siblings.size
+  }
 }
 
 const scraps: List<Text> = [
@@ -338,8 +340,115 @@ test "a jumble of punctuation gives a wording, and keeps its number" (seed: u32)
     messages[0] += messages[3]
     messages[1] += messages[2]
     has_number = messages.any(message => message.contains("7"))
-    expect condense(messages).full.contains("7") == has_number
-    expect condense_siblings(messages[..1], [messages[1..3], messages[2..]]).full.contains("7")
-      == has_number
+    siblings: List<List<Text>> = [messages[1..3], messages[2..]]
+    for look_inside in [false, true] {
+      expect condense(messages, look_inside: look_inside).full.contains("7") == has_number
+      expect condense_siblings(messages[..1], siblings, look_inside: look_inside).full.contains("7")
+        == has_number
+    }
+
+    cause = condense(messages, look_inside: true).cause
+    if cause != condense(messages).cause {
+      expect messages.last_where(message => not message.is_blank())?.contains(cause) == true
+      expect cause.chars.any(char => unicode.is_letter(char))
+    }
+  }
+}
+
+// Each has a part that can start a cause, and none that could start a later one.
+const inner_causes: List<Text> = [
+  "timeout",
+  "no room",
+  "exit status 40",
+  "no such table: users",
+  "bad reply (status: not ready)",
+  "bad key 'Error: not there'\n404",
+]
+
+test "looking inside a message is like passing its parts as layers" (seed: u32) {
+  var rng = random.new(seed)
+  for _ in 0..5 {
+    var joined = List<List<Text>>(), layered = List<List<Text>>()
+    for _ in 0..=rng.below(3) {
+      var layers: List<Text> = [pick(edit rng, inner_causes)]
+      var message = copy layers[0]
+      for _ in 0..rng.below(5) {
+        // A colon after fe80:: would be a part of the address.
+        part = clause(edit rng).replace("fe80::", "fe80::2")
+        message = part + pick(edit rng, [": ", "\n", ":\n  ", "\nCaused by:\n"]) + message
+        layers.insert(0, part)
+      }
+
+      outer = List.filled_by(rng.below(2), _ => clause(edit rng))
+      joined.push(outer + [message])
+      layered.push(outer + layers)
+    }
+
+    context = List.filled_by(rng.below(2), _ => clause(edit rng))
+    expect condense_siblings(context, joined, look_inside: true)
+      == condense_siblings(context, layered)
+  }
+}
+
+// Reasons that are different, each with the spellings that match.
+const reasons: List<List<Text>> = [
+  ["permission denied", "Permission  denied"],
+  ["exit status 40"],
+  ["exit status 404"],
+  ["no such table: users", "No such table:\n users"],
+  ["Makefile is busy"],
+  ["makefile is busy"],
+]
+
+// Two causes with one reason match if they have the same `rest`.
+data Failure { reason: Text, cause: Text, rest: Text, messages: List<Text> }
+
+fn failure(edit rng: Rng, reason: Str) -> Failure {
+  path = pick(edit rng, ["/etc/a", "/etc/a.yml", "a.yml"])
+
+  // A capital only goes unseen on the cause's first word, so it counts after a path.
+  (cause, rest) = match rng.below(5) {
+    0 => ("{reason}", "")
+    1 => ("{reason} '{path}'", "quoted {path}")
+    2 => ("{reason}, '{path}' -> '../up'", "moved {path}")
+    3 => ("{reason}: {path}", "last {path}")
+    else => ("{path} ({reason})", "{path} before {reason.first_bytes(1)}")
+  }
+
+  var message = copy cause
+  for _ in 0..rng.below(3) {
+    message = "{clause(edit rng)}{pick(edit rng, [" : ", "\n"])}{message}"
+  }
+
+  Failure { reason, cause, rest, messages: chain(edit rng, message) }
+}
+
+test "siblings are merged by their reasons, counted, and keep every value" (seed: u32) {
+  var rng = random.new(seed)
+  for _ in 0..5 {
+    var failures = List<Failure>(), expected = Map<Int, List<Size>>()
+    choices = 1 + rng.below(reasons.size)
+    for at in 0..=rng.below(6) {
+      reason = rng.below(choices)
+      expected.get_or_insert(reason, []).push(at)
+      failures.push(failure(edit rng, pick(edit rng, reasons[reason])))
+    }
+
+    siblings = failures.map(drawn => drawn.messages)
+    context = chain(edit rng, wrap(edit rng, siblings.map(messages => messages[0]).join("\n")))
+    phrases = Phrases { ..tables(edit rng), prefixes: onemessage.english_prefixes }
+    report = condense_siblings(context, siblings, phrases, look_inside: true)
+    expect report.groups.map(group => group.siblings) == expected.values()
+    for group in report.groups {
+      first = failures[group.siblings[0]]
+      are_alike = group.siblings.all(at => failures[at].rest == first.rest)
+      expect group.cause == if are_alike { first.cause } else { first.reason }
+      count = group.siblings.size
+      told = group.cause + if count > 1 { " ({count} failures" } else { "" }
+      expect report.short.contains(told) and report.full.contains(told)
+    }
+
+    expect report.full.count(" failures") == report.groups.count(group => group.siblings.size > 1)
+    expect_every_value(context + siblings.flat_map(messages => copy messages), report.full)
   }
 }
