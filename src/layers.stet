@@ -49,19 +49,20 @@ pub fn Beneath.add_layer(edit self, message: Str, tables: Tables) {
 }
 
 pub fn Beneath.add_lead(edit self, reading: Reading, tables: Tables) {
+  if reading.lead.is_empty() { return }
   for part in parts.split(reading.lead, tables) { @originals.add(part, :step, tables) }
   @add_whole(reading, tables)
 }
 
 // An outer layer copies the message as it was, and not a part at a time.
 fn Beneath.add_whole(edit self, reading: Reading, tables: Tables) {
-  if reading.lead.is_empty() { return }
   message = clauses.without_prefixes(reading.lead + reading.cause.tokens, tables)
   @originals.add(message, :cause, tables)
 }
 
 // Reads the parts before a cause as layers, and returns their steps from the outside in.
 pub fn Beneath.read_lead(edit self, reading: Reading, tables: Tables) -> List<Step> {
+  if reading.lead.is_empty() { return [] }
   all = parts.split(reading.lead, tables)
   var found = List<Step>(), following = clauses.trimmed(reading.cause.tokens)
   for part in reverse all {
