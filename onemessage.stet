@@ -8,7 +8,7 @@ must not panic
 import ./src/groups
 import ./src/outline
 import ./src/phrases { Tables }
-import ./src/readings { reading_of }
+import ./src/readings { is_cause_of, reading_of }
 import ./src/sentence
 import ./src/values
 
@@ -39,6 +39,7 @@ pub fn condense(
 ) -> Wording {
   claim terminates
   claim result.cause == reading_of(messages, Tables(phrases), look_inside).cause.text
+  claim is_cause_of(result.cause, messages, Tables(phrases), look_inside)
   claim result.short.contains(result.cause) and result.full.contains(result.cause)
   claim shows_every_value(result.full, messages)
 
@@ -90,11 +91,7 @@ fn report_on(context: [Text], siblings: [List<Text>], tables: Tables, look_insid
 
   found = siblings.map(messages => reading_of(messages, tables, look_inside))
   merged = groups.by_reason(found)
-  prove every reading in found {
-    every value: Text {
-      if values.has_value(reading.cause.tokens, value) { groups.causes_cover(merged, value) }
-    }
-  }
+  proof groups.keep_every_value(merged, found, tables)
 
   outlines = outline.plan(context, siblings, found, merged, tables)
   Report {
@@ -135,6 +132,7 @@ spec fn Group.has_one_reason(self, all: [List<Text>], tables: Tables, look_insid
   }
 
   @cause == (if has_same_causes { first.cause.text } else { first.reason().text })
+    and is_cause_of(@cause, all[@siblings[0]], tables, look_inside)
     and every sibling in @siblings {
       have_matching_reasons(all[sibling], all[@siblings[0]], tables, look_inside)
     }

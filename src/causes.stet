@@ -21,6 +21,8 @@ pub spec fn Cause.is_consistent(self) -> Bool {
 
 // The messages go from the outermost to the innermost, and blank ones don't count.
 pub fn cause_of(messages: [Text], tables: Tables) -> Cause {
+  claim never panics
+  claim terminates
   claim result.is_consistent() and is_key_of(result.key, compared(result.tokens), tables)
   claim every at, message in messages {
     if not message.is_blank() and messages[at + 1..].all(later => later.is_blank()) {
@@ -35,7 +37,7 @@ pub fn cause_of(messages: [Text], tables: Tables) -> Cause {
   // A value in the innermost message is never taken for a prefix.
   claim every value: Text {
     if messages_have(messages, value) {
-      messages_have(layers_above(messages), value) or has_value(result.tokens, value)
+      messages_have(layers_above(messages), value) or has_detail(result.tokens, value)
     }
   }
 
@@ -53,7 +55,7 @@ pub fn Cause.new(message: Str, tables: Tables) -> Cause {
   claim result.is_consistent() and is_key_of(result.key, compared(result.tokens), tables)
   claim message.is_blank() or not result.text.is_empty()
   claim every value: Text {
-    if has_detail(tokenize(message), value) { has_value(result.tokens, value) }
+    if has_detail(tokenize(message), value) { has_detail(result.tokens, value) }
   }
 
   all = tokenize(message)
@@ -69,6 +71,13 @@ pub fn Cause.new(message: Str, tables: Tables) -> Cause {
 pub fn less_stop(message: Str, all: [Token], start: Size, end: Size, tables: Tables) -> Cause {
   require start < end <= all.size
   proved require tiles(all, message, message.size), every token in all { token.is_sound() }
+  claim result.spans(message, all, start, end)
+    or all[end - 1].is_stop() and result.spans(message, all, start, end - 1)
+  claim result.is_consistent() and is_key_of(result.key, compared(result.tokens), tables)
+  claim all[start].text.size <= result.text.size
+  claim every value: Text {
+    has_detail(result.tokens, value) == has_detail(all[start..end], value)
+  }
 
   has_stop = all[start..end] is [.., before, last] and last.is_stop() and takes_stop(before)
   stretch(message, all, start, if has_stop { end - 1 } else { end }, tables)
@@ -122,7 +131,7 @@ pub spec fn Cause.is_read_from(self, message: Str, tables: Tables) -> Bool {
   }
 }
 
-spec fn Cause.spans(self, message: [u8], all: [Token], start: Int, end: Int) -> Bool {
+pub spec fn Cause.spans(self, message: [u8], all: [Token], start: Int, end: Int) -> Bool {
   0 <= start < end <= all.size
     and @tokens == all[start..end]
     and appears_at(message, @text, all[start].start)

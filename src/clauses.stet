@@ -6,10 +6,12 @@ import ./values { has_detail, has_value }
 
 pub fn without_prefixes(tokens: [Token], tables: Tables) -> List<Token> {
   claim every value: Text { has_detail(result, value) == has_detail(tokens, value) }
+  claim are_among(result, tokens) and has_details_of(result, tokens)
 
   var kept = List<Token>(), at = 0, written = 0
   while at < tokens.size {
     decreases tokens.size - at
+    invariant are_among(kept, tokens) and has_details_of(kept, tokens[..at])
 
     size = if may_precede_prefix(kept, tables) { tables.prefix_size(tokens[at..]) } else { 0 }
     if size > 0 {
@@ -24,6 +26,21 @@ pub fn without_prefixes(tokens: [Token], tables: Tables) -> List<Token> {
   }
 
   kept
+}
+
+// Each token is one of `all`, though its gap may have changed.
+pub spec fn are_among(tokens: [Token], all: [Token]) -> Bool {
+  every token in tokens {
+    any given in all {
+      given.start == token.start and given.kind == token.kind and given.text == token.text
+    }
+  }
+}
+
+pub spec fn has_details_of(tokens: [Token], all: [Token]) -> Bool {
+  every given in all {
+    not given.kind.is_detail or any token in tokens { token.start == given.start }
+  }
 }
 
 // After a comma, "error:" is more likely one field among others.

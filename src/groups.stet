@@ -2,8 +2,9 @@
 
 import ./causes { Cause }
 import ./keys { Key }
+import ./phrases { Tables }
 import ./readings { Reading }
-import ./values { has_value }
+import ./values { has_detail }
 
 // `members` are positions among the siblings, in order. `cause` is the first member's, but only its
 // reason if the group `lists_subjects`.
@@ -114,11 +115,39 @@ pub spec fn causes_cover(groups: [Group], value: [u8]) -> Bool {
   any group in groups { group.cause.covers(value) }
 }
 
+pub spec fn Group.lists(self, readings: [Reading], value: [u8]) -> Bool {
+  @lists_subjects and any member in @members {
+    member < readings.size and has_detail(readings[member].subject(), value)
+  }
+}
+
+// The value is in a group's cause, or in a subject that's listed after a count.
+pub spec fn account_for(groups: [Group], readings: [Reading], value: [u8]) -> Bool {
+  causes_cover(groups, value) or any group in groups { group.lists(readings, value) }
+}
+
 // A member's own cause has no value that the groups don't show.
 pub spec fn stand_for(groups: [Group], readings: [Reading]) -> Bool {
   every reading in readings {
     every value: Text {
-      if has_value(reading.cause.tokens, value) { causes_cover(groups, value) }
+      if reading.cause_has(value) { account_for(groups, readings, value) }
+    }
+  }
+}
+
+pub proof fn keep_every_value(groups: [Group], readings: [Reading], tables: Tables) {
+  require every reading in readings { reading.is_consistent(tables) }
+  require are_groups_of(groups, readings.size),
+    every group in groups { group.shows_cause(readings) }
+  claim stand_for(groups, readings)
+
+  prove every group in groups {
+    every member in group.members {
+      every value: Text {
+        if has_detail(readings[member].cause.tokens, value) {
+          group.cause.covers(value) or group.lists(readings, value)
+        }
+      }
     }
   }
 }

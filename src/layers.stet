@@ -9,7 +9,7 @@ import ./phrases { Tables }
 import ./readings { Reading }
 import ./steps { Step, steps_have_detail }
 import ./tokens { Token, tokenize }
-import ./values { has_value, message_has, messages_have }
+import ./values { has_detail, message_has, messages_have }
 
 // All that's been said beneath the layer that's being read.
 pub type Beneath { originals: Originals = Originals.new(), cause_steps: Set<Key> = Set() }
@@ -22,7 +22,7 @@ pub spec fn Beneath.knows(self, value: Text) -> Bool {
 
 pub fn Beneath.add_cause(edit self, cause: Cause, tables: Tables) {
   claim every value: Text {
-    if @knows(value) { (old self).knows(value) or has_value(cause.tokens, value) }
+    if @knows(value) { (old self).knows(value) or has_detail(cause.tokens, value) }
   }
 
   message = clauses.without_prefixes(cause.tokens, tables)
@@ -49,6 +49,10 @@ pub fn Beneath.add_layer(edit self, message: Str, tables: Tables) {
 }
 
 pub fn Beneath.add_lead(edit self, reading: Reading, tables: Tables) {
+  claim every value: Text {
+    if @knows(value) { (old self).knows(value) or reading.has_detail(value) }
+  }
+
   if reading.lead.is_empty() { return }
   for part in parts.split(reading.lead, tables) { @originals.add(part, :step, tables) }
   @add_whole(reading, tables)
@@ -56,16 +60,40 @@ pub fn Beneath.add_lead(edit self, reading: Reading, tables: Tables) {
 
 // An outer layer copies the message as it was, and not a part at a time.
 fn Beneath.add_whole(edit self, reading: Reading, tables: Tables) {
+  claim every value: Text {
+    if @knows(value) { (old self).knows(value) or reading.has_detail(value) }
+  }
+
   message = clauses.without_prefixes(reading.lead + reading.cause.tokens, tables)
   @originals.add(message, :cause, tables)
 }
 
 // Reads the parts before a cause as layers, and returns their steps from the outside in.
 pub fn Beneath.read_lead(edit self, reading: Reading, tables: Tables) -> List<Step> {
+  claim every value: Text {
+    if has_detail(reading.lead, value) {
+      steps_have_detail(result, value) or (old self).knows(value)
+    }
+  }
+
+  claim every value: Text {
+    if @knows(value) { (old self).knows(value) or reading.has_detail(value) }
+  }
+
   if reading.lead.is_empty() { return [] }
   all = parts.split(reading.lead, tables)
   var found = List<Step>(), following = clauses.trimmed(reading.cause.tokens)
-  for part in reverse all {
+  for at, part in reverse all {
+    invariant every value: Text {
+      if @knows(value) { (old self).knows(value) or has_detail(reading.lead, value) }
+    }
+
+    invariant every value: Text {
+      if @knows(value) or clauses.clauses_have_detail(all[at..], value) {
+        steps_have_detail(found, value) or (old self).knows(value)
+      }
+    }
+
     if part.all(token => token.is_joint() or token.kind == :word and token.text.is_blank()) {
       continue
     }
@@ -87,7 +115,7 @@ pub fn Beneath.read_layers(
   tables: Tables,
 ) -> List<Step> {
   claim every value: Text {
-    if messages_have(messages, value) {
+    if messages_have(messages, value) or steps_have_detail(inner, value) {
       steps_have_detail(result, value) or (old self).knows(value)
     }
   }
@@ -95,7 +123,7 @@ pub fn Beneath.read_layers(
   var found = inner.reversed()
   for at, text in reverse messages {
     invariant every value: Text {
-      if @knows(value) or messages_have(messages[at..], value) {
+      if @knows(value) or messages_have(messages[at..], value) or steps_have_detail(inner, value) {
         steps_have_detail(found, value) or (old self).knows(value)
       }
     }
@@ -110,6 +138,14 @@ pub fn Beneath.read_layers(
 
 // Returns a layer's own steps, and remembers it for the layers above.
 fn Beneath.read(edit self, message: [Token], following: [Token], tables: Tables) -> List<Step> {
+  claim every value: Text {
+    if @knows(value) { (old self).knows(value) or has_detail(message, value) }
+  }
+
+  claim every value: Text {
+    if has_detail(message, value) { steps_have_detail(result, value) or (old self).knows(value) }
+  }
+
   own = steps.steps_of(@originals.cut_from(message, tables), tables, following)
   @originals.add(message, :step, tables)
   own

@@ -1,7 +1,7 @@
 // Decides which steps the wordings have, and where each of them goes.
 
 import ./causes
-import ./groups { Group, are_groups_of, causes_cover, stand_for }
+import ./groups { Group, account_for, are_groups_of, causes_cover, stand_for }
 import ./keys { Key, key_has_value }
 import ./layers { Beneath }
 import ./mentions
@@ -9,7 +9,7 @@ import ./phrases { Tables }
 import ./readings { Reading }
 import ./steps { Step, routes_have_detail, routes_have_value, steps_have_detail, steps_have_value }
 import ./tokens { Token }
-import ./values { has_value, messages_have }
+import ./values { has_detail, has_value, messages_have }
 
 // The `trunk` leads to every failure, and each group has a branch from there to its cause.
 pub data Outline { trunk: List<Step> = [], branches: List<Branch> = [] }
@@ -30,8 +30,9 @@ pub spec fn Branch.has_value(self, value: [u8]) -> Bool {
 // Only merged failures get a list of what each was doing.
 pub spec fn Branch.suits(self, group: Group) -> Bool { group.members.size > 1 or @own.is_empty() }
 
-pub spec fn layers_have(siblings: [List<Text>], value: [u8]) -> Bool {
-  any messages in siblings { messages_have(causes.layers_above(messages), value) }
+pub spec fn layers_have(siblings: [List<Text>], readings: [Reading], value: [u8]) -> Bool {
+  (any messages in siblings { messages_have(causes.layers_above(messages), value) })
+    or any reading in readings { has_detail(reading.lead, value) }
 }
 
 // `readings` has each sibling's innermost message as its own layers would have copied it.
@@ -50,7 +51,9 @@ pub fn plan(
   }
 
   claim every value: Text {
-    if messages_have(context, value) or layers_have(siblings, value) {
+    if messages_have(context, value)
+        or layers_have(siblings, readings, value)
+        or account_for(groups, readings, value) {
       result.full.has_value(value) or causes_cover(groups, value)
     }
   }
@@ -62,10 +65,10 @@ pub fn plan(
   in_trunk = Set.of(trunk.map(step => step.key(tables)))
   for edit route in routes { route = steps.without_repeats(route, in_trunk, tables) }
   prove every value: Text {
-    if messages_have(context, value) or layers_have(siblings, value) {
+    if messages_have(context, value) or layers_have(siblings, readings, value) {
       steps_have_detail(trunk, value)
         or routes_have_detail(routes, value)
-        or causes_cover(groups, value)
+        or account_for(groups, readings, value)
     }
   }
 
@@ -105,45 +108,71 @@ fn sibling_steps(
   proved require readings.size == siblings.size, stand_for(groups, readings)
   claim result.size == siblings.size
   claim every value: Text {
-    if layers_have(siblings, value) {
-      routes_have_detail(result, value) or causes_cover(groups, value)
+    if layers_have(siblings, readings, value) {
+      routes_have_detail(result, value) or account_for(groups, readings, value)
     }
   }
 
   var routes = List.filled(siblings.size, List<Step>())
   for at, group in groups {
     invariant routes.size == siblings.size
-    invariant every done in groups[..at] { are_read(done.members, routes, siblings, groups) }
+    invariant every done in groups[..at] {
+      are_read(done.members, routes, siblings, readings, groups)
+    }
 
     for position, member in group.members {
       invariant routes.size == siblings.size
-      invariant every done in groups[..at] { are_read(done.members, routes, siblings, groups) }
-      invariant are_read(group.members[..position], routes, siblings, groups)
+      invariant every done in groups[..at] {
+        are_read(done.members, routes, siblings, readings, groups)
+      }
 
-      var beneath = Beneath()
-      reading = readings[member]
-      beneath.add_cause(reading.cause, tables)
-      if group.lists_subjects { beneath.add_cause(reading.reason(), tables) }
-      own_text = if group.lists_subjects { reading.reason().text } else { reading.cause.text }
-      if own_text == group.cause.text { beneath.add_quotable(group.cause.text) }
-      lead = beneath.read_lead(reading, tables)
-      routes[member] = beneath.read_layers(causes.layers_above(siblings[member]), lead, tables)
+      invariant are_read(group.members[..position], routes, siblings, readings, groups)
+
+      routes[member] = route_of(siblings[member], readings[member], group, tables)
     }
   }
 
   routes
 }
 
+fn route_of(messages: [Text], reading: Reading, group: Group, tables: Tables) -> List<Step> {
+  claim every value: Text {
+    if messages_have(causes.layers_above(messages), value) or has_detail(reading.lead, value) {
+      steps_have_detail(result, value) or reading.cause_has(value) or group.cause.covers(value)
+    }
+  }
+
+  var beneath = Beneath()
+  beneath.add_cause(reading.cause, tables)
+  if group.lists_subjects { beneath.add_cause(reading.reason(), tables) }
+  own_text = if group.lists_subjects { reading.reason().text } else { reading.cause.text }
+  if own_text == group.cause.text { beneath.add_quotable(group.cause.text) }
+  prove every value: Text {
+    if beneath.knows(value) { reading.cause_has(value) or group.cause.text == value }
+  }
+
+  lead = beneath.read_lead(reading, tables)
+  prove every value: Text {
+    if beneath.knows(value) or has_detail(reading.lead, value) {
+      steps_have_detail(lead, value) or reading.cause_has(value) or group.cause.text == value
+    }
+  }
+
+  beneath.read_layers(causes.layers_above(messages), lead, tables)
+}
+
 spec fn are_read(
   members: [Size],
   routes: [List<Step>],
   siblings: [List<Text>],
+  readings: [Reading],
   groups: [Group],
 ) -> Bool {
   every member in members {
-    member < min(routes.size, siblings.size) and every value: Text {
-      if messages_have(causes.layers_above(siblings[member]), value) {
-        steps_have_detail(routes[member], value) or causes_cover(groups, value)
+    member < min(routes.size, siblings.size) and member < readings.size and every value: Text {
+      if messages_have(causes.layers_above(siblings[member]), value)
+          or has_detail(readings[member].lead, value) {
+        steps_have_detail(routes[member], value) or account_for(groups, readings, value)
       }
     }
   }
@@ -161,25 +190,29 @@ fn context_steps(
   claim every value: Text {
     if messages_have(context, value) {
       steps_have_detail(result, value)
-        or layers_have(siblings, value)
-        or causes_cover(groups, value)
+        or layers_have(siblings, readings, value)
+        or account_for(groups, readings, value)
     }
   }
 
   if context.is_empty() { return [] }
   var beneath = Beneath()
   for reading in readings {
+    invariant knows_only(beneath, siblings, readings, groups)
+
     beneath.add_cause(reading.cause, tables)
     beneath.add_lead(reading, tables)
   }
 
   for group in groups {
+    invariant knows_only(beneath, siblings, readings, groups)
+
     if group.lists_subjects { beneath.add_cause(group.cause, tables) }
     beneath.add_quotable(group.cause.text)
   }
 
   for messages in siblings {
-    invariant knows_only(beneath, siblings, groups)
+    invariant knows_only(beneath, siblings, readings, groups)
 
     for message in causes.layers_above(messages) { beneath.add_layer(message, tables) }
   }
@@ -187,9 +220,16 @@ fn context_steps(
   beneath.read_layers(context, [], tables)
 }
 
-spec fn knows_only(beneath: Beneath, siblings: [List<Text>], groups: [Group]) -> Bool {
+spec fn knows_only(
+  beneath: Beneath,
+  siblings: [List<Text>],
+  readings: [Reading],
+  groups: [Group],
+) -> Bool {
   every value: Text {
-    if beneath.knows(value) { layers_have(siblings, value) or causes_cover(groups, value) }
+    if beneath.knows(value) {
+      layers_have(siblings, readings, value) or account_for(groups, readings, value)
+    }
   }
 }
 
@@ -222,6 +262,10 @@ fn take_common_start(edit routes: List<List<Step>>, tables: Tables) -> List<Step
 // Returns what each member's subject adds to its route, which is nothing if the cause shows it.
 fn subject_steps(group: Group, readings: [Reading], tables: Tables) -> List<List<Step>> {
   proved require every member in group.members { member < readings.size }
+  claim result.size == group.members.size
+  claim every value: Text {
+    if group.lists(readings, value) { routes_have_detail(result, value) }
+  }
 
   group.members.map(member => {
     if group.lists_subjects { steps.steps_of(readings[member].subject(), tables) } else { [] }
@@ -236,6 +280,11 @@ fn tidied_routes(
   tables: Tables,
 ) -> List<List<Step>> {
   proved require every member in group.members { member < routes.size }
+  proved require ends.size == group.members.size
+  claim every value: Text {
+    if routes_have_detail(ends, value) { routes_have_value(result, value) }
+  }
+
   claim result.size == group.members.size
   claim every member in group.members {
     every value: Text {
@@ -259,6 +308,16 @@ fn tidied_with_end(
   cause: [Token],
   tables: Tables,
 ) -> List<Step> {
+  claim every value: Text {
+    if steps_have_detail(end, value) { steps_have_value(result, value) }
+  }
+
+  claim every value: Text {
+    if steps_have_detail(route, value) {
+      steps_have_value(result, value) or before.has(value) or has_value(cause, value)
+    }
+  }
+
   if end.is_empty() { return tidied(route, before, cause, tables) }
   others = steps.without_repeats(route, Set.of(end.map(step => step.key(tables))), tables)
   tidied(tidied(others, before, cause, tables) + end, mentions.no_subjects, [], tables)

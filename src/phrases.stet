@@ -109,6 +109,8 @@ pub data Tables {
 }
 
 pub fn Tables.new(phrases: Phrases) -> Tables {
+  claim never panics
+  claim terminates
   claim result.prefixes.is_from(phrases.prefixes)
   claim every word, capital in result.capitals {
     phrases.ordinary_words.has(word) and capital == capitalized(word)

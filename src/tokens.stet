@@ -51,6 +51,8 @@ pub fn Token.may_hold_spaces(self) -> Bool {
 
 pub fn Token.is_stop(self) -> Bool { @kind == :pause and @text == "." }
 
+pub fn Token.is_comma(self) -> Bool { @kind == :pause and @text == "," }
+
 pub fn Token.is_final_mark(self) -> Bool { @kind == :pause and @text is "." | "!" }
 
 pub fn Token.is_line_break(self) -> Bool { @kind == :separator and @text.is_empty() }
