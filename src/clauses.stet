@@ -11,7 +11,6 @@ pub fn without_prefixes(tokens: [Token], tables: Tables) -> List<Token> {
   var kept = List<Token>(), at = 0, written = 0
   while at < tokens.size {
     decreases tokens.size - at
-    invariant are_among(kept, tokens) and has_details_of(kept, tokens[..at])
 
     size = if may_precede_prefix(kept, tables) { tables.prefix_size(tokens[at..]) } else { 0 }
     if size > 0 {

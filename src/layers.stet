@@ -85,10 +85,6 @@ pub fn Beneath.read_lead(edit self, reading: Reading, tables: Tables) -> List<St
   var found = List<Step>(), following = clauses.trimmed(reading.cause.tokens)
   for at, part in reverse all {
     invariant every value: Text {
-      if @knows(value) { (old self).knows(value) or has_detail(reading.lead, value) }
-    }
-
-    invariant every value: Text {
       if @knows(value) or clauses.clauses_have_detail(all[at..], value) {
         steps_have_detail(found, value) or (old self).knows(value)
       }

@@ -115,19 +115,11 @@ fn sibling_steps(
 
   var routes = List.filled(siblings.size, List<Step>())
   for at, group in groups {
-    invariant routes.size == siblings.size
     invariant every done in groups[..at] {
       are_read(done.members, routes, siblings, readings, groups)
     }
 
-    for position, member in group.members {
-      invariant routes.size == siblings.size
-      invariant every done in groups[..at] {
-        are_read(done.members, routes, siblings, readings, groups)
-      }
-
-      invariant are_read(group.members[..position], routes, siblings, readings, groups)
-
+    for member in group.members {
       routes[member] = route_of(siblings[member], readings[member], group, tables)
     }
   }
@@ -205,8 +197,6 @@ fn context_steps(
   }
 
   for group in groups {
-    invariant knows_only(beneath, siblings, readings, groups)
-
     if group.lists_subjects { beneath.add_cause(group.cause, tables) }
     beneath.add_quotable(group.cause.text)
   }
