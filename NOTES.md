@@ -2,6 +2,7 @@
 
 ## Open questions
 - **With `look_inside`, should a quoted copy of the whole message go?** The ticket says that a copy of the original message still goes, and also that every quoted value is in the full wording. Once the cause is shortened, `run "open /a: no room"` above `open /a: no room` can't have both. Here the quote stays, by rule 2.
+- **Should a part that's only a value be a layer of its own?** The ticket makes every part one, so it's cut wherever it's repeated. With `look_inside`, `retries: 3: exit code: 3: no room` loses its first `3`, and `tried a.txt, b.txt, c.txt` loses `b.txt` above `b.txt: no room`. Both stay with the setting off.
 
 ## Rules that must always hold
 1. I see the innermost cause in both wordings. With siblings, I see every group's cause.

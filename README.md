@@ -23,7 +23,7 @@ test "one failure" {
 }
 ```
 
-The last message that isn't blank is the cause. It loses the prefixes at its start, and is never reworded. So if all you have is one long string, split it into layers first, as with `text.split_text(": ").map(part => copy part)`.
+The last message that isn't blank is the cause. It loses the prefixes at its start, and is never reworded. If all you have is one long string, pass `look_inside: true`, as shown below.
 
 **Quote a path that has spaces in it.** Without quotes, where it starts and ends is a guess. `my photo.jpg` looks like a word and then a file, so siblings that say `upload my photo.jpg` and `upload my scan.jpg` are listed as `upload my photo.jpg and scan.jpg`.
 
@@ -49,7 +49,47 @@ test "siblings" {
 }
 ```
 
-Two causes match if they differ only in their leading prefixes, their spacing, their final stop, or the capital on a first word that's in `ordinary_words`. Any other word may be a name, so `Makefile: denied` and `makefile: denied` stay apart. The cause is the whole innermost message, so `open a.txt: denied` and `open b.txt: denied` are only merged if each is split into layers.
+Two causes match if they differ only in their leading prefixes, their spacing, their final stop, or the capital on a first word that's in `ordinary_words`. Any other word may be a name, so `Makefile: denied` and `makefile: denied` stay apart. The cause is the whole innermost message, so `open a.txt: denied` and `open b.txt: denied` are only merged if each is split into layers, or with `look_inside`.
+
+## Looking inside a message
+Both calls take `look_inside`, which is off by default. It finds the cause inside the innermost message, and merges siblings whose causes differ only in their subject.
+
+```stet
+test "looking inside" {
+  printed = "Error: failed to start: failed to open /etc/app.yml: permission denied"
+  wording = condense([printed], look_inside: true)
+  expect wording.short == "Failed to start: permission denied."
+  expect wording.full == "Failed to start: open /etc/app.yml: permission denied."
+
+  copies: List<List<Text>> = [
+    ["EACCES: permission denied, open '/d/1.txt'"],
+    ["EACCES: permission denied, open '/d/3.txt'"],
+  ]
+
+  report = condense_siblings(["failed to copy"], copies, look_inside: true)
+  expect report.short == "Failed to copy: permission denied (2 failures)."
+  expect report.full
+    == "Failed to copy: EACCES: permission denied (2 failures: open '/d/1.txt' and '/d/3.txt')."
+}
+```
+
+The message is read as parts, which end at a line break or at a colon and a space, but not inside quotes or brackets. The cause starts at the last part that has two words or more, or is just one of the `ordinary_words`, and runs to the end. A word has a letter and no digit, and isn't a path, a quoted value or in a prefix. So the cause of `failed to query: no such table: users` is `no such table: users`. The parts before it are steps, as if you'd passed each as a layer. If no part qualifies, the cause is the same as with the setting off.
+
+A cause's subject is the first of these that fits, so long as a word is left. What's left is its reason.
+
+| Subject | Cause | Reason |
+|-|-|-|
+| A quoted value at the end, or two with `->` between them, along with one word that follows a comma | `permission denied, open '/a'` | `permission denied` |
+| A last part that's only a path with no space | `Permission denied: /a` | `Permission denied` |
+| A path with no space, before one pair of round brackets | `/a (Permission denied)` | `Permission denied` |
+
+Siblings are merged when their reasons match. If their whole causes match too, or there's only one, the group shows the whole cause. Otherwise it shows the first one's reason, and the full wording lists the subjects after the count.
+
+Its limits:
+- **It goes by spelling.** `failed to read: i/o timeout` is all cause, since `i/o` looks like a path. A sentence that was wrapped over two lines is two parts.
+- **A value in mid-cause keeps siblings apart,** as in `key 'a' not found`. So does an unquoted number, as in `exit status 1`.
+- **List numbers stay,** so `0: read config` gives the step `0`. A value that's a part by itself is a step like any other, and is said once if it's repeated.
+- **Leave out stack traces and closing hints.** A last line such as `Try again later` would be taken for the cause.
 
 ## Your own tables
 Both calls take an optional `Phrases`. Each field has an English default, and the default tables are public, as `english_fillers` and so on. Except in `ordinary_words`, phrases match whole words in any case. They never match a path, a quoted value or a word with a digit in it.
@@ -75,11 +115,12 @@ The rules go by spelling, and only look at the next word in the message. So afte
 Once a clause has an unquoted path with a slash or a backslash in it, nothing after a later dash in that clause is removed as a prefix, whatever the tables say. So `/u/Notes - Error - 2024.txt` stays whole, and `open /a - Error: denied` keeps its `Error`. A colon or a line break ends the clause. The rule doesn't cover a name with no slash, such as `Notes - Error - 2024.txt`, or a prefix before the first dash, as in `/u/Notes (Error - 2024).txt`, and a part of a path that repeats an inner message can still be cut as a copy. Quotes prevent all three.
 
 ## What's proved
-These hold for both calls, whatever the messages and the tables. None rests on a check at run time.
+These hold for both calls, whatever the messages and the tables, and with `look_inside` on or off. None rests on a check at run time.
 - **Every call returns.** Nothing panics or loops forever. Running out of memory isn't covered.
-- **The cause is in both wordings,** and so is each group's. With no siblings, it's the context's. A cause is the innermost message that isn't blank, unchanged and never empty. All that it can lose is the space around it, one final stop, and at its start, punctuation and words from `prefixes`. If every message is blank, it's read from `no_message`, and is empty if that is.
+- **The cause is in both wordings,** and so is each group's. With no siblings, it's the context's. With `look_inside` off, a cause is the innermost message that isn't blank, unchanged and never empty. All that it can lose is the space around it, one final stop, and at its start, punctuation and words from `prefixes`. If every message is blank, it's read from `no_message`, and is empty if that is.
+- **A cause that `look_inside` shortens is one unchanged stretch of the innermost message, and has a word in it.** That covers a group that shows only a reason. Any other cause is the same as with the setting off.
 - **Every path, number and quoted value that's found in a message is whole in the full wording,** bare or in quotes. It has a space, an opening bracket or nothing before it, and only punctuation between it and the next space or the end. So `404` doesn't count as showing `40`, nor `/etc/a.yml` as `/etc/a`. Every word with a digit from 0 to 9 or a slash in it is found.
-- **Siblings are merged exactly when their causes match.** That means the same words, values and punctuation, byte for byte, apart from the ASCII spaces and line breaks between them, a final `.` or `!`, and the capital on a first word from `ordinary_words`. A mark that's read as a path, as in `open .`, doesn't match one that's punctuation.
+- **Siblings are merged exactly when their causes match.** That means the same words, values and punctuation, byte for byte, apart from the ASCII spaces and line breaks between them, a final `.` or `!`, and the capital on a first word from `ordinary_words`. A mark that's read as a path, as in `open .`, doesn't match one that's punctuation. With `look_inside`, it's the reasons that were found that have to match, and a group shows its whole cause exactly when its members' whole causes match.
 - **The counts are right.** Every sibling is in exactly one group. Where some were merged, both wordings have the cause followed by the number in its group.
 
 ## What's only tested
@@ -89,4 +130,5 @@ These hold for both calls, whatever the messages and the tables. None rests on a
 - That the punctuation after a value doesn't read as more of it, as a stop would after `/etc/`. The proof allows any, and would also accept a count of 4 failures as showing the number 4. Tests on generated failures accept neither.
 - That a cause does lose its prefixes, and only whole ones, and how a word is capitalized.
 - Which copies, prefixes, fillers and mentions go, the rules under "Words that stay", and how the sentence reads.
-- Large inputs give the right answer: 50,000 siblings, or 1,000 layers that each copy the last (10 MB). Each was measured at about a second. Memory grows with the longest messages: two of 10 MB took 1.5 GB.
+- With `look_inside`: where the parts end, what counts as a word, which part starts the cause, and which stretch of it is the subject. The proofs would allow any stretch with a word as a cause or a reason. Also that the parts read as layers would, and that subjects come after the count.
+- Large inputs give the right answer: 50,000 siblings, or 1,000 layers that each copy the last (10 MB). Each was measured at about a second. With `look_inside`, 50,000 siblings or one message of 50,000 parts took under two. Memory grows with the longest messages: two of 10 MB took 1.5 GB.

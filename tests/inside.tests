@@ -102,6 +102,13 @@ test "a part loses a prefix that ends it, and a blank part is left out" {
   expect full(["run it\n\u{a0}\nno room"]) == "run it: no room."
 }
 
+test "the limits that README.md gives" {
+  expect full(["failed to run\n\nCaused by:\n  0: failed to read config\n  1: no room"])
+    == "Failed to run: 0: read config: 1: no room."
+  expect full(["retries: 3: exit code: 3: no room"]) == "retries: exit code: 3: no room."
+  expect cause("fatal: bad revision\nTry again later") == "Try again later"
+}
+
 test "a layer or a context loses its copy of the whole message" {
   for inner in ["open /a: no room", "tries: 3: open /a\nno room", "open /a. Error: no room."] {
     alone = full(["failed to sync", inner])
