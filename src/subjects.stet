@@ -3,9 +3,9 @@
 import ./causes { Cause }
 import ./clauses
 import ./keys { is_key_of }
-import ./parts { has_word, is_word }
+import ./parts { is_word }
 import ./phrases { Tables }
-import ./tokens { Token, tiles, tokenize, whitespace }
+import ./tokens { Token, tiles, whitespace }
 import ./values { has_detail }
 import ./whole { stands_in }
 
