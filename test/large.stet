@@ -2,13 +2,13 @@
 
 import onemessage { condense, condense_siblings }
 
-type WrongAnswer { input: Text }
+pub type WrongAnswer { input: Text }
 
-WrongAnswer is Shown {
+pub WrongAnswer is Shown {
   fn text(self) -> Text { "wrong answer for {@input}" }
 }
 
-fn check(input: Str, is_right: fn() -> Bool) {
+pub fn check(input: Str, is_right: fn() -> Bool) {
   start = Clock.monotonic()
   if not is_right() { fail WrongAnswer { input } }
   Console.print("{input}: {(Clock.monotonic() - start).ms()} ms")
@@ -47,37 +47,25 @@ fn check_sums() {
   check_sum("a large gap in the first cause", [], ["disk{" ".repeat(large.size)}full"])
 }
 
-fn check_inside() {
-  check("one message of 50,000 parts, and two copies of it", () => {
-    message = List.filled_by(50_000, part => "failed to run {part}: ").join("") + "no room"
-    report =
-      condense_siblings(["sync: {message}"], [["try: {message}", message]], look_inside: true)
-    report.short == "Failed to run 0: no room." and report.full.count("run ") == 50_000
-  })
-
-  check("one message of 50,000 parts that can't start a cause", () => {
-    message = List.filled_by(50_000, part => "row {part}").join("\n") + ": Stopped: 'a'"
-    condense([message], look_inside: true).cause == message
-  })
-
-  check("50,000 siblings with different subjects, all copied into their context", () => {
-    messages = List.filled_by(50_000, at => "EACCES: permission denied, open '/d/{at}.txt'")
-    context = "failed to copy: " + messages.join("\n")
-    report = condense_siblings([context], messages.map(message => [message]), look_inside: true)
-    report.short == "Failed to copy: permission denied (50000 failures)."
-      and report.full.count(".txt") == 50_000
-      and report.full.count("EACCES") == 1
-  })
-
-  check("50,000 siblings with different reasons", () => {
-    siblings = List.filled_by(50_000, at => List.filled(2, "run it: exit status {at}: /a"))
-    condense_siblings(["failed to sync"], siblings, look_inside: true).groups.size == 50_000
-  })
-}
+pub const scraps: List<Text> = [
+  "a ",
+  "a, ",
+  "a: ",
+  "error: ",
+  "failed to ",
+  "with ",
+  "/a ",
+  "/a - error - ",
+  "error loading: ",
+  "(",
+  ")",
+  ".",
+  " 'a",
+  `\"`,
+]
 
 fn main() {
   check_sums()
-  check_inside()
   check("1,000 layers that each copy the last", () => {
     var messages: List<Text> = ["denied"]
     for layer in 0..1_000 { messages.insert(0, "failed to run {layer}: {messages[0]}") }
@@ -107,30 +95,10 @@ fn main() {
     condense_siblings(["failed to sync"], siblings).groups.size == 50_000
   })
 
-  for scrap in [
-    "a ",
-    "a, ",
-    "a: ",
-    "error: ",
-    "failed to ",
-    "with ",
-    "/a ",
-    "/a - error - ",
-    "error loading: ",
-    "(",
-    ")",
-    ".",
-    " 'a",
-    `\"`,
-  ] {
+  for scrap in scraps {
     check("100,000 of {scrap.trim()}", () => {
       text = scrap.repeat(100_000)
       condense(["{text} 7", "{text} 8", "{text} 9"]).full.contains("7")
-    })
-
-    check("100,000 of {scrap.trim()}, looked inside", () => {
-      text = scrap.repeat(100_000)
-      condense(["{text} 7: no room: /a"], look_inside: true).full.contains("7")
     })
   }
 }
