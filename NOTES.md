@@ -1,8 +1,7 @@
 # Notes
 
 ## Open questions
-- **With `look_inside`, should a quoted copy of the whole message go?** The ticket says that a copy of the original message still goes, and also that every quoted value is in the full wording. Once the cause is shortened, `run "open /a: no room"` above `open /a: no room` can't have both. Here the quote stays, by rule 2.
-- **Should a part that's only a value be a layer of its own?** The ticket makes every part one, so it's cut wherever it's repeated. With `look_inside`, `retries: 3: exit code: 3: no room` loses its first `3`, and `tried a.txt, b.txt, c.txt` loses `b.txt` above `b.txt: no room`. Both stay with the setting off.
+None.
 
 ## Rules that must always hold
 1. I see the innermost cause in both wordings. With siblings, I see every group's cause.
@@ -14,6 +13,8 @@
 7. No prefix is ever cut from among the dashes that follow an unquoted path in its clause, whatever the tables say.
 8. A cause that `look_inside` shortens is one unchanged stretch of an innermost message, and has a word in it.
 9. Without `look_inside`, no message is split into a cause and steps, and no cause loses its subject.
+10. A width never cuts a word or a quoted value in two, and never makes the short wording longer.
+11. The full wording and the groups are the same at any width.
 
 ## Other rules
 - The short wording has the outermost step that isn't a copy, and the causes. It passes over a step of one word, such as a program's name, if there's a longer one.
@@ -49,3 +50,10 @@
 - A final `.` or `!` doesn't stop a subject from ending its cause. A reason loses its leading prefixes and its final stop, as a cause does.
 - A file's name, a URL, an address and anything else with a slash or a dotted ending, such as `1.2.3`, count as paths, so each can be a subject.
 - A subject is listed after the count even if the context names it, or every member has it. It only gives way to a better mention in its own member's steps.
+
+## Other rules with a `width`
+- Only the opening step is shortened. By rules 1 and 4 every cause and count stays, with the closing stop, even if they're wider than the width.
+- A width of zero or less is one that nothing fits, and isn't an error.
+- The words that are left are written as they were, with their capital, their spacing and any mark that touches them, as in `Call (code:…`.
+- A tab parts words as a space does. A quote that's never closed is one word, to the end of its message.
+- An unquoted path with spaces is several words, so it may end as `/u/My…`. Rules 6 and 7 are about words that go unmarked, as fillers or prefixes, and don't keep a step's end from going.
