@@ -93,10 +93,10 @@ fn report_on(context: [Text], siblings: [List<Text>], tables: Tables, look_insid
   merged = groups.by_reason(found)
   proof groups.keep_every_value(merged, found, tables)
 
-  outlines = outline.plan(context, siblings, found, merged, tables)
+  plan = outline.plan(context, siblings, found, merged, tables)
   Report {
-    short: sentence.write(outlines.short, merged, tables),
-    full: sentence.write(outlines.full, merged, tables),
+    short: sentence.write_short(plan.headline, merged, tables),
+    full: sentence.write(plan.full, merged, tables),
     groups: merged.map(group => Group { cause: group.cause.text, siblings: group.members }),
   }
 }

@@ -17,7 +17,8 @@ pub data Outline { trunk: List<Step> = [], branches: List<Branch> = [] }
 // Every member went through the `shared` steps. `own` has each member's other steps, if it has any.
 pub data Branch { shared: List<Step> = [], own: List<List<Step>> = [] }
 
-pub data Outlines { short: Outline, full: Outline }
+// The short wording has nothing before its causes but the `headline`.
+pub data Plan { headline: Step?, full: Outline }
 
 pub spec fn Outline.has_value(self, value: [u8]) -> Bool {
   steps_have_value(@trunk, value) or any branch in @branches { branch.has_value(value) }
@@ -42,14 +43,11 @@ pub fn plan(
   readings: [Reading],
   groups: [Group],
   tables: Tables,
-) -> Outlines {
+) -> Plan {
   proved require are_groups_of(groups, siblings.size)
   proved require readings.size == siblings.size, stand_for(groups, readings)
-  claim result.short.branches.size == groups.size and result.full.branches.size == groups.size
-  claim every at, group in groups {
-    result.short.branches[at].suits(group) and result.full.branches[at].suits(group)
-  }
-
+  claim result.full.branches.size == groups.size
+  claim every at, group in groups { result.full.branches[at].suits(group) }
   claim every value: Text {
     if messages_have(context, value)
         or layers_have(siblings, readings, value)
@@ -88,11 +86,8 @@ pub fn plan(
     }
   }
 
-  Outlines {
-    short: Outline {
-      trunk: tidied(headline(trunk), mentions.no_subjects, sole_cause, tables),
-      branches: List.filled(groups.size, Branch {}),
-    },
+  Plan {
+    headline: tidied(headline(trunk), mentions.no_subjects, sole_cause, tables).first(),
     full: Outline { trunk: full_trunk, branches },
   }
 }

@@ -54,6 +54,19 @@ pub fn write(outline: Outline, groups: [Group], tables: Tables) -> Text {
   text
 }
 
+// Writes the headline, if there is one, and then each cause with its count.
+pub fn write_short(headline: Step?, groups: [Group], tables: Tables) -> Text {
+  proved require every group in groups { group.cause.is_consistent() }
+  claim every group in groups {
+    tells(result, group.cause.text, group.members.size, tables.failures)
+  }
+
+  ending = write(Outline { branches: List.filled(groups.size, Branch {}) }, groups, tables)
+  step = headline else return ending
+  var style = Style {}
+  with_colons([style.clause(step, tables), ending])
+}
+
 // The wording has the cause, and right after it the count if there's more than one failure.
 pub spec fn tells(wording: [u8], cause: [u8], count: Int, noun: [u8]) -> Bool {
   wording.contains(cause)
