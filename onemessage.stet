@@ -32,10 +32,13 @@ pub data Group { cause: Text, siblings: List<Size> }
 
 // Condenses one failure's messages, which go from the outermost to the innermost. With
 // `look_inside`, the cause is found inside the innermost message, and what's before it is steps.
+// With a `width`, in code points, the short wording's opening step loses words until it fits. The
+// cause always stays, even if it's too wide by itself.
 pub fn condense(
   messages: [Text],
   phrases: Phrases = Phrases {},
   look_inside: Bool = false,
+  width: Int? = none,
 ) -> Wording {
   claim terminates
   claim result.cause == reading_of(messages, Tables(phrases), look_inside).cause.text
@@ -43,19 +46,21 @@ pub fn condense(
   claim result.short.contains(result.cause) and result.full.contains(result.cause)
   claim shows_every_value(result.full, messages)
 
-  report = report_on([], [copy messages], Tables(phrases), look_inside)
+  report = report_on([], [copy messages], Tables(phrases), look_inside, width)
   Wording { short: report.short, full: report.full, cause: report.groups[0].cause }
 }
 
 // Condenses several failures from one job, and merges those that have the same cause. `context`
 // has the messages that wrap them all. It and each sibling go from the outermost to the innermost.
 // With `look_inside`, each cause is found as `condense` finds it, and causes that differ only in
-// their subject, such as a file, are merged too.
+// their subject, such as a file, are merged too. A `width` works as it does for `condense`, and
+// every cause and count stays.
 pub fn condense_siblings(
   context: [Text],
   siblings: [List<Text>],
   phrases: Phrases = Phrases {},
   look_inside: Bool = false,
+  width: Int? = none,
 ) -> Report {
   claim terminates
   claim result.tells_every_group(phrases.failures)
@@ -74,14 +79,20 @@ pub fn condense_siblings(
   claim if siblings.is_empty() { result.short.contains(cause) and result.full.contains(cause) }
 
   if siblings.is_empty() {
-    wording = condense(context, phrases, look_inside)
+    wording = condense(context, phrases, look_inside, width)
     return Report { short: wording.short, full: wording.full, groups: [] }
   }
 
-  report_on(context, siblings, Tables(phrases), look_inside)
+  report_on(context, siblings, Tables(phrases), look_inside, width)
 }
 
-fn report_on(context: [Text], siblings: [List<Text>], tables: Tables, look_inside: Bool) -> Report {
+fn report_on(
+  context: [Text],
+  siblings: [List<Text>],
+  tables: Tables,
+  look_inside: Bool,
+  width: Int?,
+) -> Report {
   claim result.tells_every_group(tables.failures)
   claim shows_every_value(result.full, context)
   claim every messages in siblings { shows_every_value(result.full, messages) }
@@ -95,7 +106,7 @@ fn report_on(context: [Text], siblings: [List<Text>], tables: Tables, look_insid
 
   plan = outline.plan(context, siblings, found, merged, tables)
   Report {
-    short: sentence.write_short(plan.headline, merged, tables),
+    short: sentence.write_short(plan.headline, merged, tables, width),
     full: sentence.write(plan.full, merged, tables),
     groups: merged.map(group => Group { cause: group.cause.text, siblings: group.members }),
   }

@@ -2,12 +2,14 @@
 // "Failed to sync: connect: timeout (2 failures: upload a; delete b); upload c: disk full."
 
 import ./causes
+import ./fitting
 import ./groups { Group, causes_cover }
 import ./listing
 import ./outline { Branch, Outline }
 import ./phrases { Tables, capitalized }
-import ./spacing { spell, with_colons, with_semicolons }
+import ./spacing { line_of, spell, with_colons, with_semicolons }
 import ./steps { Step, routes_have_value, steps_have_value }
+import ./tokens { Token }
 import ./values { has_value, one_shows, shows }
 import ./whole { stands_in }
 
@@ -55,7 +57,7 @@ pub fn write(outline: Outline, groups: [Group], tables: Tables) -> Text {
 }
 
 // Writes the headline, if there is one, and then each cause with its count.
-pub fn write_short(headline: Step?, groups: [Group], tables: Tables) -> Text {
+pub fn write_short(headline: Step?, groups: [Group], tables: Tables, width: Int?) -> Text {
   proved require every group in groups { group.cause.is_consistent() }
   claim every group in groups {
     tells(result, group.cause.text, group.members.size, tables.failures)
@@ -64,7 +66,7 @@ pub fn write_short(headline: Step?, groups: [Group], tables: Tables) -> Text {
   ending = write(Outline { branches: List.filled(groups.size, Branch {}) }, groups, tables)
   step = headline else return ending
   var style = Style {}
-  with_colons([style.clause(step, tables), ending])
+  fitting.fit(line_of(style.words(step, tables)), ending, width)
 }
 
 // The wording has the cause, and right after it the count if there's more than one failure.
@@ -123,14 +125,14 @@ fn Style.clauses(edit self, steps: [Step], tables: Tables) -> List<Text> {
   }
 
   var clauses = List<Text>()
-  for step in steps { clauses.push(@clause(step, tables)) }
+  for step in steps { clauses.push(spell(@words(step, tables))) }
   clauses
 }
 
 // One "failed to" is enough for a whole sentence.
-fn Style.clause(edit self, step: Step, tables: Tables) -> Text {
+fn Style.words(edit self, step: Step, tables: Tables) -> List<Token> {
   claim every value: Text {
-    if has_value(step.body, value) { shows(result, value) }
+    if has_value(step.body, value) { has_value(result, value) }
   }
 
   var words = copy step.body
@@ -148,7 +150,7 @@ fn Style.clause(edit self, step: Step, tables: Tables) -> Text {
   }
 
   @is_at_start = false
-  spell(words)
+  words
 }
 
 proof fn still_tells(text: [u8], part: [u8], cause: [u8], count: Int, noun: [u8]) {

@@ -4,6 +4,9 @@ import ./tokens { Token, trailing_marks }
 import ./values { has_value, shows }
 import ./whole { stands_in, starts_word, stays_in }
 
+// `token_ends` has the position in the `text` that's just past each token.
+pub data Line { text: Text, token_ends: List<Size> }
+
 // Returns the tokens as they were written, but on one line.
 pub fn spell(tokens: [Token]) -> Text {
   claim is_spelled(tokens, result)
@@ -11,7 +14,13 @@ pub fn spell(tokens: [Token]) -> Text {
     if has_value(tokens, value) { shows(result, value) }
   }
 
-  var text = ""
+  line_of(tokens).text
+}
+
+pub fn line_of(tokens: [Token]) -> Line {
+  claim is_spelled(tokens, result.text)
+
+  var text = "", token_ends = List<Size>()
   for at, token in tokens {
     invariant is_spelled(tokens[..at], text)
     invariant if at > 0 and tokens[at - 1].kind == :open {
@@ -37,10 +46,11 @@ pub fn spell(tokens: [Token]) -> Text {
       text.add(token.text)
     }
 
+    token_ends.push(text.size)
     proof whole.can_grow(before, text)
   }
 
-  text
+  Line { text, token_ends }
 }
 
 pub spec fn is_spelled(tokens: [Token], text: [u8]) -> Bool {
