@@ -101,3 +101,16 @@ test "quotes end at their own marks, whatever is in them" (seed: u32) {
       == "got {first}: in job_1: not {second} here: busy."
   }
 }
+
+test "a width takes a quote whole, whatever is in it" (seed: u32) {
+  var rng = random.new(seed)
+  for _ in 0..5 {
+    words: List<Text> = ["got", quoted(edit rng, 0), "or", "key={quoted(edit rng, 0)}", "here"]
+    messages: List<Text> = [words.join(" "), "busy"]
+    var short = condense(messages).short
+    for kept in reverse 1..words.size {
+      short = condense(messages, width: short.char_count() - 1).short
+      expect short == "{words[..kept].join(" ")}…: busy."
+    }
+  }
+}

@@ -1,7 +1,7 @@
 // Checks the rules in NOTES.md on failures that are made up from known parts, so that what should
 // come out is known without reading the messages as the package does.
 
-import onemessage { Phrases, condense, condense_siblings }
+import onemessage { Phrases, Report, condense, condense_siblings }
 import random { Rng }
 import unicode
 
@@ -450,5 +450,47 @@ test "siblings are merged by their reasons, counted, and keep every value" (seed
 
     expect report.full.count(" failures") == report.groups.count(group => group.siblings.size > 1)
     expect_every_value(context + siblings.flat_map(messages => copy messages), report.full)
+  }
+}
+
+// Returns every way that a short wording may be written, from the longest to the shortest.
+fn shortenings(report: Report) -> List<Text> {
+  told = report.groups.map(group => {
+    group.cause + if group.siblings.size > 1 { " ({group.siblings.size} failures)" } else { "" }
+  })
+
+  var ending = told.join("; ")
+  if not report.short.ends_with(ending) { ending += "." }
+  if report.short == ending { return [ending] }
+  step = report.short.trim_suffix(": {ending}").trim_end()
+
+  var found: List<Text> = [report.short]
+  for at in reverse 1..step.size {
+    // Only double quotes have spaces in them here.
+    if step[at] == ' ' and step[at - 1] != ' ' and step[..at].count("\"") % 2 == 0 {
+      found.push("{step[..at]}…: {ending}")
+    }
+  }
+
+  found + [ending]
+}
+
+test "a width gives the longest wording that fits, and changes nothing else" (seed: u32) {
+  var rng = random.new(seed)
+  siblings = List.filled_by(1 + rng.below(3), _ => {
+    chain(edit rng, pick(edit rng, inner_causes + ["délai dépassé"]))
+  })
+
+  context = List.filled_by(rng.below(2), _ => wrap(edit rng, "écran {clause(edit rng)}"))
+  phrases = tables(edit rng)
+  look_inside = rng.below(2) == 0
+  uncut = condense_siblings(context, siblings, phrases, look_inside)
+  choices = shortenings(uncut)
+  for choice in choices {
+    for width in [choice.char_count(), choice.char_count() - 1] {
+      short = choices.first_where(text => text.char_count() <= width) else choices[choices.size - 1]
+      expect condense_siblings(context, siblings, phrases, look_inside, width)
+        == Report { ..uncut, short }
+    }
   }
 }
