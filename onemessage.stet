@@ -5,6 +5,7 @@ pub module
 // Reporting an error must never cause another.
 must not panic
 
+import ./src/fitting { Short }
 import ./src/groups
 import ./src/outline
 import ./src/phrases { Tables }
@@ -45,8 +46,9 @@ pub fn condense(
   claim is_cause_of(result.cause, messages, Tables(phrases), look_inside)
   claim result.short.contains(result.cause) and result.full.contains(result.cause)
   claim shows_every_value(result.full, messages)
+  claim fits(result.short, width) or sentence.is_sentence_of(result.short, result.cause)
 
-  report = report_on([], [copy messages], Tables(phrases), look_inside, width)
+  report = draft_of([], [copy messages], Tables(phrases), look_inside).report(width)
   Wording { short: report.short, full: report.full, cause: report.groups[0].cause }
 }
 
@@ -63,52 +65,102 @@ pub fn condense_siblings(
   width: Int? = none,
 ) -> Report {
   claim terminates
-  claim result.tells_every_group(phrases.failures)
+  claim tells_every_group(result.short, result.groups, phrases.failures)
+  claim tells_every_group(result.full, result.groups, phrases.failures)
   claim shows_every_value(result.full, context)
   claim every messages in siblings { shows_every_value(result.full, messages) }
-  claim result.counts_each_once(siblings.size)
+  claim counts_each_once(result.groups, siblings.size)
   claim every group in result.groups {
     group.has_one_reason(siblings, Tables(phrases), look_inside)
   }
 
-  claim result.merges_every_match(siblings, Tables(phrases), look_inside)
+  claim merges_every_match(result.groups, siblings, Tables(phrases), look_inside)
 
   // With no siblings there are no groups, and the cause is the context's.
   spec cause = reading_of(context, Tables(phrases), look_inside).cause.text
 
   claim if siblings.is_empty() { result.short.contains(cause) and result.full.contains(cause) }
+  claim fits(result.short, width)
+    or sentence.is_sentence_of(
+      result.short,
+      if siblings.is_empty() {
+        cause.bytes
+      } else {
+        counted_causes(result.groups, phrases.failures)
+      },
+    )
 
   if siblings.is_empty() {
     wording = condense(context, phrases, look_inside, width)
     return Report { short: wording.short, full: wording.full, groups: [] }
   }
 
-  report_on(context, siblings, Tables(phrases), look_inside, width)
+  draft_of(context, siblings, Tables(phrases), look_inside).report(width)
 }
 
-fn report_on(
-  context: [Text],
-  siblings: [List<Text>],
-  tables: Tables,
-  look_inside: Bool,
-  width: Int?,
-) -> Report {
-  claim result.tells_every_group(tables.failures)
+// A report whose short wording has yet to be fitted.
+data Draft { short: Short, full: Text, groups: List<Group> }
+
+fn Draft.report(self, width: Int?) -> Report {
+  Report { short: @short.fit(width), full: @full, groups: @groups }
+}
+
+fn draft_of(context: [Text], siblings: [List<Text>], tables: Tables, look_inside: Bool) -> Draft {
+  claim tells_every_group(result.short.ending, result.groups, tables.failures)
+  claim sentence.is_sentence_of(result.short.ending, counted_causes(result.groups, tables.failures))
+  claim tells_every_group(result.full, result.groups, tables.failures)
   claim shows_every_value(result.full, context)
   claim every messages in siblings { shows_every_value(result.full, messages) }
-  claim result.counts_each_once(siblings.size)
+  claim counts_each_once(result.groups, siblings.size)
   claim every group in result.groups { group.has_one_reason(siblings, tables, look_inside) }
-  claim result.merges_every_match(siblings, tables, look_inside)
+  claim merges_every_match(result.groups, siblings, tables, look_inside)
 
   found = siblings.map(messages => reading_of(messages, tables, look_inside))
   merged = groups.by_reason(found)
   proof groups.keep_every_value(merged, found, tables)
+  prove every group in merged {
+    every member in group.members {
+      (found[member].cause.key == found[group.members[0]].cause.key)
+        == found[member].cause.matches(found[group.members[0]].cause, tables)
+    }
+  }
+
+  prove every group in merged {
+    Group { cause: group.cause.text, siblings: group.members }.has_one_reason(
+      siblings, tables, look_inside,
+    )
+  }
 
   plan = outline.plan(context, siblings, found, merged, tables)
-  Report {
-    short: sentence.write_short(plan.headline, merged, tables, width),
+  Draft {
+    short: sentence.write_short(plan.headline, merged, tables),
     full: sentence.write(plan.full, merged, tables),
     groups: merged.map(group => Group { cause: group.cause.text, siblings: group.members }),
+  }
+}
+
+// A width changes nothing but the short wording, and only shortens that.
+pub proof fn width_only_shortens(
+  context: [Text],
+  siblings: [List<Text>],
+  phrases: Phrases,
+  look_inside: Bool,
+  width: Int,
+) {
+  claim if condense(context, phrases, look_inside) returns uncut {
+    if condense(context, phrases, look_inside, width) returns fitted {
+      fitted.full == uncut.full
+        and fitted.cause == uncut.cause
+        and fitting.only_shortens(uncut.short, fitted.short, width)
+    }
+  }
+
+  claim if condense_siblings(context, siblings, phrases, look_inside) returns uncut {
+    if condense_siblings(context, siblings, phrases, look_inside, width) returns fitted {
+      fitted.full == uncut.full
+        and fitted.groups == uncut.groups
+        and fitting.only_shortens(uncut.short, fitted.short, width)
+    }
   }
 }
 
@@ -119,17 +171,24 @@ spec fn shows_every_value(wording: Str, messages: [Text]) -> Bool {
   }
 }
 
-spec fn Report.tells_every_group(self, noun: Str) -> Bool {
-  every group in @groups {
-    sentence.tells(@short, group.cause, group.siblings.size, noun)
-      and sentence.tells(@full, group.cause, group.siblings.size, noun)
+spec fn tells_every_group(wording: Str, merged: [Group], noun: Str) -> Bool {
+  every group in merged {
+    sentence.tells(wording, group.cause, group.siblings.size, noun)
   }
 }
 
+spec fn fits(wording: Str, width: Int?) -> Bool {
+  if width is some(most) { wording.char_count() <= most } else { true }
+}
+
+spec fn counted_causes(merged: [Group], noun: Str) -> [u8] {
+  merged.map(group => sentence.counted(group.cause, group.siblings.size, noun)).join("; ")
+}
+
 // Every sibling is in a group, and the groups have no room for anything else.
-spec fn Report.counts_each_once(self, total: Int) -> Bool {
-  @groups.sum(group => group.siblings.size) == total and every sibling in 0..total {
-    any group in @groups { group.siblings.has(sibling) }
+spec fn counts_each_once(merged: [Group], total: Int) -> Bool {
+  merged.sum(group => group.siblings.size) == total and every sibling in 0..total {
+    any group in merged { group.siblings.has(sibling) }
   }
 }
 
@@ -150,16 +209,16 @@ spec fn Group.has_one_reason(self, all: [List<Text>], tables: Tables, look_insid
 }
 
 // No two groups could have been one.
-spec fn Report.merges_every_match(
-  self,
+spec fn merges_every_match(
+  merged: [Group],
   all: [List<Text>],
   tables: Tables,
   look_inside: Bool,
 ) -> Bool {
-  every a in 0..@groups.size {
+  every a in 0..merged.size {
     every b in 0..a {
-      @groups[a].siblings.first() is some(one)
-        and @groups[b].siblings.first() is some(other)
+      merged[a].siblings.first() is some(one)
+        and merged[b].siblings.first() is some(other)
         and one < all.size
         and other < all.size
         and not have_matching_reasons(all[one], all[other], tables, look_inside)

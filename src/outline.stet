@@ -28,6 +28,8 @@ pub spec fn Branch.has_value(self, value: [u8]) -> Bool {
   steps_have_value(@shared, value) or routes_have_value(@own, value)
 }
 
+pub spec fn Branch.has_no_steps(self) -> Bool { @shared.is_empty() and @own.is_empty() }
+
 // Only merged failures get a list of what each was doing.
 pub spec fn Branch.suits(self, group: Group) -> Bool { group.members.size > 1 or @own.is_empty() }
 

@@ -2,7 +2,7 @@
 // "Failed to sync: connect: timeout (2 failures: upload a; delete b); upload c: disk full."
 
 import ./causes
-import ./fitting
+import ./fitting { Short }
 import ./groups { Group, causes_cover }
 import ./listing
 import ./outline { Branch, Outline }
@@ -27,10 +27,19 @@ pub fn write(outline: Outline, groups: [Group], tables: Tables) -> Text {
     tells(result, group.cause.text, group.members.size, tables.failures)
   }
 
+  claim if outline.trunk.is_empty() and every branch in outline.branches { branch.has_no_steps() } {
+    is_only_causes(result, groups, tables.failures)
+  }
+
   var style = Style {}
   var clauses = style.clauses(outline.trunk, tables), parts = List<Text>()
   for at, group in groups {
     invariant parts.size == at
+    invariant every done in 0..at {
+      if outline.branches[done].has_no_steps() {
+        parts[done] == counted(groups[done].cause.text, groups[done].members.size, tables.failures)
+      }
+    }
 
     parts.push(style.write_group(group, outline.branches[at], tables))
   }
@@ -56,23 +65,40 @@ pub fn write(outline: Outline, groups: [Group], tables: Tables) -> Text {
   text
 }
 
-// Writes the headline, if there is one, and then each cause with its count.
-pub fn write_short(headline: Step?, groups: [Group], tables: Tables, width: Int?) -> Text {
+// The short wording is the headline, if there is one, and then each cause with its count.
+pub fn write_short(headline: Step?, groups: [Group], tables: Tables) -> Short {
   proved require every group in groups { group.cause.is_consistent() }
   claim every group in groups {
-    tells(result, group.cause.text, group.members.size, tables.failures)
+    tells(result.ending, group.cause.text, group.members.size, tables.failures)
   }
 
+  claim is_only_causes(result.ending, groups, tables.failures)
+
   ending = write(Outline { branches: List.filled(groups.size, Branch {}) }, groups, tables)
-  step = headline else return ending
+  step = headline else return Short { opening: none, ending }
   var style = Style {}
-  fitting.fit(line_of(style.words(step, tables)), ending, width)
+  Short { opening: line_of(style.words(step, tables)), ending }
 }
 
 // The wording has the cause, and right after it the count if there's more than one failure.
 pub spec fn tells(wording: [u8], cause: [u8], count: Int, noun: [u8]) -> Bool {
   wording.contains(cause)
     and (count <= 1 or wording.contains(cause + " (" + decimal(count) + " " + noun))
+}
+
+pub spec fn counted(cause: [u8], count: Int, noun: [u8]) -> [u8] {
+  if count <= 1 { cause } else { cause + " (" + decimal(count) + " " + noun + ")" }
+}
+
+pub spec fn is_sentence_of(wording: [u8], text: [u8]) -> Bool {
+  wording == text or wording == text + "."
+}
+
+spec fn is_only_causes(wording: [u8], groups: [Group], noun: [u8]) -> Bool {
+  is_sentence_of(
+    wording,
+    groups.map(group => counted(group.cause.text, group.members.size, noun)).join("; "),
+  )
 }
 
 type Style { is_at_start: Bool = true, has_filler: Bool = false }
@@ -87,6 +113,9 @@ fn Style.write_group(edit self, group: Group, branch: Branch, tables: Tables) ->
   proved require group.cause.is_consistent(), branch.suits(group)
   claim shows_group(result, group, branch)
   claim tells(result, group.cause.text, group.members.size, tables.failures)
+  claim if branch.has_no_steps() {
+    result == counted(group.cause.text, group.members.size, tables.failures)
+  }
 
   var clauses = @clauses(branch.shared, tables)
   @is_at_start = false
@@ -102,6 +131,9 @@ fn counted_cause(group: Group, routes: [List<Step>], tables: Tables) -> Text {
   }
 
   claim tells(result, group.cause.text, group.members.size, tables.failures)
+  claim if routes.is_empty() {
+    result == counted(group.cause.text, group.members.size, tables.failures)
+  }
 
   proof causes.shows_its_values(group.cause)
   if group.members.size <= 1 { return group.cause.text }
@@ -120,6 +152,7 @@ fn counted_cause(group: Group, routes: [List<Step>], tables: Tables) -> Text {
 }
 
 fn Style.clauses(edit self, steps: [Step], tables: Tables) -> List<Text> {
+  claim result.size == steps.size
   claim every value: Text {
     if steps_have_value(steps, value) { one_shows(result, value) }
   }

@@ -5,7 +5,23 @@ import ./values { has_value, shows }
 import ./whole { stands_in, starts_word, stays_in }
 
 // `token_ends` has the position in the `text` that's just past each token.
-pub data Line { text: Text, token_ends: List<Size> }
+pub type Line { pub readonly text: Text, pub readonly token_ends: List<Size> }
+  claim are_ends_in(@text, @token_ends)
+
+spec fn are_ends_in(text: [u8], ends: [Size]) -> Bool {
+  every at, end in ends {
+    end <= text.size and text.is_boundary(end) and every earlier in 0..at { ends[earlier] <= end }
+  }
+}
+
+// Each word or value is just before its own end, and no other token's end is inside it.
+spec fn are_ends_of(tokens: [Token], text: [u8], ends: [Size]) -> Bool {
+  ends.size == tokens.size and every at, token in tokens {
+    token.kind.is_punctuation
+      or appears_at(text, token.text, ends[at] - token.text.size)
+        and every earlier in 0..at { ends[earlier] <= ends[at] - token.text.size }
+  }
+}
 
 // Returns the tokens as they were written, but on one line.
 pub fn spell(tokens: [Token]) -> Text {
@@ -19,10 +35,12 @@ pub fn spell(tokens: [Token]) -> Text {
 
 pub fn line_of(tokens: [Token]) -> Line {
   claim is_spelled(tokens, result.text)
+  claim are_ends_of(tokens, result.text, result.token_ends)
 
   var text = "", token_ends = List<Size>()
   for at, token in tokens {
     invariant is_spelled(tokens[..at], text)
+    invariant are_ends_in(text, token_ends) and are_ends_of(tokens[..at], text, token_ends)
     invariant if at > 0 and tokens[at - 1].kind == :open {
       starts_word(text, text.size)
         and every done in tokens[..at] { done.kind.is_punctuation or stays_in(text, done.text) }
@@ -60,11 +78,13 @@ pub spec fn is_spelled(tokens: [Token], text: [u8]) -> Bool {
 pub fn with_colons(clauses: [Text]) -> Text {
   claim every clause in clauses { stands_in(result, clause) }
   claim values.shows_all(result, clauses) by { values.shows_its_parts(result, clauses) }
+  claim if clauses is [only] { result == only }
 
   var text = ""
   for at, clause in clauses {
     // A clause that's been written stays whole as the text grows.
     invariant every done in clauses[..at] { stands_in(text, done) }
+    invariant at != 1 or text == clauses[0]
     invariant at > 0 or text.size == 0
 
     spec before = text
