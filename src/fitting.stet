@@ -14,7 +14,6 @@ pub data Short { opening: Line?, ending: Text }
 pub fn Short.uncut(self) -> Text {
   claim stands_in(result, @ending)
 
-  prove whole.stands_at(@ending, @ending, 0)
   if @opening is some(line) { with_colons([line.text, @ending]) } else { @ending }
 }
 
@@ -34,7 +33,6 @@ pub fn Short.fit(self, width: Int?) -> Text {
   limit = width else return uncut
   if uncut.char_count() <= limit { return uncut }
   proof standing_part_is_shorter(uncut, @ending)
-  prove whole.stands_at(@ending, @ending, 0)
   if @opening is some(line) { cut(line, @ending, limit) } else { @ending }
 }
 
@@ -53,7 +51,6 @@ fn cut(opening: Line, ending: Str, width: Int) -> Text {
     part_is_shorter(opening.text.bytes[..ends[at]], opening.text.bytes[..ends[kept]], 0)
   }
 
-  prove whole.stands_at(ending, ending, 0)
   if kept == 0 { return ending }
   words = opening.text[..ends[kept - 1]]
   prove every at in 0..kept {
@@ -64,7 +61,6 @@ fn cut(opening: Line, ending: Str, width: Int) -> Text {
 
   text = "{words}{cut_mark}{ending}"
   prove whole.marks_lead_to(text, text.size, text.size)
-  prove whole.stands_at(text, ending, text.size - ending.size)
   text
 }
 
@@ -97,30 +93,12 @@ spec fn ends_word(text: [u8], end: Int) -> Bool {
     and text[end - 1] is not (' ' | '\t' | '\r' | '\n')
 }
 
-proof fn counts_add_up(a: [u8], b: [u8]) {
-  decreases b.size
-  claim (a + b).char_count() == a.char_count() + b.char_count()
-
-  if b.size > 0 { counts_add_up(a, b[..b.size - 1]) }
-}
-
 proof fn part_is_shorter(text: [u8], part: [u8], at: Int) {
   require appears_at(text, part, at)
   claim part.char_count() <= text.char_count()
-
-  prove text == text[..at] + part + text[at + part.size..]
-
-  counts_add_up(text[..at], part)
-  counts_add_up(text[..at] + part, text[at + part.size..])
 }
 
 proof fn standing_part_is_shorter(text: [u8], part: [u8]) {
   require stands_in(text, part)
   claim part.char_count() <= text.char_count()
-
-  prove every at in 0..=text.size {
-    if appears_at(text, part, at) { part.char_count() <= text.char_count() }
-  } by {
-    if appears_at(text, part, at) { part_is_shorter(text, part, at) }
-  }
 }

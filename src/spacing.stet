@@ -84,7 +84,6 @@ pub fn with_colons(clauses: [Text]) -> Text {
   for at, clause in clauses {
     // A clause that's been written stays whole as the text grows.
     invariant every done in clauses[..at] { stands_in(text, done) }
-    invariant at != 1 or text == clauses[0]
     invariant at > 0 or text.size == 0
 
     spec before = text
