@@ -91,6 +91,30 @@ Its limits:
 - **List numbers stay,** so `0: read config` gives the step `0`. A value that's a part by itself is a step like any other, and is said once if it's repeated.
 - **Leave out stack traces and closing hints.** A last line such as `Try again later` would be taken for the cause.
 
+## Fitting a status line
+Both calls take a `width` for the short wording to fit. It's counted in Unicode code points, and the closing stop counts too.
+
+```stet
+test "a width" {
+  messages: List<Text> = ["failed to open 'My Holiday Photos' for writing", "disk full"]
+  expect condense(messages, width: 47).short == "Failed to open 'My Holiday Photos'…: disk full."
+  expect condense(messages, width: 46).short == "Failed to open…: disk full."
+  expect condense(messages, width: 18).short == "disk full."
+  expect condense(messages, width: 5).short == "disk full."
+}
+```
+
+What you can count on, with siblings, your own tables and `look_inside` too:
+- A short wording that already fits is unchanged, and none gets longer.
+- Otherwise its opening step loses as few words from its end as it can, and `…` follows the last that's left. If there's no room for even the first word and the `…`, the step goes with its colon.
+- A word is whatever stands between spaces, and is never cut in two. Nor is a quoted value, even if it has spaces in it.
+- The full wording, the cause and the groups are the same at any width.
+
+Its limits:
+- **The answer may still be too wide.** Every cause and count stays, with the closing stop. If those don't fit by themselves, they're all that you get, so leave your display a way to wrap or scroll.
+- **Code points aren't columns.** `写` counts as one though a terminal gives it two, and a combining accent counts as one though it takes none.
+- **Only quotes hold words together.** A step may end inside brackets, or inside an unquoted path with spaces, as in `Load /u/My…`.
+
 ## Your own tables
 Both calls take an optional `Phrases`. Each field has an English default, and the default tables are public, as `english_fillers` and so on. Except in `ordinary_words`, phrases match whole words in any case. They never match a path, a quoted value or a word with a digit in it.
 
@@ -115,20 +139,22 @@ The rules go by spelling, and only look at the next word in the message. So afte
 Once a clause has an unquoted path with a slash or a backslash in it, nothing after a later dash in that clause is removed as a prefix, whatever the tables say. So `/u/Notes - Error - 2024.txt` stays whole, and `open /a - Error: denied` keeps its `Error`. A colon or a line break ends the clause. The rule doesn't cover a name with no slash, such as `Notes - Error - 2024.txt`, or a prefix before the first dash, as in `/u/Notes (Error - 2024).txt`, and a part of a path that repeats an inner message can still be cut as a copy. Quotes prevent all three.
 
 ## What's proved
-These hold for both calls, whatever the messages and the tables, and with `look_inside` on or off. None rests on a check at run time.
+These hold for both calls, whatever the messages, the tables and the width, and with `look_inside` on or off. None rests on a check at run time.
 - **Every call returns.** Nothing panics or loops forever. Running out of memory isn't covered.
 - **The cause is in both wordings,** and so is each group's. With no siblings, it's the context's. With `look_inside` off, a cause is the innermost message that isn't blank, unchanged and never empty. All that it can lose is the space around it, one final stop, and at its start, punctuation and words from `prefixes`. If every message is blank, it's read from `no_message`, and is empty if that is.
 - **A cause that `look_inside` shortens is one unchanged stretch of the innermost message, and has a word in it.** That covers a group that shows only a reason. Any other cause is the same as with the setting off.
 - **Every path, number and quoted value that's found in a message is whole in the full wording,** bare or in quotes. It has a space, an opening bracket or nothing before it, and only punctuation between it and the next space or the end. So `404` doesn't count as showing `40`, nor `/etc/a.yml` as `/etc/a`. Every word with a digit from 0 to 9 or a slash in it is found.
 - **Siblings are merged exactly when their causes match.** That means the same words, values and punctuation, byte for byte, apart from the ASCII spaces and line breaks between them, a final `.` or `!`, and the capital on a first word from `ordinary_words`. A mark that's read as a path, as in `open .`, doesn't match one that's punctuation. With `look_inside`, it's the reasons that were found that have to match, and a group shows its whole cause exactly when its members' whole causes match.
 - **The counts are right.** Every sibling is in exactly one group. Where some were merged, both wordings have the cause followed by the number in its group.
+- **The short wording fits its width, or else is only the causes,** their counts and any closing stop. A width never makes it longer, leaves it unchanged if it already fit, and changes nothing else in the answer.
+- **An opening step is only cut before a space, and never inside a word or a quoted value that was found.** No later cut of that kind would have fit.
 
 ## What's only tested
-- Finding the values that have no such digit or slash, such as `app.yml` or a quoted phrase, and where a quote ends.
+- Finding the values that have no such digit or slash, such as `app.yml` or a quoted phrase, and where a quote ends. A width relies on that to keep a quoted value whole.
 - That a bare word such as `makefile` keeps its case, and that an unquoted path with spaces stays whole. The proofs see neither as one value.
 - That the cause is a clause of its own, and that no count is written but the groups'. The proofs only find the cause and its count somewhere in the wording.
 - That the punctuation after a value doesn't read as more of it, as a stop would after `/etc/`. The proof allows any, and would also accept a count of 4 failures as showing the number 4. Tests on generated failures accept neither.
 - That a cause does lose its prefixes, and only whole ones, and how a word is capitalized.
 - Which copies, prefixes, fillers and mentions go, the rules under "Words that stay", and how the sentence reads.
 - With `look_inside`: where the parts end, what counts as a word, which part starts the cause, and which stretch of it is the subject. The proofs would allow any stretch with a word as a cause or a reason. Also that the parts read as layers would, and that subjects come after the count.
-- Large inputs give the right answer: 50,000 siblings, or 1,000 layers that each copy the last (10 MB). Each was measured at about a second. With `look_inside`, 50,000 siblings or one message of 50,000 parts took under two. Memory grows with the longest messages: two of 10 MB took 1.5 GB.
+- Large inputs give the right answer: 50,000 siblings, or 1,000 layers that each copy the last (10 MB). Each was measured at about a second. With `look_inside`, 50,000 siblings or one message of 50,000 parts took under two. Fitting a step of 500,000 words to a width took about one. Memory grows with the longest messages: two of 10 MB took 1.5 GB.

@@ -38,6 +38,7 @@ test "a quoted value goes or stays whole" {
   messages: List<Text> = ["failed to open 'My Holiday Photos' for writing", "disk full"]
   expect short(messages, 47) == "Failed to open 'My Holiday Photos'…: disk full."
   expect short(messages, 46) == "Failed to open…: disk full."
+  expect [18, 5].all(width => short(messages, width) == "disk full.")
 
   value = each(`key="a b c"`, "(“a b c”),", "'a \"b c\" d'", "'a\nb c'", "« a b »", "'never closed")
   wide = short(["failed to set {value}", "busy"], 100)
