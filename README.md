@@ -144,13 +144,14 @@ These hold for both calls, whatever the messages, the tables and the width, and 
 - **The cause is in both wordings,** and so is each group's. With no siblings, it's the context's. With `look_inside` off, a cause is the innermost message that isn't blank, unchanged and never empty. All that it can lose is the space around it, one final stop, and at its start, punctuation and words from `prefixes`. If every message is blank, it's read from `no_message`, and is empty if that is.
 - **A cause that `look_inside` shortens is one unchanged stretch of the innermost message, and has a word in it.** That covers a group that shows only a reason. Any other cause is the same as with the setting off.
 - **Every path, number and quoted value that's found in a message is whole in the full wording,** bare or in quotes. It has a space, an opening bracket or nothing before it, and only punctuation between it and the next space or the end. So `404` doesn't count as showing `40`, nor `/etc/a.yml` as `/etc/a`. Every word with a digit from 0 to 9 or a slash in it is found.
-- **Siblings are merged exactly when their causes match.** That means the same words, values and punctuation, byte for byte, apart from the ASCII spaces and line breaks between them, a final `.` or `!`, and the capital on a first word from `ordinary_words`. A mark that's read as a path, as in `open .`, doesn't match one that's punctuation. With `look_inside`, it's the reasons that were found that have to match, and a group shows its whole cause exactly when its members' whole causes match.
+- **Siblings are merged exactly when their causes match.** Each cause is split into words, values and punctuation, and those have to be the same byte for byte. A final `.` or `!` is ignored, as is the capital on a first word from `ordinary_words`, and the spaces and line breaks where it was split. The path in `open .` isn't a final stop. With `look_inside`, it's the reasons that have to match, and a group shows its whole cause exactly when its members' whole causes match too.
 - **The counts are right.** Every sibling is in exactly one group. Where some were merged, both wordings have the cause followed by the number in its group.
 - **The short wording fits its width, or else is only the causes,** their counts and any closing stop. A width never makes it longer, leaves it unchanged if it already fit, and changes nothing else in the answer.
-- **An opening step is only cut before a space, and never inside a word or a quoted value that was found.** No later cut of that kind would have fit.
+
+One rule is proved in part: **a width never cuts a word or a quoted value in two, and takes as few words as it can.** The function that shortens a step is proved to cut only before a space, and outside the words and quoted values that were found. It takes the latest cut that fits, among those that it's offered. That it's offered every cut, such as one after a comma, and that both calls return its answer, are only tested.
 
 ## What's only tested
-- Finding the values that have no such digit or slash, such as `app.yml` or a quoted phrase, and where a quote ends. A width relies on that to keep a quoted value whole.
+- Where a message is split into words, values and punctuation. That includes where a quote starts and ends, and finding the values that have no digit or slash, such as `app.yml` or a quoted phrase. The proofs take the split as it comes, so a misread quote can still lose words, be cut by a width, or keep matching causes apart.
 - That a bare word such as `makefile` keeps its case, and that an unquoted path with spaces stays whole. The proofs see neither as one value.
 - That the cause is a clause of its own, and that no count is written but the groups'. The proofs only find the cause and its count somewhere in the wording.
 - That the punctuation after a value doesn't read as more of it, as a stop would after `/etc/`. The proof allows any, and would also accept a count of 4 failures as showing the number 4. Tests on generated failures accept neither.
