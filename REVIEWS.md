@@ -46,3 +46,53 @@ These look deliberate, but could hurt a user. The first two aren't in README.md 
 - **An unquoted path with spaces can change in the full wording,** in the ways that README.md warns of. `Notes - Error - 2024.txt` becomes `Notes - 2024.txt`, and `/u/Notes (Error - 2024).txt` becomes `/u/Notes (2024).txt`. Above the layer `Tax Return.pdf`, `/u/Old Tax Return.pdf` becomes `/u/Old: Tax Return.pdf`, and is `/u/Old` in the short wording. `my photo.jpg` and `my scan.jpg` are listed as `my photo.jpg and scan.jpg`.
 - **Two paths that differ in a double space are merged.** `/u/a  b.txt is locked` and `/u/a b.txt is locked` are two failures of the first.
 - **A later filler can take a negation with it.** `["failed to send mail", "could not have been sent", "busy"]` is `Failed to send mail: have been sent: busy.`
+
+## 2027-01-08, at c5e7a6d
+A second review of the same code, so it repeats nothing from the one above. That one's generated inputs were single chains, so this one looked at siblings and their context, at the caller's own tables, and at which mentions go. I called the package from a built program, with the default tables unless a case says otherwise.
+
+- About 150 cases by hand.
+- 8,000 sets of siblings built from known steps, some with French tables. The groups were right in all, and each set read the same as plain layers and as single messages with `look_inside`. When the layers or the context copied what's beneath, the wording only differed where a prefix came after a comma (bug 6), or after a path and a dash (the last question below).
+- 24 shapes of large input, mostly siblings, at 10,000 and 40,000 repeats. None panicked, and none took three seconds, even with 500 prefixes and 10,000 ordinary words.
+
+### Bugs, worst first
+**1. The full wording no longer says which of two files failed.** The chain is `["failed to replace 'README' with 'README.md'", "open 'README'", "permission denied"]`.
+- Right: `Failed to replace 'README' with 'README.md': open 'README': permission denied.` NOTES.md says that a path is named twice where dropping a mention would leave the reader guessing.
+- Got: `Failed to replace 'README' with 'README.md': open: permission denied.` With `open 'README.md'` as the second layer, the answer is exactly the same.
+- With `look_inside`, `failed to copy 'photos' to '/mnt/usb': 'photos': no such file or directory` has the full wording `Failed to copy 'photos' to '/mnt/usb': no such file or directory.`, which reads as if the drive were missing.
+
+**2. The whole context goes if one sibling happens to have its words.** The context is `["failed to connect"]`, and the siblings are `["db1", "i/o timeout"]` and `["db2", "connect: connection refused"]`. Those two causes are as Go writes them.
+- Right: `Failed to connect: i/o timeout; connect: connection refused.` NOTES.md says that the short wording has the outermost step that isn't a copy. This one copied nothing, and it's all that says what db1 was doing.
+- Got: the short wording is `i/o timeout; connect: connection refused.`, and the full one is `db1: i/o timeout; db2: connect: connection refused.`
+- Under `["failed to back up"]`, the siblings `["failed to dump db", "disk full"]` and `["failed to sync photos", "failed to back up", "offline"]` have the short wording `disk full; offline.`
+
+**3. A step loses a mention that it can't do without.** The chain is `["failed to log in as 'bob'", "user 'bob' is locked"]`.
+- Right: `Failed to log in as 'bob': user 'bob' is locked.` NOTES.md says that a mention stays if its clause can't do without it.
+- Got: `Failed to log in as: user 'bob' is locked.` in both wordings. `save as report.pdf`, `connect via proxy.corp.com` and `stop web and db_1` are left as `save as`, `connect via` and `stop web and`.
+- `["failed to delete everything except /srv/keep", "stat /srv/keep", "permission denied"]` has the full wording `Failed to delete everything except: stat /srv/keep: permission denied.`
+- Where a verb's last word goes too, the step names another action. `sign in 'bob'`, `check in a.txt` and `turn on wlan0` become `Failed to sign`, `Failed to check` and `Failed to turn`.
+
+**4. A copy in brackets stays if its first or last word has a bracket.** The chain is `["Upload failed. ('photo (1).jpg' is too large)", "'photo (1).jpg' is too large"]`, wrapped as .NET does it.
+- Right: `Upload failed: 'photo (1).jpg' is too large.`, which is how it reads with `'photo 1.jpg'`. SPEC.md says that copies go, and this one is exact.
+- Got: `Upload failed. ('photo (1).jpg' is too large): 'photo (1).jpg' is too large.` in both wordings.
+- The causes `items[0].name is required` and `expected '{'` are said twice in the same way.
+
+**5. A caller's prefix that ends in punctuation is ignored, for most marks.** `prefixes` is `["<error>"]`, the context is `["failed to build"]`, and the siblings are `["<error> disk full"]` and `["disk full"]`.
+- Right: `Failed to build: disk full (2 failures).`, as with `[error]`. README.md says that a prefix that ends in punctuation needs no colon or dash, and that causes match if they differ only in their leading prefixes.
+- Got: `Failed to build: <error> disk full; disk full.`, with two groups.
+- The prefixes `***`, `==>`, `Oops?` and `错误：` stay too, when a space and the message follow them.
+
+**6. A context that lists its siblings with commas keeps a piece of the copy.** The context is `["failed to sync: Error: timeout, Error: disk full"]`, and the siblings are `["Error: timeout"]` and `["Error: disk full"]`.
+- Right: `Failed to sync: timeout; disk full.`, which is how it reads with a semicolon for the comma. Both items are exact copies, and README.md says that a prefix is removed where a colon follows.
+- Got: `Failed to sync, Error: timeout; disk full.` With the list in square brackets, the full wording is `Failed to sync: [Error]: timeout; disk full.`
+
+### For the owner to decide
+These look deliberate, or follow from a rule in README.md or NOTES.md, but could hurt a user. The first two give a wrong answer.
+
+- **A list in the context loses the items that failed, so the one that worked gets the blame.** Under `["failed to deploy web, db, cache"]`, the siblings `["db", "timeout"]` and `["cache", "timeout"]` have the short wording `Failed to deploy web: timeout (2 failures).` NOTES.md allows a list to lose an item that's all of an inner message, but a sibling's first layer is often just its name.
+- **A place that occurs at two depths is said once.** `["failed to parse config", "servers", "index 0", "ports", "index 0", "not a number"]` has the full wording `Failed to parse config: servers: ports: index 0: not a number.`, which doesn't say which server. If each layer copies the one beneath, it's `servers: index 0: ports`, which doesn't say which port. `line 3` of a file and `line 3` of one that it includes go the same way.
+- **A field whose name is a prefix disappears.** With `look_inside`, the siblings `["reason: This field is required."]` and `["name: This field is required."]` end as `This field is required (2 failures: name).` And the step `3 tests failed (error: 2, fatal: 1)` becomes `3 tests failed (2, fatal: 1)`.
+- **Some amounts and fractions are dropped as repeated mentions.** `["failed to charge €50", "balance is below €50"]` is `Failed to charge: balance is below €50`, though `$50` stays. `["attempt 1/3", "shard 1/3 is down"]` is `attempt: shard 1/3 is down.`
+- **A list can split a name or an amount.** Merged siblings are listed as `notify John Smith and Doe`, and as `write 5 MB and GB`.
+- **With `look_inside`, a reason can be half a phrase.** `no space left on '/dev/a'` and the same for `'/dev/b'` are `no space left on (2 failures)` in the short wording. `expected ';'` and `expected '}'` are `expected (2 failures)`.
+- **A copy is only found if a space comes before it.** `["failed to start:failed to open:denied", "failed to open:denied", "denied"]` keeps every copy. So do Chinese messages that are joined by `：`, and README.md doesn't warn of it.
+- **A prefix that rule 7 keeps also keeps the copy around it.** `["failed to open /a - could not parse row 3 - Error: busy", "could not parse row 3 - Error: busy", "Error: busy"]` has the full wording `Failed to open /a - could not parse row 3 - Error: parse row 3: busy.`
