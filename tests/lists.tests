@@ -1,6 +1,7 @@
 // Lists of names, some of which failed.
 
 import onemessage { condense, condense_siblings }
+import random { Rng }
 
 fn full(messages: List<Text>) -> Text { condense(messages).full }
 
@@ -34,5 +35,69 @@ test "an item goes if it's a cause, or its whole list is copied" {
   for list in ["db: timeout, cache: disk full", "db (timeout), cache (disk full)", "[db, cache]"] {
     expect condense_siblings(["failed to sync: {list}"], siblings).full
       == "Failed to sync: db: timeout; cache: disk full."
+  }
+}
+
+fn pick(edit rng: Rng, choices: [Text]) -> Text { choices[rng.below(choices.size)] }
+
+// Most are plain words, so that a path or an identifier is often the only one in its list.
+fn drawn_names(edit rng: Rng) -> List<Text> {
+  words: List<Text> = ["web", "db", "cache", "mail", "queue"]
+  words.first_items(2 + rng.below(4)).map(word => {
+    if rng.below(3) > 0 { return copy word }
+    pick(edit rng, ["{word}_1", "{word}.txt", "/srv/{word}", "'my {word}'", "Old {word}.pdf"])
+  })
+}
+
+test "a list of names is whole in both wordings, whichever of them failed" (seed: u32) {
+  var rng = random.new(seed)
+  for _ in 0..5 {
+    names = drawn_names(edit rng)
+    worked = pick(edit rng, names)
+    failed = names.filter(name => name != worked and rng.below(3) > 0)
+    if failed.is_empty() { continue }
+    list = names.join(", ")
+    step = pick(edit rng, [
+      "deploy {list}",
+      "deploy to {list}",
+      "deploy with {list}",
+      "deploy [{list}]",
+      "deploy to {list} (again)",
+      "deploy to {list} after lunch",
+    ])
+
+    cause = pick(edit rng, ["timeout", "no room"])
+    outer = "failed to {step}" + pick(edit rng, ["", ": {cause}", ", {cause}", " ({cause})"])
+    siblings = failed.map(name => {
+      chains: List<List<Text>> = [
+        [name, cause],
+        ["{name}: {cause}"],
+        ["{name}: {cause}", cause],
+        ["reach {name}", cause],
+        [failed.join(", "), cause],
+        ["{name} is down"],
+      ]
+
+      copy chains[rng.below(chains.size)]
+    })
+
+    look_inside = rng.below(2) == 0
+    alone = condense([outer] + siblings[0], look_inside: look_inside)
+    report = condense_siblings([outer], siblings, look_inside: look_inside)
+    for wording in [alone.short, alone.full, report.short, report.full] {
+      expect wording.starts_with("Failed to {step}")
+    }
+  }
+}
+
+test "the full wording says which item of a list failed" (seed: u32) {
+  var rng = random.new(seed)
+  names = drawn_names(edit rng)
+  list = pick(edit rng, [" ", ": "]) + names.join(", ")
+  for name in names {
+    // The list stands in for a second mention of its only path or identifier.
+    if name.bytes.any(byte => not byte.is_letter()) { continue }
+    expect full(["failed to deploy{list}", name, "timeout"])
+      == "Failed to deploy{list}: {name}: timeout."
   }
 }
