@@ -1,6 +1,7 @@
 // Finds the text that a layer copied from the layers beneath it, and cuts it out.
 
 import ./clauses
+import ./items { Repeat }
 import ./keys { Spelling, spelling }
 import ./phrases { Tables }
 import ./quotes
@@ -15,17 +16,20 @@ const root = 0
 
 // The clauses of the inner layers, in a trie of their tokens. A clause that ends its message has
 // its last node in `message_ends`. Any other has it in `sequels`, with the token that came next.
+// One that's a whole cause, or its first line, has it in `cause_lines` too.
 pub type Originals {
   children: Map<(Int, Spelling), Int> = Map(),
   message_ends: Map<Int, Source> = Map(),
   sequels: Set<(Int, Spelling)> = Set(),
+  cause_lines: Set<Int> = Set(),
   causes: Set<Text> = Set(),
 }
 
-pub type Source = step | cause
+// `whole` is an innermost message that has steps before its cause.
+pub type Source = step | cause | whole
 
 // `copy_size` is 0 if no copy was found. `followed` counts the tokens that were looked at.
-data Search { copy_size: Size, followed: Size }
+data Search { copy_size: Size, followed: Size, is_cause: Bool = false }
 
 pub fn Originals.new() -> Originals { Originals {} }
 
@@ -38,6 +42,9 @@ pub fn Originals.add(edit self, message: [Token], source: Source, tables: Tables
   claim @knows_only(old self, message)
 
   all = clauses.split(message)
+  is_one_cause = source == :cause
+    and (all.size == 1
+      or message.first_where(token => token.kind == :separator)?.is_line_break() == true)
   for position, clause in all {
     invariant @knows_only(old self, message)
 
@@ -49,9 +56,10 @@ pub fn Originals.add(edit self, message: [Token], source: Source, tables: Tables
       node = @children.get_or_insert((node, spelling(token, tables, is_first: at == 0)), unused)
     }
 
+    if position == 0 and is_one_cause { @cause_lines.add(node) }
     if all.get(position + 1)?.first() is some(next) {
       @sequels.add((node, spelling(next, tables, is_first: true)))
-    } else if source == :cause or not @message_ends.has(node) {
+    } else if source != :step or not @message_ends.has(node) {
       @message_ends[node] = source
     }
   }
@@ -73,17 +81,12 @@ pub fn Originals.cut_from(self, message: [Token], tables: Tables) -> List<Token>
     if has_detail(message, value) { has_detail(result, value) or @knows(value) }
   }
 
-  var kept = List<Token>(), at = 0, searched_to = 0, cut_end = 0
+  cuts = @cuts_in(message, tables)
+  var kept = List<Token>(), at = 0, cut_end = 0
   while at < message.size {
     decreases message.size - at
 
-    var size = 0
-    if at >= searched_to {
-      search = @search(message, at, tables)
-      size = search.copy_size
-      if search.followed - size > longest_false_start { searched_to = at + search.followed }
-    }
-
+    size = cuts.get(at) else 0
     if size == 0 {
       is_newly_first = at == cut_end and kept.last()?.kind == :open
       kept.push(if is_newly_first { Token { ..message[at], gap: "" } } else { message[at] })
@@ -98,9 +101,56 @@ pub fn Originals.cut_from(self, message: [Token], tables: Tables) -> List<Token>
   kept
 }
 
+// Returns the size of each stretch that goes, by where it starts.
+fn Originals.cuts_in(self, message: [Token], tables: Tables) -> Map<Size, Size> {
+  claim every start, size in result { @knows_stretch(message, start, size) }
+
+  found = @copies_in(message, tables)
+  listed = items.to_keep(message, found, tables)
+  var cuts = Map<Size, Size>()
+  for start, repeat in found {
+    kept = listed.get(start) else 0
+    if kept < repeat.size { cuts[start + kept] = repeat.size - kept }
+  }
+
+  cuts
+}
+
+fn Originals.copies_in(self, message: [Token], tables: Tables) -> Map<Size, Repeat> {
+  claim every start, repeat in result { @knows_stretch(message, start, repeat.size) }
+
+  var found = Map<Size, Repeat>(), searched_to = 0, last_end: Size? = none
+  for at in 0..message.size {
+    if at < searched_to { continue }
+    is_sequel = last_end == at - 1 and message[..at].last()?.kind == :separator
+    search = @search(message, at, is_sequel, tables)
+    is_false_start = search.followed - search.copy_size > longest_false_start
+    searched_to = at + if is_false_start { search.followed } else { search.copy_size }
+    if search.copy_size > 0 {
+      found[at] = Repeat { size: search.copy_size, is_cause: search.is_cause }
+      last_end = at + search.copy_size
+    }
+  }
+
+  found
+}
+
+spec fn Originals.knows_stretch(self, message: [Token], start: Size, size: Size) -> Bool {
+  start + size <= message.size and every value: Text {
+    if has_detail(message[start..start + size], value) { @knows(value) }
+  }
+}
+
 // Looks for the longest copy that starts here. The same words may well be a part of the layer's own
-// text, as "timeout" is in "failed to set timeout", so a copy has to stand apart from it.
-fn Originals.search(self, message: [Token], start: Size, tables: Tables) -> Search {
+// text, as "timeout" is in "failed to set timeout", so a copy has to stand apart from it. It
+// `is_sequel` if it's the next clause after another copy.
+fn Originals.search(
+  self,
+  message: [Token],
+  start: Size,
+  is_sequel: Bool,
+  tables: Tables,
+) -> Search {
   require start < message.size
   claim result.copy_size <= result.followed <= message.size - start
   claim every value: Text {
@@ -110,7 +160,7 @@ fn Originals.search(self, message: [Token], start: Size, tables: Tables) -> Sear
   (before, rest) = (message[..start], message[start..])
   is_quoted_cause = quotes.unquoted(rest[0].text) is some(value) and @causes.has(value)
   if is_quoted_cause and may_start_copy(before, 1, tables) and may_end_copy(rest[1..], tables) {
-    return Search { copy_size: 1, followed: 1 }
+    return Search { copy_size: 1, followed: 1, is_cause: true }
   }
 
   var node = root, search = Search { copy_size: 0, followed: 0 }
@@ -128,6 +178,8 @@ fn Originals.search(self, message: [Token], start: Size, tables: Tables) -> Sear
         and may_start_copy(before, at + 1, tables)
         and not is_prefix_in_path(rest[..=at], tables) {
       search.copy_size = at + 1
+      search.is_cause =
+        @cause_lines.has(node) or is_sequel and @message_ends.get(node) is some(:cause | :whole)
     }
   }
 

@@ -65,7 +65,7 @@ fn Beneath.add_whole(edit self, reading: Reading, tables: Tables) {
   }
 
   message = clauses.without_prefixes(reading.lead + reading.cause.tokens, tables)
-  @originals.add(message, :cause, tables)
+  @originals.add(message, :whole, tables)
 }
 
 // Reads the parts before a cause as layers, and returns their steps from the outside in.

@@ -5,6 +5,7 @@
 // clauses that are all about the same thing.
 
 import ./clauses
+import ./items
 import ./phrases { Tables }
 import ./quotes
 import ./spans
@@ -171,6 +172,7 @@ fn without_mention(clause: [Token], at: Size, tables: Tables) -> List<Token>? {
     }
   }
 
+  if items.is_listed(clause, at, tables) { return none }
   is_bracketed = clause[..at].last()?.kind == :open and clause.get(at + 1)?.kind == :close
   (before, after) = if is_bracketed {
     (clause[..at - 1], clause[at + 2..])

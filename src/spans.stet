@@ -15,6 +15,18 @@ pub fn may_join(clause: [Token], at: Size, tables: Tables) -> Bool {
   is_after_slash(before, tables) or is_in_file_name(before, after)
 }
 
+// Returns the size of the path that the tokens start with, if it has no lowercase word, or else 0.
+// Brackets at its end aren't counted.
+pub fn first_path_size(tokens: [Token]) -> Size {
+  claim result <= tokens.size
+
+  run = tokens[..tokens.find_where(token => not fits_name(token)) else tokens.size]
+  last = run.find_last_where(token => not is_bracket_or_dash(token)) else return 0
+  name = run[..=last]
+  is_path = name.any(token => token.kind == :path) and not name[1..].any(token => is_rooted(token))
+  if is_path { name.size } else { 0 }
+}
+
 // A lowercase word is more likely the message's own than a part of a name.
 pub fn is_prose(token: Token) -> Bool {
   token.kind == :word

@@ -108,7 +108,9 @@ pub fn merge_neighbors(steps: [Step], tables: Tables) -> List<Step> {
 
   var kept = List<Step>()
   for step in steps {
-    if edit kept.last() is some(last) and starts_alike(last.body, step.body, tables) {
+    if edit kept.last() is some(last)
+        and starts_alike(last.body, step.body, tables)
+        and not step.picks_from(last) {
       if step.body.size > last.body.size { last.body = step.body }
       if last.filler.is_empty() { last.filler = step.filler }
     } else {
@@ -117,6 +119,14 @@ pub fn merge_neighbors(steps: [Step], tables: Tables) -> List<Step> {
   }
 
   kept
+}
+
+// After "web, db, cache", the step "web" says which of them failed.
+fn Step.picks_from(self, earlier: Step) -> Bool {
+  @filler.is_empty()
+    and earlier.filler.is_empty()
+    and @body.size == 1
+    and earlier.body.get(1)?.is_comma() == true
 }
 
 // /u/New folder isn't the start of /u/New folder (2), but another path.
