@@ -1,6 +1,7 @@
 // Mentions that say which of several things failed.
 
 import onemessage { condense_siblings }
+import random { Rng }
 
 fn cleaning(siblings: List<List<Text>>) -> Text {
   condense_siblings(["failed to clean /tmp/cache"], siblings).full
@@ -21,4 +22,64 @@ test "siblings that name just one thing leave it to the context" {
     ["read /tmp/cache", "permission denied"],
     ["remove /tmp/cache", "directory not empty"],
   ]) == "Failed to clean /tmp/cache: read: permission denied; remove: directory not empty."
+}
+
+fn pick(edit rng: Rng, choices: [Text]) -> Text { choices[rng.below(choices.size)] }
+
+// None of these is a part of another.
+const things: List<Text> = ["/srv/a", "b.txt", "'/mnt/c'", "job_4", "user_id", "'my photos'"]
+
+const causes: List<Text> = ["no room", "timed out", "not found", "too slow"]
+
+test "siblings that name different things each show theirs" (seed: u32) {
+  var rng = random.new(seed)
+  for _ in 0..5 {
+    named = List.filled_by(2 + rng.below(3), _ => pick(edit rng, things))
+    if Set.of(named).size == 1 { continue }
+    outer = "failed to open {pick(edit rng, named)}"
+
+    // The outer step is either the context, or the first layer of every sibling.
+    is_context = rng.below(3) > 0
+    siblings = List.filled_by(named.size, at => {
+      (thing, cause) = (named[at], causes[at])
+      chains: List<List<Text>> = [
+        [thing, cause],
+        ["read {thing}: {cause}"],
+        ["write to {thing}", "lock {thing}", cause],
+        ["{thing} says {cause}"],
+        ["{if is_context { "open" } else { "stat" }} {thing}", cause],
+      ]
+
+      List.filled(if is_context { 0 } else { 1 }, outer) + chains[rng.below(chains.size)]
+    })
+
+    context = List.filled(if is_context { 1 } else { 0 }, outer)
+    report = condense_siblings(context, siblings, look_inside: rng.below(2) == 0)
+    told = (report.full.cut_text(": ").1 else "").split(';').list()
+    expect told.size == named.size
+    for at, part in told {
+      expect part.contains(named[at]) and part.contains(causes[at])
+    }
+  }
+}
+
+test "merged siblings that name different things are all listed" {
+  for first in things {
+    for second in things.filter(thing => thing != first) {
+      for verb in ["", "open ", "read "] {
+        siblings: List<List<Text>> = [["{verb}{first}", "busy"], ["{verb}{second}", "busy"]]
+        for outer in [first, second] {
+          expect condense_siblings(["failed to open {outer}"], siblings).full
+            == "Failed to open {outer}: busy (2 failures: {verb}{first} and {second})."
+        }
+      }
+    }
+  }
+}
+
+test "a step that all the siblings start with keeps its mention too, unless there's only one" {
+  first: List<Text> = ["scan /tmp/cache", "a.txt", "busy"]
+  expect cleaning([first, ["scan /tmp/cache", "b.txt", "busy"]])
+    == "Failed to clean /tmp/cache: scan /tmp/cache: busy (2 failures: a.txt and b.txt)."
+  expect cleaning([first]) == "Failed to clean /tmp/cache: scan: a.txt: busy."
 }
