@@ -7,9 +7,9 @@
 import ./clauses
 import ./items
 import ./phrases { Tables }
-import ./quotes
 import ./spans
 import ./steps { Step, steps_have_value }
+import ./things
 import ./tokens { Token, kind_of }
 import ./values { has_value, is_value, value_of }
 
@@ -43,7 +43,7 @@ pub fn last_subjects(steps: [Step], tables: Tables) -> Subjects {
     if result.has(value) { steps_have_value(steps, value) }
   }
 
-  last = steps.last_where(step => not mentions_in(step.body).is_empty()) else return no_subjects
+  last = steps.last_where(step => step.names_something()) else return no_subjects
   Subjects {
     of_family: [subject_of(last.body, :path, tables), subject_of(last.body, :identifier, tables)],
   }
@@ -68,7 +68,7 @@ pub fn keep_best(
       next = subject_of(steps[at].body, family, tables)
       if next == :nothing { continue }
       if next != subject {
-        cut_run(edit steps, run, proof_only(subject), is_kept, tables)
+        cut_run(edit steps, run, proof_only(subject), is_kept, false, tables)
         run.clear()
         subject = next
         is_kept = false
@@ -79,13 +79,8 @@ pub fn keep_best(
       }
     }
 
-    cut_run(
-      edit steps,
-      run,
-      proof_only(subject),
-      is_kept or subject_of(cause, family, tables) == subject,
-      tables,
-    )
+    is_in_cause = subject_of(cause, family, tables) == subject
+    cut_run(edit steps, run, proof_only(subject), is_kept, is_in_cause, tables)
   }
 
   steps.filter(step => not step.body.is_empty())
@@ -104,7 +99,8 @@ fn cut_run(
   edit steps: List<Step>,
   run: [Place],
   subject: ProofOnly<Subject>,
-  is_kept: Bool,
+  is_said_before: Bool,
+  is_said_after: Bool,
   tables: Tables,
 ) {
   proved require is_run(run, steps), is_about(run, steps, subject)
@@ -115,26 +111,41 @@ fn cut_run(
 
   claim every value: Text {
     if steps_have_value(old steps, value) {
-      steps_have_value(steps, value) or is_kept and subject.is_of(value)
+      steps_have_value(steps, value) or (is_said_before or is_said_after) and subject.is_of(value)
     }
   }
 
   cuts = run.map(place => without_mention(steps[place.step].body, place.at, tables))
-  best = if is_kept or cuts.any(cut => cut is none) {
-    none
-  } else {
-    run.find_min_by(place => rank(steps[place.step].body, place.at))
-  }
-
+  var stays = cuts.map(cut => cut is none)
+  if not is_said_after { mark_best(edit stays, steps, run, is_said_before) }
   for position, place in run {
     invariant every at, step in steps {
       step == (old steps)[at] or any done in 0..position {
-        run[done].step == at and done != best and cuts[done] == step.body
+        run[done].step == at and not stays[done] and cuts[done] == step.body
       }
     }
 
-    if position != best and cuts[position] is some(body) { steps[place.step].body = body }
+    if not stays[position] and cuts[position] is some(body) { steps[place.step].body = body }
   }
+}
+
+// The run needs a mention, and so does the part of it after each fork. Each of them that has none
+// that must stay gets its best.
+fn mark_best(edit stays: List<Bool>, steps: [Step], run: [Place], is_said_before: Bool) {
+  proved require is_run(run, steps), stays.size == run.size
+  claim stays.size == run.size
+  claim is_said_before or run.is_empty() or stays.has(true)
+
+  var best: ((Bool, Int), Size)? = none
+  for position, place in reverse run {
+    step = steps[place.step]
+    if step.is_fork and best is some((_, later)) { stays[later] = true }
+    if stays[position] { return }
+    ranked = (rank(step.body, place.at), position)
+    if not (best is some(other) and other < ranked) { best = ranked }
+  }
+
+  if not is_said_before and best is some((_, position)) { stays[position] = true }
 }
 
 spec fn is_run(run: [Place], steps: [Step]) -> Bool {
@@ -226,8 +237,8 @@ fn mentions_in(clause: [Token]) -> List<Mention> {
 
   var found = List<Mention>()
   for at, token in clause {
-    if token.kind is not (:path | :name | :code | :quoted) { continue }
-    value = quotes.unquoted(token.text) else token.text
+    if not things.is_thing(token) { continue }
+    value = things.name_of(token)
     is_path = not value.is_empty() and kind_of(value) == :path
     found.push(Mention { value, family: if is_path { :path } else { :identifier }, at })
   }

@@ -2,12 +2,13 @@
 
 import ./causes
 import ./groups { Group, account_for, are_groups_of, causes_cover, stand_for }
-import ./keys { Key, key_has_value }
+import ./keys { Key, key_has_value, keys_have_detail }
 import ./layers { Beneath }
 import ./mentions
 import ./phrases { Tables }
 import ./readings { Reading }
 import ./steps { Step, routes_have_detail, routes_have_value, steps_have_detail, steps_have_value }
+import ./things { Named }
 import ./tokens { Token }
 import ./values { has_detail, has_value, messages_have }
 
@@ -59,10 +60,13 @@ pub fn plan(
   }
 
   var routes = sibling_steps(siblings, readings, groups, tables)
-  outer = context_steps(context, siblings, readings, groups, tables)
-    + take_common_start(edit routes, tables)
+  do_siblings_differ = name_several(routes, readings)
+  var wrapping = context_steps(context, siblings, readings, groups, tables)
+  if do_siblings_differ { end_in_fork(edit wrapping) }
+  outer = wrapping + take_common_start(edit routes, tables)
+  do_routes_differ = do_siblings_differ and name_several(routes, readings)
   trunk = steps.without_repeats(outer, Set(), tables)
-  in_trunk = Set.of(trunk.map(step => step.key(tables)))
+  in_trunk = said_for_all(trunk, do_siblings_differ, tables)
   for edit route in routes { route = steps.without_repeats(route, in_trunk, tables) }
   prove every value: Text {
     if messages_have(context, value) or layers_have(siblings, readings, value) {
@@ -76,7 +80,12 @@ pub fn plan(
   sole_cause: [Token] = if groups is [group] { group.cause.tokens } else { [] }
   is_direct = routes.all(route => route.is_empty())
   full_trunk = tidied(trunk, mentions.no_subjects, if is_direct { sole_cause } else { [] }, tables)
-  subjects = mentions.last_subjects(full_trunk, tables)
+  subjects = if do_routes_differ {
+    mentions.no_subjects
+  } else {
+    mentions.last_subjects(full_trunk, tables)
+  }
+
   branches = groups.map(group => {
     ends = subject_steps(group, readings, tables)
     branch_of(tidied_routes(group, routes, ends, subjects, tables), ends, tables)
@@ -218,6 +227,42 @@ spec fn knows_only(
       layers_have(siblings, readings, value) or account_for(groups, readings, value)
     }
   }
+}
+
+// Whether there are siblings that a reader could mix up, were their mentions left to the trunk.
+fn name_several(routes: [List<Step>], readings: [Reading]) -> Bool {
+  if routes.size < 2 { return false }
+  var named = Named.nothing
+  for route in routes {
+    for step in route { named.add(step.body) }
+  }
+
+  for reading in readings { named.add(reading.cause.tokens) }
+  named == :several
+}
+
+fn end_in_fork(edit context: List<Step>) {
+  claim every value: Text {
+    steps_have_detail(context, value) == steps_have_detail(old context, value)
+  }
+
+  if context.find_last_where(step => step.names_something()) is some(at) {
+    context[at].is_fork = true
+  }
+}
+
+// Returns the keys of the trunk's steps that no sibling has to say again.
+fn said_for_all(trunk: [Step], do_siblings_differ: Bool, tables: Tables) -> Set<Key> {
+  claim every value: Text {
+    if keys_have_detail(result, value) { steps_have_detail(trunk, value) }
+  }
+
+  var said = Set<Key>()
+  for step in trunk {
+    if not (do_siblings_differ and step.names_something()) { said.add(step.key(tables)) }
+  }
+
+  said
 }
 
 // Removes the steps that every route starts with, and returns them.

@@ -4,11 +4,15 @@ import ./clauses
 import ./keys { Key, key_has_detail, key_has_value, key_of, keys_have_detail }
 import ./phrases { Tables }
 import ./spans
+import ./things
 import ./tokens { Token, touches_dashed_path }
 import ./values { has_detail, has_value }
 
-// In "failed to load config", the filler is "failed to" and the body is "load config".
-pub data Step { filler: List<Token>, body: List<Token> }
+// In "failed to load config", the filler is "failed to" and the body is "load config". A step
+// `is_fork` if more than one thing may have failed after it, so that later steps have to say which.
+pub data Step { filler: List<Token>, body: List<Token>, is_fork: Bool = false }
+
+pub fn Step.names_something(self) -> Bool { @body.any(token => things.is_thing(token)) }
 
 pub fn Step.key(self, tables: Tables) -> Key {
   claim every value: Text { key_has_detail(result, value) == has_detail(@body, value) }

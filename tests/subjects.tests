@@ -103,7 +103,7 @@ test "a member names its subject once" {
   expect copying(["open '/a': EIO: no room, open '/a'", "EIO: no room, open '/b'"]).full
     == "Failed to copy: EIO: no room (2 failures: open '/a' and '/b')."
   expect full(["failed to load a.csv"], [["row 4 of a.csv: bad date 'x'"], ["row 9: bad date 'y'"]])
-    == "Failed to load a.csv: bad date (2 failures: row 4: 'x'; row 9: 'y')."
+    == "Failed to load a.csv: bad date (2 failures: row 4 of a.csv: 'x'; row 9: 'y')."
 }
 
 test "the caller's fillers apply to a subject" {
