@@ -20,6 +20,8 @@ pub const english_fillers: List<Text> = phrases.english_fillers
 pub const english_prefixes: List<Text> = phrases.english_prefixes
 pub const english_connectors: List<Text> = phrases.english_connectors
 pub const english_prepositions: List<Text> = phrases.english_prepositions
+pub const english_particles: List<Text> = phrases.english_particles
+pub const english_dangling_words: List<Text> = phrases.english_dangling_words
 pub const english_ordinary_words: List<Text> = phrases.english_ordinary_words
 
 // `short` says what failed and why, and `full` has every step between. Both contain `cause`.

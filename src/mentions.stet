@@ -202,13 +202,21 @@ fn without_mention(clause: [Token], at: Size, tables: Tables) -> List<Token>? {
     if preposition_size == 0 or may_go_on { return none }
   }
 
-  // "stopped due to" and "stopped (for" need what follows them.
+  // "stopped due to", "stopped (for", "save as" and "turn on" need what follows them.
   kept = clauses.trimmed(before[..lead_start])
-  if tables.connectors.size_at_end(before) > preposition_size or kept.last()?.kind == :open {
+  if tables.connectors.size_at_end(before) > preposition_size
+      or kept.last()?.kind == :open
+      or tables.dangling_words.size_at_end(kept) > 0
+      or is_verb_and_particle(before, tables) {
     return none
   }
 
   copy clauses.trimmed(kept + after)
+}
+
+fn is_verb_and_particle(tokens: [Token], tables: Tables) -> Bool {
+  size = tables.particles.size_at_end(tokens)
+  size > 0 and tokens[..tokens.size - size].count(token => not token.kind.is_punctuation) == 1
 }
 
 fn subject_of(clause: [Token], family: Family, tables: Tables) -> Subject {

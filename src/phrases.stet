@@ -21,6 +21,13 @@ pub data Phrases {
   // Words that lead up to a path or an identifier, and go when that mention of it does.
   prepositions: List<Text> = english_prepositions,
 
+  // Words that are a part of the verb when they're a step's second, as in "turn on wlan0". The
+  // mention after one stays.
+  particles: List<Text> = english_particles,
+
+  // Words that can't do without what follows them. A mention stays if its cut would come after one.
+  dangling_words: List<Text> = english_dangling_words,
+
   // Lowercase words that mean the same with a capital, where they start a clause. Any other word
   // may be a name, as Makefile and PATH are, so it only matches itself.
   ordinary_words: List<Text> = english_ordinary_words,
@@ -83,6 +90,13 @@ pub const english_connectors: List<Text> = [
 
 pub const english_prepositions: List<Text> = ["at", "for", "from", "in", "into", "of", "on", "to"]
 
+pub const english_particles: List<Text> = ["in", "on"]
+
+pub const english_dangling_words: List<Text> = [
+  "about", "against", "and", "as", "between", "but", "by", "called", "except", "named", "onto",
+  "or", "over", "than", "through", "under", "using", "via", "without",
+]
+
 pub const english_ordinary_words: List<Text> = [
   "access", "address", "already", "an", "authentication", "bad", "broken", "busy", "call", "can't",
   "canceled", "cancelled", "cannot", "certificate", "close", "connect", "connection", "copy",
@@ -102,6 +116,8 @@ pub data Tables {
   prefixes: Table,
   connectors: Table,
   prepositions: Table,
+  particles: Table,
+  dangling_words: Table,
   capitals: Map<Text, Text>,  // Each ordinary word, and how it starts a sentence.
   failures: Text,
   last_joiner: Text,
@@ -124,6 +140,8 @@ pub fn Tables.new(phrases: Phrases) -> Tables {
     prefixes: Table(phrases.prefixes),
     connectors: Table(phrases.connectors),
     prepositions: Table(phrases.prepositions),
+    particles: Table(phrases.particles),
+    dangling_words: Table(phrases.dangling_words),
     capitals: Map.of(phrases.ordinary_words, word => (word, capitalized(word))),
     failures: phrases.failures,
     last_joiner: phrases.last_joiner,

@@ -1,6 +1,6 @@
 // Mentions that their step can't do without.
 
-import onemessage { condense, condense_siblings }
+import onemessage { Phrases, condense, condense_siblings }
 
 fn full(messages: List<Text>) -> Text { condense(messages).full }
 
@@ -72,4 +72,21 @@ test "a phrase that needs a mention keeps it, wherever else it's mentioned" {
       }
     }
   }
+}
+
+test "the caller can replace the words that need a mention" {
+  phrases = Phrases { particles: ["off"], dangling_words: ["en tant que"] }
+  for (step, shown) in [
+    ("turn off job_7", "turn off job_7"),
+    ("lancer en tant que job_7", "lancer en tant que job_7"),
+    ("turn on job_7", "turn"),
+    ("run as job_7", "run as"),
+  ] {
+    expect condense([step, "job_7 died"], phrases).full == "{shown}: job_7 died."
+  }
+}
+
+test "the rule only knows a step's second word, and the words in its tables" {
+  expect full(["cannot turn on wlan0", "wlan0 is blocked"]) == "Cannot turn: wlan0 is blocked."
+  expect full(["failed to run before job_7", "job_7 died"]) == "Failed to run before: job_7 died."
 }

@@ -99,6 +99,8 @@ fn tables(edit rng: Rng) -> Phrases {
     connectors: hostile + [pick(edit rng, words)],
     ordinary_words: hostile + onemessage.english_ordinary_words,
     prepositions: hostile + [pick(edit rng, words)],
+    particles: hostile,
+    dangling_words: hostile,
   }
 }
 
