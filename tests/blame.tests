@@ -1,6 +1,6 @@
 // Mentions that say which of several things failed.
 
-import onemessage { condense_siblings }
+import onemessage { condense, condense_siblings }
 import random { Rng }
 
 fn cleaning(siblings: List<List<Text>>) -> Text {
@@ -82,4 +82,15 @@ test "a step that all the siblings start with keeps its mention too, unless ther
   expect cleaning([first, ["scan /tmp/cache", "b.txt", "busy"]])
     == "Failed to clean /tmp/cache: scan /tmp/cache: busy (2 failures: a.txt and b.txt)."
   expect cleaning([first]) == "Failed to clean /tmp/cache: scan: a.txt: busy."
+}
+
+test "the full wording says which of two files failed" {
+  for file in ["README", "README.md"] {
+    step = "replace 'README' with 'README.md'"
+    expect condense(["failed to {step}", "open '{file}'", "permission denied"]).full
+      == "Failed to {step}: open '{file}': permission denied."
+  }
+
+  rest = "copy 'photos' to '/mnt/usb': 'photos': no such file or directory"
+  expect condense(["failed to {rest}"], look_inside: true).full == "Failed to {rest}."
 }
