@@ -94,3 +94,32 @@ test "the full wording says which of two files failed" {
   rest = "copy 'photos' to '/mnt/usb': 'photos': no such file or directory"
   expect condense(["failed to {rest}"], look_inside: true).full == "Failed to {rest}."
 }
+
+test "after a step that names two things, the last one named is the one that failed" (seed: u32) {
+  var rng = random.new(seed)
+  for _ in 0..5 {
+    first = pick(edit rng, things)
+    second = pick(edit rng, things.filter(thing => thing != first))
+    (failed, other) = if rng.below(2) == 0 { (first, second) } else { (second, first) }
+    both = "copy {first} {pick(edit rng, ["to", "with", "over"])} {second}"
+    inner = List.filled_by(1 + rng.below(2), _ => {
+      pick(edit rng, ["", "open ", "copy ", "write a whole new header to "]) + failed
+    })
+
+    // An earlier step may name either, and even have the words of a later one.
+    outer = List.filled_by(rng.below(2), _ => "failed to open {pick(edit rng, [first, second])}")
+      + ["failed to {both}"]
+      + List.filled(rng.below(2), "retry")
+    chain = outer + inner + ["no room"]
+    for wording in [
+      condense(chain).full,
+      condense([chain.join(": ")], look_inside: true).full,
+      condense_siblings(outer, [inner + ["no room"]]).full,
+      condense_siblings(outer, [inner + ["no room"], ["late"]]).full,
+      condense_siblings([], [chain, outer + ["late"]]).full,
+      condense_siblings([], [chain, ["wait"] + outer + ["no room"]]).full,
+    ] {
+      expect wording.split_text(other).last()?.contains(failed) == true
+    }
+  }
+}
