@@ -13,7 +13,7 @@ import ./things
 import ./tokens { Token, kind_of }
 import ./values { has_value, is_value, value_of }
 
-// A reader won't take a path for an id, so one of each can be the subject of the same clause.
+// A clause may be in a run about a path and in one about an id, and leave each to another clause.
 // Numbers have no family, since the 3 of "attempt 3" isn't the one of "shard 3".
 type Family = path | identifier
 
@@ -44,6 +44,7 @@ pub fn last_subjects(steps: [Step], tables: Tables) -> Subjects {
   }
 
   last = steps.last_where(step => step.names_something()) else return no_subjects
+  if last.is_fork { return no_subjects }
   Subjects {
     of_family: [subject_of(last.body, :path, tables), subject_of(last.body, :identifier, tables)],
   }

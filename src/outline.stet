@@ -8,7 +8,7 @@ import ./mentions
 import ./phrases { Tables }
 import ./readings { Reading }
 import ./steps { Step, routes_have_detail, routes_have_value, steps_have_detail, steps_have_value }
-import ./things { Named }
+import ./things { Focus, Named }
 import ./tokens { Token }
 import ./values { has_detail, has_value, messages_have }
 
@@ -257,9 +257,11 @@ fn said_for_all(trunk: [Step], do_siblings_differ: Bool, tables: Tables) -> Set<
     if keys_have_detail(result, value) { steps_have_detail(trunk, value) }
   }
 
-  var said = Set<Key>()
+  var said = Set<Key>(), focus = Focus()
+  for step in trunk { focus.follow(step.body) }
   for step in trunk {
-    if not (do_siblings_differ and step.names_something()) { said.add(step.key(tables)) }
+    is_needed = do_siblings_differ and step.names_something() or focus.needs(step.body)
+    if not is_needed { said.add(step.key(tables)) }
   }
 
   said
@@ -378,7 +380,12 @@ fn branch_of(routes: [List<Step>], ends: [List<Step>], tables: Tables) -> Branch
   if routes is [route] { return Branch { shared: route } }
   var uses = Map<Key, Int>()
   for route in routes {
-    for key in Set.of(route.map(step => step.key(tables))) { uses.increment(key) }
+    // A step that a route has twice isn't shared, since its second place says what failed.
+    var counts = Map<Key, Int>()
+    for step in route { counts.increment(step.key(tables)) }
+    for key, count in counts {
+      if count == 1 { uses.increment(key) }
+    }
   }
 
   for end in ends {

@@ -4,7 +4,7 @@ import ./clauses
 import ./keys { Key, key_has_detail, key_has_value, key_of, keys_have_detail }
 import ./phrases { Tables }
 import ./spans
-import ./things
+import ./things { Focus }
 import ./tokens { Token, touches_dashed_path }
 import ./values { has_detail, has_value }
 
@@ -64,7 +64,11 @@ fn step_of(clause: [Token], next_clause: [Token], tables: Tables) -> Step {
     body_start += size
   }
 
-  Step { filler: clause[filler_start..body_start], body: clause[body_start..] }
+  Step {
+    filler: clause[filler_start..body_start],
+    body: clause[body_start..],
+    is_fork: things.named_in(clause[body_start..]) == :several,
+  }
 }
 
 // A filler's words mean something in "level: error", "error 404", "could not be reached" and
@@ -83,7 +87,8 @@ fn starts_with_be(tokens: [Token]) -> Bool {
   tokens.first() is some(first) and first.text.equals_no_case_ascii("be")
 }
 
-// Keeps the first of each step, unless it's among those that are `said` elsewhere.
+// Keeps the first of each step, unless it's among those that are `said` elsewhere. A repeat stays
+// too if it says which of two things failed.
 pub fn without_repeats(steps: [Step], said: Set<Key>, tables: Tables) -> List<Step> {
   claim every value: Text {
     if steps_have_detail(steps, value) {
@@ -91,14 +96,17 @@ pub fn without_repeats(steps: [Step], said: Set<Key>, tables: Tables) -> List<St
     }
   }
 
-  var kept = List<Step>(), seen = Set<Key>()
+  var kept = List<Step>(), seen = Set<Key>(), focus = Focus()
   for step in steps {
     invariant every value: Text {
       if keys_have_detail(seen, value) { steps_have_detail(kept, value) }
     }
 
     key = step.key(tables)
-    if not said.has(key) and seen.add(key) { kept.push(step) }
+    if not said.has(key) and (seen.add(key) or focus.needs(step.body)) {
+      kept.push(step)
+      focus.follow(step.body)
+    }
   }
 
   kept
@@ -117,6 +125,7 @@ pub fn merge_neighbors(steps: [Step], tables: Tables) -> List<Step> {
         and not step.picks_from(last) {
       if step.body.size > last.body.size { last.body = step.body }
       if last.filler.is_empty() { last.filler = step.filler }
+      if step.is_fork { last.is_fork = true }
     } else {
       kept.push(step)
     }
@@ -125,12 +134,13 @@ pub fn merge_neighbors(steps: [Step], tables: Tables) -> List<Step> {
   kept
 }
 
-// After "web, db, cache", the step "web" says which of them failed.
+// After "web, db, cache", the step "web" says which of them failed. So does "copy /a" after
+// "copy /a to /b".
 fn Step.picks_from(self, earlier: Step) -> Bool {
-  @filler.is_empty()
-    and earlier.filler.is_empty()
-    and @body.size == 1
-    and earlier.body.get(1)?.is_comma() == true
+  if @body.size >= earlier.body.size { return false }
+  rest = earlier.body[@body.size..]
+  if earlier.is_fork and @names_something() { return things.named_in(rest) != :nothing }
+  @filler.is_empty() and earlier.filler.is_empty() and @body.size == 1 and rest[0].is_comma()
 }
 
 // /u/New folder isn't the start of /u/New folder (2), but another path.

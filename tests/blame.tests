@@ -123,3 +123,8 @@ test "after a step that names two things, the last one named is the one that fai
     }
   }
 }
+
+test "a step that names two things may still leave one to a later step, as that may to the next" {
+  expect condense(["failed to load job_7 from /a", "open /a", "read from /a", "busy"]).full
+    == "Failed to load job_7: open /a: read: busy."
+}
