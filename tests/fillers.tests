@@ -129,3 +129,19 @@ test "no filler goes before a be that starts the next clause" {
   expect full(["failed to send", "could not\nreach db", "timeout"])
     == "Failed to send: reach db: timeout."
 }
+
+test "a file's name keeps a first word that looks like a filler" {
+  expected = "Failed to print: Error Handling Guide.pdf: permission denied."
+  chain: List<Text> = ["failed to print", "Error Handling Guide.pdf", "permission denied"]
+  expect full(chain) == expected
+  expect condense([chain.join(": ")], look_inside: true).full == expected
+  expect full(["failed to start", "Error loading config.yml", "denied"])
+    == "Failed to start: loading config.yml: denied."
+
+  siblings: List<List<Text>> = [
+    ["Error Handling Guide.pdf", "timeout"],
+    ["Handling Guide.pdf", "timeout"],
+  ]
+  expect condense_siblings(["failed to upload"], siblings).full
+    == "Failed to upload: timeout (2 failures: Error Handling Guide.pdf; Handling Guide.pdf)."
+}
