@@ -145,3 +145,29 @@ test "a file's name keeps a first word that looks like a filler" {
   expect condense_siblings(["failed to upload"], siblings).full
     == "Failed to upload: timeout (2 failures: Error Handling Guide.pdf; Handling Guide.pdf)."
 }
+
+test "a name of capitalized words is whole, whichever of them the tables call fillers" (seed: u32) {
+  var rng = random.new(seed)
+  words: List<Text> = ["Error", "Handling", "Failed To", "COULD NOT", "Draft", "Échec"]
+  for _ in 0..5 {
+    start = List.filled_by(1 + rng.below(3), _ => pick(edit rng, words)).join(" ")
+    end = pick(edit rng, ["Guide.pdf", "a.txt", "Tools/a", "/a", "2024 - Copy (2).txt"])
+    name = "{start} {end}"
+    phrases = Phrases { fillers: english_fillers + [pick(edit rng, words), start] }
+
+    // A filler before the name still goes.
+    step = pick(edit rng, ["", "could not ", "Unable to "]) + name
+    expected = "Failed to print: {name}: no room."
+    expect condense(["failed to print", step, "no room"], phrases).full == expected
+    expect condense(["failed to print: {step}: no room"], phrases, look_inside: true).full
+      == expected
+    expect condense_siblings([], [[step, "busy"], ["busy"]], phrases).full
+      == "busy (2 failures: {name})."
+  }
+}
+
+test "a capitalized filler goes if it doesn't run up to an unquoted path" {
+  for rest in ["Open 'Guide.pdf'", "Open the Guide.pdf", "Open Guide", "Open job_7 /a"] {
+    expect full(["failed to print", "Failed To {rest}", "busy"]) == "Failed to print: {rest}: busy."
+  }
+}
