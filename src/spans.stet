@@ -27,10 +27,24 @@ pub fn first_path_size(tokens: [Token]) -> Size {
   if is_path { name.size } else { 0 }
 }
 
+// Returns the position of the first word with a capital that may be a part of the clause's first
+// path, as Error is in Error Handling Guide.pdf. Only such words can run up to a path like /a.
+pub fn first_capital_in_path(clause: [Token]) -> Size? {
+  path = try clause.find_where(token => token.kind == :path)
+  is_whole = is_rooted(clause[path])
+  var first: Size? = none
+  for at, token in reverse clause[..path] {
+    if has_capital(token) { first = at } else if is_whole or not fits_name(token) { break }
+  }
+
+  first
+}
+
 // A lowercase word is more likely the message's own than a part of a name.
-pub fn is_prose(token: Token) -> Bool {
-  token.kind == :word
-    and not (token.text.bytes.decode_char(0) is some((first, _)) and unicode.is_upper(first))
+pub fn is_prose(token: Token) -> Bool { token.kind == :word and not has_capital(token) }
+
+fn has_capital(token: Token) -> Bool {
+  token.text.bytes.decode_char(0) is some((first, _)) and unicode.is_upper(first)
 }
 
 // Any word may be more of a path that has a slash, as in /home/ann/new folder.

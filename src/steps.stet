@@ -53,12 +53,13 @@ pub fn steps_of(message: [Token], tables: Tables, following: [Token] = []) -> Li
 fn step_of(clause: [Token], next_clause: [Token], tables: Tables) -> Step {
   claim every value: Text { has_detail(result.body, value) == has_detail(clause, value) }
 
+  name_start = spans.first_capital_in_path(clause) else clause.size
   var filler_start = 0, body_start = 0
   loop {
     decreases clause.size - body_start
 
     rest = clause[body_start..]
-    size = tables.fillers.size_at_start(rest)
+    size = tables.fillers.size_at_start(clause[body_start..name_start])
     if not is_filler(rest[..size], rest[size..], next_clause) { break }
     filler_start = body_start
     body_start += size

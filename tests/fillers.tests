@@ -61,10 +61,12 @@ fn drawn_step(edit rng: Rng, id: Int) -> Drawn {
   ][rng.below(12)]
 
   rest = "{next} row {id}"
-  text = "{pick(edit rng, [opening, opening.upper_ascii()])} {rest}"
+  written = pick(edit rng, [opening, opening.upper_ascii()])
+  text = "{written} {rest}"
+  is_in_path = written != opening and next.has('/')
   has_meaning =
     opening is "cannot" | "can't" or next is "be" | "BE" or opening == "error" and not is_ing_word
-  Drawn { text, bare: if has_meaning { text } else { rest } }
+  Drawn { text, bare: if has_meaning or is_in_path { text } else { rest } }
 }
 
 test "a step loses a filler that isn't the first, and no other word" (seed: u32) {
