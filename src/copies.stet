@@ -109,11 +109,26 @@ fn Originals.cuts_in(self, message: [Token], tables: Tables) -> Map<Size, Size> 
   listed = items.to_keep(message, found, tables)
   var cuts = Map<Size, Size>()
   for start, repeat in found {
-    kept = listed.get(start) else 0
+    kept = min(listed.get(start) else 0, repeat.size)
     if kept < repeat.size { cuts[start + kept] = repeat.size - kept }
+
+    // A copy such as "db, timeout" has several items, and one of them may be a cause.
+    for at in start..start + kept {
+      if @is_lone_cause(message, at, tables) { cuts[at] = 1 }
+    }
   }
 
   cuts
+}
+
+fn Originals.is_lone_cause(self, message: [Token], at: Size, tables: Tables) -> Bool {
+  require at < message.size
+  claim if result { @knows_stretch(message, at, 1) }
+
+  node = @children.get((root, spelling(message[at], tables, is_first: true))) else return false
+  @cause_lines.has(node)
+    and may_start_copy(message[..at], 1, tables)
+    and @ends_message(node, at, message[at + 1..], tables)
 }
 
 fn Originals.copies_in(self, message: [Token], tables: Tables) -> Map<Size, Repeat> {

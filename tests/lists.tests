@@ -30,12 +30,44 @@ test "a layer's list keeps the item that failed" {
 
 test "an item goes if it's a cause, or its whole list is copied" {
   expect full(["failed to upload, timeout", "timeout"]) == "Failed to upload: timeout."
+  expect full(["failed to deploy web, db, timeout", "db, timeout", "timeout"])
+    == "Failed to deploy web, db: db: timeout."
+  expect full(["failed to query: no such table: users, giving up", "no such table: users"])
+    == "Failed to query, giving up: no such table: users."
 
   siblings: List<List<Text>> = [["db", "timeout"], ["cache", "disk full"]]
   for list in ["db: timeout, cache: disk full", "db (timeout), cache (disk full)", "[db, cache]"] {
     expect condense_siblings(["failed to sync: {list}"], siblings).full
       == "Failed to sync: db: timeout; cache: disk full."
   }
+}
+
+test "a name that's only a part of a cause stays" {
+  expect full(["failed to fill orders, users", "no such table: users"])
+    == "Failed to fill orders, users: no such table: users."
+  expect full(["failed to deploy web, db: timeout", "db: timeout"])
+    == "Failed to deploy web, db: db: timeout."
+}
+
+test "a name stays without what's said of it" {
+  siblings: List<List<Text>> = [["db", "timeout"], ["cache", "timeout"]]
+  for list in ["web, db: timeout, cache: timeout", "web, db (timeout), cache (timeout)"] {
+    expect condense_siblings(["failed to deploy {list}"], siblings).short
+      == "Failed to deploy web, db, cache: timeout (2 failures)."
+  }
+
+  expect full(["failed to deploy web, db: 503", "db: 503", "busy"])
+    == "Failed to deploy web, db: db: 503: busy."
+}
+
+test "a mention stays if a name is listed after it, and not if a phrase follows" {
+  for rest in [", web", " and web", ", or web"] {
+    expect full(["failed to write to db_1{rest}", "db_1 is down"])
+      == "Failed to write to db_1{rest}: db_1 is down."
+  }
+
+  expect full(["failed to write to db_1, giving up", "db_1 is down"])
+    == "Failed to write, giving up: db_1 is down."
 }
 
 fn pick(edit rng: Rng, choices: [Text]) -> Text { choices[rng.below(choices.size)] }
