@@ -39,7 +39,10 @@ pub fn to_keep(message: [Token], repeats: Map<Size, Repeat>, tables: Tables) -> 
       repeat_end = at + repeat.size
       all = message[at..].first_items(repeat.size)
       item = if row.last == :comma { before_colon(all) } else { all }
-      is_name = not repeat.is_cause and are_names(item, tables)
+
+      // The first name may come with the words that lead up to its list, as in "deploy web".
+      opens_list = row.last != :comma and lists_another(message[at..][all.size..], tables)
+      is_name = not repeat.is_cause and (opens_list or are_names(item, tables))
       row.add(if is_name { :name(at, item.size) } else { :repeat })
     } else if token.is_comma() {
       row.add(:comma)
@@ -63,9 +66,12 @@ pub fn to_keep(message: [Token], repeats: Map<Size, Repeat>, tables: Tables) -> 
 pub fn is_listed(clause: [Token], at: Size, tables: Tables) -> Bool {
   require at < clause.size
 
-  if clause[..at].last()?.is_comma() == true { return true }
-  after = clause[at + 1..]
-  start = after.find_where(token => not parts_items(token, tables)) else return false
+  clause[..at].last()?.is_comma() == true or lists_another(clause[at + 1..], tables)
+}
+
+fn lists_another(after: [Token], tables: Tables) -> Bool {
+  // At most a comma and an "and" come before the name.
+  start = after.first_items(3).find_where(token => not parts_items(token, tables)) else return false
   start > 0
     and not after[start].kind.is_punctuation
     and ends_item(after_name(after[start..]), tables)

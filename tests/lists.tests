@@ -70,6 +70,16 @@ test "a mention stays if a name is listed after it, and not if a phrase follows"
     == "Failed to write, giving up: db_1 is down."
 }
 
+test "a list keeps a first name that's copied with the words before it" {
+  expect full(["job: failed to deploy web, db, cache", "failed to deploy web", "timeout"])
+    == "job: failed to deploy web, db, cache: timeout."
+}
+
+test "a name of several words isn't known for one" {
+  expect condense(["failed to deploy web, user db, cache", "user db", "timeout"]).short
+    == "Failed to deploy web, cache: timeout."
+}
+
 fn pick(edit rng: Rng, choices: [Text]) -> Text { choices[rng.below(choices.size)] }
 
 // Most are plain words, so that a path or an identifier is often the only one in its list.
