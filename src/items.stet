@@ -62,11 +62,11 @@ pub fn to_keep(message: [Token], repeats: Map<Size, Repeat>, tables: Tables) -> 
   Map.of_pairs(rows.flat_map(list => copy list.names))
 }
 
-// Whether the token at `at` comes right after a comma, or another name is listed after it.
+// Whether the token at `at` comes right after a comma or an "and", or a name is listed after it.
 pub fn is_listed(clause: [Token], at: Size, tables: Tables) -> Bool {
   require at < clause.size
 
-  clause[..at].last()?.is_comma() == true or lists_another(clause[at + 1..], tables)
+  at > 0 and parts_items(clause[at - 1], tables) or lists_another(clause[at + 1..], tables)
 }
 
 fn lists_another(after: [Token], tables: Tables) -> Bool {
@@ -83,7 +83,7 @@ fn ends_item(rest: [Token], tables: Tables) -> Bool {
 }
 
 // One inner message may name several of the items, as "db, cache" does.
-fn are_names(tokens: [Token], tables: Tables) -> Bool {
+pub fn are_names(tokens: [Token], tables: Tables) -> Bool {
   tokens
     .split_where(token => parts_items(token, tables))
     .all(item => after_name(item).all(token => token.kind == :close))

@@ -1,6 +1,7 @@
 // A step is a clause from a layer above the cause. It says what was being done.
 
 import ./clauses
+import ./items
 import ./keys { Key, key_has_detail, key_has_value, key_of, keys_have_detail }
 import ./phrases { Tables }
 import ./spans
@@ -68,8 +69,14 @@ fn step_of(clause: [Token], next_clause: [Token], tables: Tables) -> Step {
   Step {
     filler: clause[filler_start..body_start],
     body: clause[body_start..],
-    is_fork: things.named_in(clause[body_start..]) == :several,
+    is_fork: names_several(clause[body_start..], tables),
   }
+}
+
+// The db_1 of "deploy web, db_1" is one of two, though web is only a word.
+fn names_several(body: [Token], tables: Tables) -> Bool {
+  first = body.find_where(token => things.is_thing(token)) else return false
+  things.named_in(body) == :several or items.is_listed(body, first, tables)
 }
 
 // A filler's words mean something in "level: error", "error 404", "could not be reached" and
@@ -123,7 +130,7 @@ pub fn merge_neighbors(steps: [Step], tables: Tables) -> List<Step> {
   for step in steps {
     if edit kept.last() is some(last)
         and starts_alike(last.body, step.body, tables)
-        and not step.picks_from(last) {
+        and not step.picks_from(last, tables) {
       if step.body.size > last.body.size { last.body = step.body }
       if last.filler.is_empty() { last.filler = step.filler }
       if step.is_fork { last.is_fork = true }
@@ -137,11 +144,14 @@ pub fn merge_neighbors(steps: [Step], tables: Tables) -> List<Step> {
 
 // After "web, db, cache", the step "web" says which of them failed. So does "copy /a" after
 // "copy /a to /b".
-fn Step.picks_from(self, earlier: Step) -> Bool {
+fn Step.picks_from(self, earlier: Step, tables: Tables) -> Bool {
   if @body.size >= earlier.body.size { return false }
   rest = earlier.body[@body.size..]
-  if earlier.is_fork and @names_something() { return things.named_in(rest) != :nothing }
-  @filler.is_empty() and earlier.filler.is_empty() and @body.size == 1 and rest[0].is_comma()
+  if earlier.is_fork and @names_something() and things.named_in(rest) != :nothing { return true }
+  @filler.is_empty()
+    and earlier.filler.is_empty()
+    and items.are_names(@body, tables)
+    and rest[0].is_comma()
 }
 
 // /u/New folder isn't the start of /u/New folder (2), but another path.

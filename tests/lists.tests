@@ -80,6 +80,16 @@ test "a name of several words isn't known for one" {
     == "Failed to deploy web, cache: timeout."
 }
 
+test "a step that picks out an item isn't left to the list" {
+  for (list, item) in [
+    ("web, db_1", "db_1"),
+    ("web and db_1", "db_1"),
+    ("Old a.pdf, b", "Old a.pdf"),
+  ] {
+    expect full(["failed to send: {list}", item, "busy"]) == "Failed to send: {list}: {item}: busy."
+  }
+}
+
 fn pick(edit rng: Rng, choices: [Text]) -> Text { choices[rng.below(choices.size)] }
 
 // Most are plain words, so that a path or an identifier is often the only one in its list.
@@ -137,8 +147,6 @@ test "the full wording says which item of a list failed" (seed: u32) {
   names = drawn_names(edit rng)
   list = pick(edit rng, [" ", ": "]) + names.join(", ")
   for name in names {
-    // The list stands in for a second mention of its only path or identifier.
-    if name.bytes.any(byte => not byte.is_letter()) { continue }
     expect full(["failed to deploy{list}", name, "timeout"])
       == "Failed to deploy{list}: {name}: timeout."
   }
