@@ -81,13 +81,19 @@ pub fn Originals.cut_from(self, message: [Token], tables: Tables) -> List<Token>
     if has_detail(message, value) { has_detail(result, value) or @knows(value) }
   }
 
-  cuts = @cuts_in(message, tables)
+  found = @copies_in(message, tables)
+  listed = items.to_keep(message, found, tables)
+  cuts = @cuts_in(message, found, listed, tables)
   var kept = List<Token>(), at = 0, cut_end = 0
   while at < message.size {
     decreases message.size - at
 
     size = cuts.get(at) else 0
-    if size == 0 {
+    is_wrapped = message[at].is_line_break() and kept.last()?.is_comma() == true
+    if size == 0 and is_wrapped and not listed.is_empty() {
+      // Each line of the list would be a step of its own.
+      at += 1
+    } else if size == 0 {
       is_newly_first = at == cut_end and kept.last()?.kind == :open
       kept.push(if is_newly_first { Token { ..message[at], gap: "" } } else { message[at] })
       at += 1
@@ -101,12 +107,18 @@ pub fn Originals.cut_from(self, message: [Token], tables: Tables) -> List<Token>
   kept
 }
 
-// Returns the size of each stretch that goes, by where it starts.
-fn Originals.cuts_in(self, message: [Token], tables: Tables) -> Map<Size, Size> {
+// Returns the size of each stretch that goes, by where it starts. That's what was `found`, less
+// the names that are `listed`.
+fn Originals.cuts_in(
+  self,
+  message: [Token],
+  found: Map<Size, Repeat>,
+  listed: Map<Size, Size>,
+  tables: Tables,
+) -> Map<Size, Size> {
+  proved require every start, repeat in found { @knows_stretch(message, start, repeat.size) }
   claim every start, size in result { @knows_stretch(message, start, size) }
 
-  found = @copies_in(message, tables)
-  listed = items.to_keep(message, found, tables)
   var cuts = Map<Size, Size>()
   for start, repeat in found {
     kept = min(listed.get(start) else 0, repeat.size)

@@ -90,6 +90,12 @@ test "a step that picks out an item isn't left to the list" {
   }
 }
 
+test "a list may have a line for each item" {
+  wording = condense(["failed to deploy web,\n  db,\n  cache", "db", "timeout"])
+  expect wording.short == "Failed to deploy web, db, cache: timeout."
+  expect wording.full == "Failed to deploy web, db, cache: db: timeout."
+}
+
 fn pick(edit rng: Rng, choices: [Text]) -> Text { choices[rng.below(choices.size)] }
 
 // Most are plain words, so that a path or an identifier is often the only one in its list.
