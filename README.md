@@ -107,7 +107,7 @@ test "a width" {
 What you can count on, with siblings, your own tables and `look_inside` too:
 - A short wording that already fits is unchanged, and none gets longer.
 - Otherwise its opening step loses as few words from its end as it can, and `…` follows the last that's left. If there's no room for even the first word and the `…`, the step goes with its colon.
-- A word is whatever stands between spaces, and is never cut in two. Nor is a quoted value, even if it has spaces in it.
+- A word is whatever stands between spaces, and is never cut in two. Nor is a quoted value, even if it has spaces in it. "Known limits" has the quotes that aren't recognized.
 - The full wording, the cause and the groups are the same at any width.
 
 Its limits:
@@ -121,9 +121,11 @@ Both calls take an optional `Phrases`. Each field has an English default, and th
 | Field | For example | What happens |
 |-|-|-|
 | `fillers` | failed to, could not | At the start of a clause, only the sentence's first is kept. |
-| `prefixes` | Error, Caused by, [fatal] | Removed where a colon or a dash follows. One that ends in punctuation needs neither. |
+| `prefixes` | Error, Caused by, [fatal] | Removed where a colon or a dash follows, but not after a comma. One that ends in a closing `)`, `]` or `}`, or in `.`, `!`, `,` or `;`, needs neither. |
 | `connectors` | because, due to, while | Mark where a copy starts or ends, and go with the copy that they lead up to. |
 | `prepositions` | from, in, to | Go with the mention that they lead up to. |
+| `particles` | in, on | As a step's second word, one keeps the mention after it. |
+| `dangling_words` | as, except, via | A mention stays if one would be the last word left before the cut. |
 | `ordinary_words` | no, timeout, permission | Written in lowercase. At the start of a clause, one matches itself with a capital, and at the start of the sentence it gets one. |
 | `failures`, `last_joiner`, `no_message` | failures, and, unknown error | The only words that the package adds. |
 
@@ -136,7 +138,46 @@ A reader can't tell that words are gone, so a repeat is better than a wrong cut.
 
 The rules go by spelling, and only look at the next word in the message. So after the sentence's first filler, `error string too long` still becomes `string too long`, and `could not have been sent` becomes `have been sent`. If your messages read like that, take those fillers out of the table.
 
-Once a clause has an unquoted path with a slash or a backslash in it, nothing after a later dash in that clause is removed as a prefix, whatever the tables say. So `/u/Notes - Error - 2024.txt` stays whole, and `open /a - Error: denied` keeps its `Error`. A colon or a line break ends the clause. The rule doesn't cover a name with no slash, such as `Notes - Error - 2024.txt`, or a prefix before the first dash, as in `/u/Notes (Error - 2024).txt`, and a part of a path that repeats an inner message can still be cut as a copy. Quotes prevent all three.
+Once a clause has an unquoted path with a slash or a backslash in it, nothing after a later dash in that clause is removed as a prefix, whatever the tables say. So `/u/Notes - Error - 2024.txt` stays whole, and `open /a - Error: denied` keeps its `Error`. A colon or a line break ends the clause. The rule doesn't cover a name with no slash, such as `Notes - Error - 2024.txt`, or a prefix before the first dash, as in `/u/Notes (Error - 2024).txt`, and a part of a path that repeats an inner message can still be cut as a copy. Quotes prevent all three, so long as they're read as quotes.
+
+## Naming what failed
+Five rules keep a wording from blaming the wrong thing, in both calls. The text can't always settle that, so each has a limit. A *thing* here is a path, an identifier such as `db_1`, or a quoted value.
+
+**A list keeps its names.** An item beside a comma that's one word, path or quoted value isn't cut as a copy, unless it's a cause, or every item of its list is a copy. Nor is it cut as a repeated mention. So `failed to deploy web, db, cache` stays whole when db and cache fail.
+- Limit: a name of several words, such as `user db`, still goes, and so does one that's a whole cause. So does a name that isn't right beside a comma, as in `web; db` or `[web], [db]`. A word that only looks like an item is repeated, as in `Failed to sync, EIO: EIO: denied.`
+
+**Siblings keep what tells them apart.** If they name more than one thing among them, none loses a mention just because the context has it too.
+- Limit: a plain word such as `web` isn't a thing. A sibling with no step of its own is shown as just its cause, which may read as more of the sibling before it.
+
+**A step keeps a mention that it needs.** A mention stays after one of the `particles` that's the step's second word, fillers aside, as in `turn on wlan0`. It also stays if the last word left before the cut would be one of the `dangling_words`, as in `log in as 'bob'`.
+- Limit: it only knows those words. `run before job_7` can become `run before`, and `cannot turn on wlan0` can become `cannot turn`, since `cannot` isn't a filler. It doesn't cover copies, so `log in as user 'bob'` loses its end above the layer `user 'bob'`.
+
+**A step says which of two things failed.** After a step that names two different things, no later step loses its mention of either to that step. So `replace 'README' with 'README.md': open 'README'` stays whole.
+- Limit: without its quotes, `README` is a plain word. And a mention can still be left to a later step or to the cause, even one that names both things.
+
+**A file's name keeps its first words.** Words with a capital that run up to an unquoted path or file's name count as part of it, so none goes as a filler, whatever the tables say. `Error Handling Guide.pdf` stays whole.
+- Limit: a lowercase word ends the name, so `Error handling guide.pdf` can lose its `Error`. A real filler in capitals is repeated, as in `Failed To Open a.pdf`.
+
+## Known limits
+Words that go, though they matter:
+- A step goes if its neighbor starts with its words, as `delete user` does beside `delete user sessions`. It loses its last words if they're all of an inner message, as `create data directory` does above `data directory`.
+- The whole context goes if one sibling has its words, as `failed to connect` does above `connect: connection refused`.
+- A place that occurs at two depths, such as `index 0`, is said once. `€50` and `1/3` can go as repeated mentions.
+- A field whose name is a prefix loses that name, as in `reason: This field is required`.
+- A later filler can take a negation with it, as "Words that stay" shows.
+- With `look_inside`, a name of two words can be taken for the cause, as in `unknown user: John Smith`. A reason can be half a phrase, such as `no space left on`.
+
+Values that change:
+- An apostrophe at the end of a word ends a quote, as in `'James' Photos'`. A `'` right after a letter may not open one, as in `N'John Smith'`. Such a value can lose a prefix, or be cut by a width.
+- An unquoted path with spaces can lose a prefix or a copy, and two that differ only in a double space are merged. A width can cut one short, as it can `1 000 000`.
+- The list after a count can split a name or an amount, as in `notify John Smith and Doe` or `write 5 MB and GB`.
+
+Text that stays, though it needn't:
+- Some possessives open a quote, as in `node-b's` or `getUser()'s`. The copies after one stay, and with `look_inside` its sibling isn't merged.
+- A copy stays if no space comes before it, as after a bare `:` or a `：`. So does one in brackets whose first or last word has a bracket, and one that has a prefix after a path's dash.
+- A prefix stays after a comma, so a context that lists its siblings with commas can keep a stray `Error`.
+- A prefix of yours such as `<error>`, `***` or `Oops?` stays unless a colon or a dash follows, and keeps siblings apart.
+- A cause that ends in `?`, `。` or `…` gets a stop after it, which counts toward a width.
 
 ## What's proved
 These hold for both calls, whatever the messages, the tables and the width, and with `look_inside` on or off. None rests on a check at run time.
@@ -156,6 +197,6 @@ One rule is proved in part: **a width never cuts a word or a quoted value in two
 - That the cause is a clause of its own, and that no count is written but the groups'. The proofs only find the cause and its count somewhere in the wording.
 - That the punctuation after a value doesn't read as more of it, as a stop would after `/etc/`. The proof allows any, and would also accept a count of 4 failures as showing the number 4. Tests on generated failures accept neither.
 - That a cause does lose its prefixes, and only whole ones, and how a word is capitalized.
-- Which copies, prefixes, fillers and mentions go, the rules under "Words that stay", and how the sentence reads.
+- Which copies, prefixes, fillers and mentions go, the rules under "Words that stay" and "Naming what failed", and how the sentence reads.
 - With `look_inside`: where the parts end, what counts as a word, which part starts the cause, and which stretch of it is the subject. The proofs would allow any stretch with a word as a cause or a reason. Also that the parts read as layers would, and that subjects come after the count.
 - Large inputs give the right answer: 50,000 siblings, or 1,000 layers that each copy the last (10 MB). Each was measured at about a second. With `look_inside`, 50,000 siblings or one message of 50,000 parts took under two. Fitting a step of 500,000 words to a width took about one. Memory grows with the longest messages: two of 10 MB took 1.5 GB.

@@ -2,7 +2,7 @@
 //
 // "load /a: open /a: denied" can lose its second /a, since there's nothing else that "open" could
 // be about. "copy /a to /b: open /a: denied" can't. So a mention is only cut from a *run*: a row of
-// clauses that are all about the same thing.
+// clauses that are all about the same thing. Even there, it's never left to a fork before it.
 
 import ./clauses
 import ./items

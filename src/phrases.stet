@@ -11,7 +11,7 @@ pub data Phrases {
   fillers: List<Text> = english_fillers,
 
   // Labels such as "Error", which are removed where a colon or a dash follows. One that ends in
-  // its own punctuation, such as "[error]", needs neither. None is removed after a dash that
+  // a bracket or a stop, such as "[error]", needs neither. None is removed after a dash that
   // follows an unquoted path with a slash in its clause.
   prefixes: List<Text> = english_prefixes,
 
