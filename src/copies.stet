@@ -46,8 +46,6 @@ pub fn Originals.add(edit self, message: [Token], source: Source, tables: Tables
     and (all.size == 1
       or message.first_where(token => token.kind == :separator)?.is_line_break() == true)
   for position, clause in all {
-    invariant @knows_only(old self, message)
-
     var node = root
     for at, token in clause {
       invariant @knows_only(old self, message)

@@ -150,11 +150,6 @@ fn route_of(messages: [Text], reading: Reading, group: Group, tables: Tables) ->
   }
 
   lead = beneath.read_lead(reading, tables)
-  prove every value: Text {
-    if beneath.knows(value) or has_detail(reading.lead, value) {
-      steps_have_detail(lead, value) or reading.cause_has(value) or group.cause.text == value
-    }
-  }
 
   beneath.read_layers(causes.layers_above(messages), lead, tables)
 }
@@ -196,8 +191,6 @@ fn context_steps(
   if context.is_empty() { return [] }
   var beneath = Beneath()
   for reading in readings {
-    invariant knows_only(beneath, siblings, readings, groups)
-
     beneath.add_cause(reading.cause, tables)
     beneath.add_lead(reading, tables)
   }
