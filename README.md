@@ -143,7 +143,7 @@ Once a clause has an unquoted path with a slash or a backslash in it, nothing af
 ## Naming what failed
 Five rules keep a wording from blaming the wrong thing, in both calls. The text can't always settle that, so each has a limit. A *thing* here is a path, an identifier such as `db_1`, or a quoted value.
 
-**A list keeps its names.** An item beside a comma that's one word, path or quoted value isn't cut as a copy, unless it's a cause, or every item of its list is a copy. Nor is it cut as a repeated mention. So `failed to deploy web, db, cache` stays whole when db and cache fail.
+**A list keeps its names.** An item beside a comma that's one word, path or quoted value isn't cut as a copy, unless it's a cause, or every item of its list is a copy. Nor is it cut as a repeated mention. So `failed to deploy web, db, cache` stays whole when db and cache fail. A width may still shorten it, since the `…` shows that names are gone.
 - Limit: a name of several words, such as `user db`, still goes, and so does one that's a whole cause. So does a name that isn't right beside a comma, as in `web; db` or `[web], [db]`. A word that only looks like an item is repeated, as in `Failed to sync, EIO: EIO: denied.`
 
 **Siblings keep what tells them apart.** If they name more than one thing among them, none loses a mention just because the context has it too.
