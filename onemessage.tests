@@ -183,3 +183,20 @@ test "a copy is found though a common noun starts it with a capital" {
       == "Failed to log in: {capital} unknown."
   }
 }
+
+test "the caller's connectors go with a copy" {
+  messages: List<Text> = ["envoi annulé parce que refusé", "refusé"]
+  expect condense(messages, Phrases { connectors: ["parce que"] }).full == "envoi annulé: refusé."
+  expect full(messages) == "envoi annulé parce que refusé: refusé."
+}
+
+test "the caller's prepositions go with a mention" {
+  messages: List<Text> = ["lire les réglages depuis /etc/app.yml", "ouvrir /etc/app.yml", "refusé"]
+  expect condense(messages, Phrases { prepositions: ["depuis"] }).full
+    == "lire les réglages: ouvrir /etc/app.yml: refusé."
+}
+
+test "a hexadecimal number is an identifier, and a decimal one isn't" {
+  expect full(["failed to map 0x1F", "read 0x1F", "busy"]) == "Failed to map 0x1F: read: busy."
+  expect full(["failed to map 31", "read 31", "busy"]) == "Failed to map 31: read 31: busy."
+}

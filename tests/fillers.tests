@@ -173,3 +173,10 @@ test "a capitalized filler goes if it doesn't run up to an unquoted path" {
     expect full(["failed to print", "Failed To {rest}", "busy"]) == "Failed to print: {rest}: busy."
   }
 }
+
+test "only capitals tell a file's name from a filler" {
+  expect full(["failed to print", "Failed To Open a.pdf", "busy"])
+    == "Failed to print: Failed To Open a.pdf: busy."
+  expect full(["failed to print", "Error handling guide.pdf", "busy"])
+    == "Failed to print: handling guide.pdf: busy."
+}

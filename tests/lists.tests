@@ -157,3 +157,7 @@ test "the full wording says which item of a list failed" (seed: u32) {
       == "Failed to deploy{list}: {name}: timeout."
   }
 }
+
+test "a cause's first word stays after a comma, since it looks like an item" {
+  expect full(["failed to sync, EIO: denied", "EIO: denied"]) == "Failed to sync, EIO: EIO: denied."
+}

@@ -132,3 +132,15 @@ test listed {
   ["open /u/My Files", "open /u/My Disk"]             => "open /u/My Files; open /u/My Disk"
   ["open /u/My Files", "open /v/My Files"]            => "open /u/My Files; open /v/My Files"
 }
+
+test "the list after a count can be in another language" {
+  phrases = Phrases { failures: "échecs", last_joiner: "et" }
+  siblings: List<List<Text>> = [
+    ["lire a.txt", "refusé"],
+    ["lire b.txt", "refusé"],
+    ["lire c.txt", "refusé"],
+  ]
+
+  expect condense_siblings([], siblings, phrases).full
+    == "refusé (3 échecs: lire a.txt, b.txt et c.txt)."
+}

@@ -105,3 +105,31 @@ test short {
   ["load 10\u{a0}000 rows", "x"], 15       => "Load…: x."
   ["load /u/My Files", "busy"], 21         => "Load /u/My…: busy."
 }
+
+test "a width may shorten a list, since the mark shows that names are gone" {
+  siblings: List<List<Text>> = [["db", "timeout"], ["cache", "timeout"]]
+  for (width, expected) in [
+    (54, "Failed to deploy web, db, cache: timeout (2 failures)."),
+    (53, "Failed to deploy web, db,…: timeout (2 failures)."),
+    (49, "Failed to deploy web, db,…: timeout (2 failures)."),
+    (48, "Failed to deploy web,…: timeout (2 failures)."),
+  ] {
+    report = condense_siblings(["failed to deploy web, db, cache"], siblings, width: width)
+    expect report.short == expected
+    expect report.full == "Failed to deploy web, db, cache: timeout (2 failures: db and cache)."
+  }
+}
+
+test "siblings that are merged by their reasons are fitted too" {
+  context: List<Text> = ["failed to copy the holiday photos"]
+  siblings: List<List<Text>> = [
+    ["EACCES: permission denied, open '/d/1.txt'"],
+    ["EACCES: permission denied, open '/d/3.txt'"],
+  ]
+
+  report = condense_siblings(context, siblings, look_inside: true, width: 50)
+  expect report.short == "Failed to copy…: permission denied (2 failures)."
+  expect report.full
+    == "Failed to copy the holiday photos: EACCES: permission denied "
+      + "(2 failures: open '/d/1.txt' and '/d/3.txt')."
+}
