@@ -17,77 +17,78 @@ import ./values { has_value, is_value, value_of }
 // Numbers have no family, since the 3 of "attempt 3" isn't the one of "shard 3".
 type Family = path | identifier
 
-// What a clause mentions, seen from one family. Every sibling starts with the context's subject, so
-// the value is shared and not copied.
-type Subject = nothing | one(Frozen<Text>) | unclear
-
-spec fn Subject.is_of(self, value: Text) -> Bool { self is :one(own) and own.value == value }
-
 // `at` is the position of the token in its clause.
 data Mention { value: Text, family: Family, at: Size }
 
 // Where a mention is among some steps.
 data Place { step: Size, at: Size }
 
-// What the text before some steps was last about, for each family.
-pub type Subjects { of_family: [Subject; 2] }
+// What a run is about, by its name. Every sibling starts with the context's, so it's shared and not
+// copied.
+type Thing = Frozen<Text>
 
-pub const no_subjects = Subjects { of_family: [:unclear, :unclear] }
+spec fn is_called(thing: Thing?, value: Text) -> Bool { thing is some(own) and own.value == value }
 
-pub spec fn Subjects.has(self, value: Text) -> Bool {
-  @of_family[0].is_of(value) or @of_family[1].is_of(value)
+// For each family, the thing that some steps can be taken to be about, since it was named before
+// them.
+pub type Antecedents { of_family: [Thing?; 2] }
+
+pub const no_antecedents = Antecedents { of_family: [none, none] }
+
+pub spec fn Antecedents.has(self, value: Text) -> Bool {
+  is_called(@of_family[0], value) or is_called(@of_family[1], value)
 }
 
-pub fn last_subjects(steps: [Step], tables: Tables) -> Subjects {
+// Returns the antecedents of whatever comes after these steps.
+pub fn antecedents_in(steps: [Step], tables: Tables) -> Antecedents {
   claim every value: Text {
     if result.has(value) { steps_have_value(steps, value) }
   }
 
-  last = steps.last_where(step => step.names_something()) else return no_subjects
-  if last.is_fork { return no_subjects }
-  Subjects {
-    of_family: [subject_of(last.body, :path, tables), subject_of(last.body, :identifier, tables)],
+  last = steps.last_where(step => step.names_something()) else return no_antecedents
+  if last.is_fork { return no_antecedents }
+  Antecedents {
+    of_family: [sole_thing(last.body, :path, tables), sole_thing(last.body, :identifier, tables)],
   }
 }
 
 // The mentions `before` the steps and in the `cause` after them always stay.
 pub fn keep_best(
   take steps: List<Step>,
-  before: Subjects,
+  before: Antecedents,
   cause: [Token],
   tables: Tables,
 ) -> List<Step> {
   claim keeps_values(old steps, result, before, cause)
 
   for family in Family.all {
-    var run = List<Place>(), subject = before.of_family[Int(family)], is_kept = true
+    var run = List<Place>(), thing = before.of_family[Int(family)], is_said_before = true
     for at in 0..steps.size {
       invariant keeps_values(old steps, steps, before, cause)
-      invariant not is_kept or subject == before.of_family[Int(family)]
+      invariant not is_said_before or thing == before.of_family[Int(family)]
       invariant is_run(run, steps) and every place in run { place.step < at }
 
-      next = subject_of(steps[at].body, family, tables)
-      if next == :nothing { continue }
-      if next != subject {
-        cut_run(edit steps, run, proof_only(subject), is_kept, false, tables)
+      if not steps[at].names_something() { continue }
+      mention = sole_mention(steps[at].body, family, tables)
+      next: Thing? = if mention is some(only) { Frozen.of(only.value) } else { none }
+      if next != thing {
+        cut_run(edit steps, run, proof_only(thing), is_said_before, false, tables)
         run.clear()
-        subject = next
-        is_kept = false
+        thing = next
+        is_said_before = false
       }
 
-      if sole_mention(steps[at].body, family, tables) is some(mention) {
-        run.push(Place { step: at, at: mention.at })
-      }
+      if mention is some(only) { run.push(Place { step: at, at: only.at }) }
     }
 
-    is_in_cause = subject_of(cause, family, tables) == subject
-    cut_run(edit steps, run, proof_only(subject), is_kept, is_in_cause, tables)
+    is_in_cause = sole_thing(cause, family, tables) == thing
+    cut_run(edit steps, run, proof_only(thing), is_said_before, is_in_cause, tables)
   }
 
   steps.filter(step => not step.body.is_empty())
 }
 
-pub spec fn keeps_values(given: [Step], kept: [Step], before: Subjects, cause: [Token]) -> Bool {
+pub spec fn keeps_values(given: [Step], kept: [Step], before: Antecedents, cause: [Token]) -> Bool {
   every value: Text {
     if steps_have_value(given, value) {
       steps_have_value(kept, value) or before.has(value) or has_value(cause, value)
@@ -99,12 +100,12 @@ pub spec fn keeps_values(given: [Step], kept: [Step], before: Subjects, cause: [
 fn cut_run(
   edit steps: List<Step>,
   run: [Place],
-  subject: ProofOnly<Subject>,
+  thing: ProofOnly<Thing?>,
   is_said_before: Bool,
   is_said_after: Bool,
   tables: Tables,
 ) {
-  proved require is_run(run, steps), is_about(run, steps, subject)
+  proved require is_run(run, steps), is_about(run, steps, thing)
   claim steps.size == old steps.size
   claim every at, step in steps {
     step == (old steps)[at] or any place in run { place.step == at }
@@ -112,7 +113,8 @@ fn cut_run(
 
   claim every value: Text {
     if steps_have_value(old steps, value) {
-      steps_have_value(steps, value) or (is_said_before or is_said_after) and subject.is_of(value)
+      steps_have_value(steps, value)
+        or (is_said_before or is_said_after) and is_called(thing, value)
     }
   }
 
@@ -157,9 +159,9 @@ spec fn is_run(run: [Place], steps: [Step]) -> Bool {
   }
 }
 
-spec fn is_about(run: [Place], steps: [Step], subject: Subject) -> Bool {
+spec fn is_about(run: [Place], steps: [Step], thing: Thing?) -> Bool {
   every place in run {
-    subject is :one(value)
+    thing is some(value)
       and steps.get(place.step) is some(step)
       and step.body.get(place.at) is some(token)
       and is_value(token.text, token.kind, value.value)
@@ -220,12 +222,14 @@ fn is_verb_and_particle(tokens: [Token], tables: Tables) -> Bool {
   size > 0 and tokens[..tokens.size - size].count(token => not token.kind.is_punctuation) == 1
 }
 
-fn subject_of(clause: [Token], family: Family, tables: Tables) -> Subject {
-  claim if result is :one(value) { has_value(clause, value.value) }
-  claim if sole_mention(clause, family, tables) is some(mention) { result.is_of(mention.value) }
+fn sole_thing(clause: [Token], family: Family, tables: Tables) -> Thing? {
+  claim if result is some(value) { has_value(clause, value.value) }
+  claim if sole_mention(clause, family, tables) is some(mention) {
+    is_called(result, mention.value)
+  }
 
-  if sole_mention(clause, family, tables) is some(only) { return :one(Frozen.of(only.value)) }
-  if mentions_in(clause).is_empty() { :nothing } else { :unclear }
+  only = try sole_mention(clause, family, tables)
+  Frozen.of(only.value)
 }
 
 fn sole_mention(clause: [Token], family: Family, tables: Tables) -> Mention? {

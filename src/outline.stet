@@ -79,16 +79,17 @@ pub fn plan(
   // A cause can only stand in for a mention in the trunk if it's all that follows the trunk.
   sole_cause: [Token] = if groups is [group] { group.cause.tokens } else { [] }
   is_direct = routes.all(route => route.is_empty())
-  full_trunk = tidied(trunk, mentions.no_subjects, if is_direct { sole_cause } else { [] }, tables)
-  subjects = if do_routes_differ {
-    mentions.no_subjects
+  full_trunk =
+    tidied(trunk, mentions.no_antecedents, if is_direct { sole_cause } else { [] }, tables)
+  antecedents = if do_routes_differ {
+    mentions.no_antecedents
   } else {
-    mentions.last_subjects(full_trunk, tables)
+    mentions.antecedents_in(full_trunk, tables)
   }
 
   branches = groups.map(group => {
     ends = subject_steps(group, readings, tables)
-    branch_of(tidied_routes(group, routes, ends, subjects, tables), ends, tables)
+    branch_of(tidied_routes(group, routes, ends, antecedents, tables), ends, tables)
   })
 
   prove every value: Text {
@@ -98,7 +99,7 @@ pub fn plan(
   }
 
   Plan {
-    headline: tidied(headline(trunk), mentions.no_subjects, sole_cause, tables).first(),
+    headline: tidied(headline(trunk), mentions.no_antecedents, sole_cause, tables).first(),
     full: Outline { trunk: full_trunk, branches },
   }
 }
@@ -303,7 +304,7 @@ fn tidied_routes(
   group: Group,
   routes: [List<Step>],
   ends: [List<Step>],
-  before: mentions.Subjects,
+  before: mentions.Antecedents,
   tables: Tables,
 ) -> List<List<Step>> {
   proved require every member in group.members { member < routes.size }
@@ -331,7 +332,7 @@ fn tidied_routes(
 fn tidied_with_end(
   route: [Step],
   end: [Step],
-  before: mentions.Subjects,
+  before: mentions.Antecedents,
   cause: [Token],
   tables: Tables,
 ) -> List<Step> {
@@ -347,10 +348,15 @@ fn tidied_with_end(
 
   if end.is_empty() { return tidied(route, before, cause, tables) }
   others = steps.without_repeats(route, Set.of(end.map(step => step.key(tables))), tables)
-  tidied(tidied(others, before, cause, tables) + end, mentions.no_subjects, [], tables)
+  tidied(tidied(others, before, cause, tables) + end, mentions.no_antecedents, [], tables)
 }
 
-fn tidied(route: [Step], before: mentions.Subjects, cause: [Token], tables: Tables) -> List<Step> {
+fn tidied(
+  route: [Step],
+  before: mentions.Antecedents,
+  cause: [Token],
+  tables: Tables,
+) -> List<Step> {
   claim mentions.keeps_values(route, result, before, cause)
 
   steps.merge_neighbors(mentions.keep_best(route, before, cause, tables), tables)
