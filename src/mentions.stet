@@ -2,7 +2,8 @@
 //
 // "load /a: open /a: denied" can lose its second /a, since there's nothing else that "open" could
 // be about. "copy /a to /b: open /a: denied" can't. So a mention is only cut from a *run*: a row of
-// clauses that are all about the same thing. Even there, it's never left to a fork before it.
+// clauses that are all about the same thing. Even there, it's never left to a fork before it,
+// as forks.stet explains.
 
 import ./clauses
 import ./items
@@ -120,7 +121,7 @@ fn cut_run(
 
   cuts = run.map(place => without_mention(steps[place.step].body, place.at, tables))
   var stays = cuts.map(cut => cut is none)
-  if not is_said_after { mark_best(edit stays, steps, run, is_said_before) }
+  if not is_said_after { mark_needed(edit stays, steps, run, is_said_before) }
   for position, place in run {
     invariant every at, step in steps {
       step == (old steps)[at] or any done in 0..position {
@@ -132,13 +133,14 @@ fn cut_run(
   }
 }
 
-// The run needs a mention, and so does the part of it after each fork. Each of them that has none
-// that must stay gets its best.
-fn mark_best(edit stays: List<Bool>, steps: [Step], run: [Place], is_said_before: Bool) {
+// Marks the mentions that the run needs: one in all, and a pick after each fork. Where a mention
+// that stays anyway doesn't fill a need, the best of those that could does.
+fn mark_needed(edit stays: List<Bool>, steps: [Step], run: [Place], is_said_before: Bool) {
   proved require is_run(run, steps), stays.size == run.size
   claim stays.size == run.size
   claim is_said_before or run.is_empty() or stays.has(true)
 
+  // Going backward, `best` is the best of the mentions after this one, with its position.
   var best: ((Bool, Int), Size)? = none
   for position, place in reverse run {
     step = steps[place.step]

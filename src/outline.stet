@@ -1,6 +1,7 @@
 // Decides which steps the wordings have, and where each of them goes.
 
 import ./causes
+import ./forks
 import ./groups { Group, account_for, are_groups_of, causes_cover, stand_for }
 import ./keys { Key, key_has_value, keys_have_detail }
 import ./layers { Beneath }
@@ -8,7 +9,6 @@ import ./mentions
 import ./phrases { Tables }
 import ./readings { Reading }
 import ./steps { Step, routes_have_detail, routes_have_value, steps_have_detail, steps_have_value }
-import ./things { Focus, Named }
 import ./tokens { Token }
 import ./values { has_detail, has_value, messages_have }
 
@@ -60,13 +60,13 @@ pub fn plan(
   }
 
   var routes = sibling_steps(siblings, readings, groups, tables)
-  do_siblings_differ = name_several(routes, readings)
+  do_siblings_differ = forks.do_routes_fork(routes, readings)
   var wrapping = context_steps(context, siblings, readings, groups, tables)
-  if do_siblings_differ { end_in_fork(edit wrapping) }
+  if do_siblings_differ { forks.mark_last_as_fork(edit wrapping) }
   outer = wrapping + take_common_start(edit routes, tables)
-  do_routes_differ = do_siblings_differ and name_several(routes, readings)
+  do_routes_differ = do_siblings_differ and forks.do_routes_fork(routes, readings)
   trunk = steps.without_repeats(outer, Set(), tables)
-  in_trunk = said_for_all(trunk, do_siblings_differ, tables)
+  in_trunk = Set.of(forks.without_picks(trunk, do_siblings_differ).map(step => step.key(tables)))
   for edit route in routes { route = steps.without_repeats(route, in_trunk, tables) }
   prove every value: Text {
     if messages_have(context, value) or layers_have(siblings, readings, value) {
@@ -221,44 +221,6 @@ spec fn knows_only(
       layers_have(siblings, readings, value) or account_for(groups, readings, value)
     }
   }
-}
-
-// Whether there are siblings that a reader could mix up, were their mentions left to the trunk.
-fn name_several(routes: [List<Step>], readings: [Reading]) -> Bool {
-  if routes.size < 2 { return false }
-  var named = Named.nothing
-  for route in routes {
-    for step in route { named.add(step.body) }
-  }
-
-  for reading in readings { named.add(reading.cause.tokens) }
-  named == :several
-}
-
-fn end_in_fork(edit context: List<Step>) {
-  claim every value: Text {
-    steps_have_detail(context, value) == steps_have_detail(old context, value)
-  }
-
-  if context.find_last_where(step => step.names_something()) is some(at) {
-    context[at].is_fork = true
-  }
-}
-
-// Returns the keys of the trunk's steps that no sibling has to say again.
-fn said_for_all(trunk: [Step], do_siblings_differ: Bool, tables: Tables) -> Set<Key> {
-  claim every value: Text {
-    if keys_have_detail(result, value) { steps_have_detail(trunk, value) }
-  }
-
-  var said = Set<Key>(), focus = Focus()
-  for step in trunk { focus.follow(step.body) }
-  for step in trunk {
-    is_needed = do_siblings_differ and step.names_something() or focus.needs(step.body)
-    if not is_needed { said.add(step.key(tables)) }
-  }
-
-  said
 }
 
 // Removes the steps that every route starts with, and returns them.

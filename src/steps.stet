@@ -1,16 +1,16 @@
 // A step is a clause from a layer above the cause. It says what was being done.
 
 import ./clauses
-import ./items
+import ./forks { Trail }
 import ./keys { Key, key_has_detail, key_has_value, key_of, keys_have_detail }
 import ./phrases { Tables }
 import ./spans
-import ./things { Focus }
+import ./things
 import ./tokens { Token, touches_dashed_path }
 import ./values { has_detail, has_value }
 
-// In "failed to load config", the filler is "failed to" and the body is "load config". A step
-// `is_fork` if more than one thing may have failed after it, so that later steps have to say which.
+// In "failed to load config", the filler is "failed to" and the body is "load config". forks.stet
+// explains `is_fork`.
 pub data Step { filler: List<Token>, body: List<Token>, is_fork: Bool = false }
 
 pub fn Step.names_something(self) -> Bool { @body.any(token => things.is_thing(token)) }
@@ -69,14 +69,8 @@ fn step_of(clause: [Token], next_clause: [Token], tables: Tables) -> Step {
   Step {
     filler: clause[filler_start..body_start],
     body: clause[body_start..],
-    is_fork: names_several(clause[body_start..], tables),
+    is_fork: forks.is_fork(clause[body_start..], tables),
   }
-}
-
-// The db_1 of "deploy web, db_1" is one of two, though web is only a word.
-fn names_several(body: [Token], tables: Tables) -> Bool {
-  first = body.find_where(token => things.is_thing(token)) else return false
-  things.named_in(body) == :several or items.is_listed(body, first, tables)
 }
 
 // A filler's words mean something in "level: error", "error 404", "could not be reached" and
@@ -96,7 +90,7 @@ fn starts_with_be(tokens: [Token]) -> Bool {
 }
 
 // Keeps the first of each step, unless it's among those that are `said` elsewhere. A repeat stays
-// too if it says which of two things failed.
+// too if it's a pick, which says which of two things failed.
 pub fn without_repeats(steps: [Step], said: Set<Key>, tables: Tables) -> List<Step> {
   claim every value: Text {
     if steps_have_detail(steps, value) {
@@ -104,23 +98,24 @@ pub fn without_repeats(steps: [Step], said: Set<Key>, tables: Tables) -> List<St
     }
   }
 
-  var kept = List<Step>(), seen = Set<Key>(), focus = Focus()
+  var kept = List<Step>(), seen = Set<Key>(), trail = Trail()
   for step in steps {
     invariant every value: Text {
       if keys_have_detail(seen, value) { steps_have_detail(kept, value) }
     }
 
     key = step.key(tables)
-    if not said.has(key) and (seen.add(key) or focus.needs(step.body)) {
+    if not said.has(key) and (seen.add(key) or trail.is_pick(step)) {
       kept.push(step)
-      focus.follow(step.body)
+      trail.follow(step)
     }
   }
 
   kept
 }
 
-// Where a step only adds words to the end of its neighbor, keeps the longer of the two.
+// Where a step only adds words to the end of its neighbor, keeps the longer of the two, unless the
+// shorter is a pick.
 pub fn merge_neighbors(steps: [Step], tables: Tables) -> List<Step> {
   claim every value: Text {
     if steps_have_value(steps, value) { steps_have_value(result, value) }
@@ -130,7 +125,7 @@ pub fn merge_neighbors(steps: [Step], tables: Tables) -> List<Step> {
   for step in steps {
     if edit kept.last() is some(last)
         and starts_alike(last.body, step.body, tables)
-        and not step.picks_from(last, tables) {
+        and not forks.is_pick_after(last, step, tables) {
       if step.body.size > last.body.size { last.body = step.body }
       if last.filler.is_empty() { last.filler = step.filler }
       if step.is_fork { last.is_fork = true }
@@ -140,18 +135,6 @@ pub fn merge_neighbors(steps: [Step], tables: Tables) -> List<Step> {
   }
 
   kept
-}
-
-// After "web, db, cache", the step "web" says which of them failed. So does "copy /a" after
-// "copy /a to /b".
-fn Step.picks_from(self, earlier: Step, tables: Tables) -> Bool {
-  if @body.size >= earlier.body.size { return false }
-  rest = earlier.body[@body.size..]
-  if earlier.is_fork and @names_something() and things.named_in(rest) != :nothing { return true }
-  @filler.is_empty()
-    and earlier.filler.is_empty()
-    and items.are_names(@body, tables)
-    and rest[0].is_comma()
 }
 
 // /u/New folder isn't the start of /u/New folder (2), but another path.

@@ -27,25 +27,3 @@ pub fn named_in(clause: [Token]) -> Named {
   named.add(clause)
   named
 }
-
-// What a reader has seen: the things that were named beside another, and the `latest` to be named.
-pub type Focus { paired: Set<Text> = Set(), latest: Named = :nothing }
-
-pub fn Focus.new() -> Focus { Focus {} }
-
-pub fn Focus.follow(edit self, clause: [Token]) {
-  named = named_in(clause)
-  if named == :several {
-    for token in clause {
-      if is_thing(token) { @paired.add(name_of(token)) }
-    }
-  }
-
-  if named != :nothing { @latest = named }
-}
-
-// Whether this clause would tell the reader which of two things failed, even if it's been said.
-pub fn Focus.needs(self, clause: [Token]) -> Bool {
-  named = named_in(clause)
-  named is :one(thing) and @paired.has(thing) and named != @latest
-}
