@@ -8,6 +8,7 @@ import ./layers { Beneath }
 import ./mentions
 import ./phrases { Tables }
 import ./readings { Reading }
+import ./routes { context_route, layers_have, sibling_routes }
 import ./steps { Step, routes_have_detail, routes_have_value, steps_have_detail, steps_have_value }
 import ./tokens { Token }
 import ./values { has_detail, has_value, messages_have }
@@ -34,11 +35,6 @@ pub spec fn Branch.has_no_steps(self) -> Bool { @shared.is_empty() and @own.is_e
 // Only merged failures get a list of what each was doing.
 pub spec fn Branch.suits(self, group: Group) -> Bool { group.members.size > 1 or @own.is_empty() }
 
-pub spec fn layers_have(siblings: [List<Text>], readings: [Reading], value: [u8]) -> Bool {
-  (any messages in siblings { messages_have(causes.layers_above(messages), value) })
-    or any reading in readings { has_detail(reading.lead, value) }
-}
-
 // `readings` has each sibling's innermost message as its own layers would have copied it.
 pub fn plan(
   context: [Text],
@@ -59,9 +55,9 @@ pub fn plan(
     }
   }
 
-  var routes = sibling_steps(siblings, readings, groups, tables)
+  var routes = sibling_routes(siblings, readings, groups, tables)
   do_siblings_differ = forks.do_routes_fork(routes, readings)
-  var wrapping = context_steps(context, siblings, readings, groups, tables)
+  var wrapping = context_route(context, siblings, readings, groups, tables)
   if do_siblings_differ { forks.mark_last_as_fork(edit wrapping) }
   outer = wrapping + take_common_start(edit routes, tables)
   do_routes_differ = do_siblings_differ and forks.do_routes_fork(routes, readings)
@@ -101,125 +97,6 @@ pub fn plan(
   Plan {
     headline: tidied(headline(trunk), mentions.no_antecedents, sole_cause, tables).first(),
     full: Outline { trunk: full_trunk, branches },
-  }
-}
-
-// Returns the steps from each sibling's outermost message to its cause.
-fn sibling_steps(
-  siblings: [List<Text>],
-  readings: [Reading],
-  groups: [Group],
-  tables: Tables,
-) -> List<List<Step>> {
-  proved require are_groups_of(groups, siblings.size)
-  proved require readings.size == siblings.size, stand_for(groups, readings)
-  claim result.size == siblings.size
-  claim every value: Text {
-    if layers_have(siblings, readings, value) {
-      routes_have_detail(result, value) or account_for(groups, readings, value)
-    }
-  }
-
-  var routes = List.filled(siblings.size, List<Step>())
-  for at, group in groups {
-    invariant every done in groups[..at] {
-      are_read(done.members, routes, siblings, readings, groups)
-    }
-
-    for member in group.members {
-      routes[member] = route_of(siblings[member], readings[member], group, tables)
-    }
-  }
-
-  routes
-}
-
-fn route_of(messages: [Text], reading: Reading, group: Group, tables: Tables) -> List<Step> {
-  claim every value: Text {
-    if messages_have(causes.layers_above(messages), value) or has_detail(reading.lead, value) {
-      steps_have_detail(result, value) or reading.cause_has(value) or group.cause.covers(value)
-    }
-  }
-
-  var beneath = Beneath()
-  beneath.add_cause(reading.cause, tables)
-  if group.lists_subjects { beneath.add_cause(reading.reason(), tables) }
-  own_text = if group.lists_subjects { reading.reason().text } else { reading.cause.text }
-  if own_text == group.cause.text { beneath.add_quotable(group.cause.text) }
-  prove every value: Text {
-    if beneath.knows(value) { reading.cause_has(value) or group.cause.text == value }
-  }
-
-  lead = beneath.read_lead(reading, tables)
-
-  beneath.read_layers(causes.layers_above(messages), lead, tables)
-}
-
-spec fn are_read(
-  members: [Size],
-  routes: [List<Step>],
-  siblings: [List<Text>],
-  readings: [Reading],
-  groups: [Group],
-) -> Bool {
-  every member in members {
-    member < min(routes.size, siblings.size) and member < readings.size and every value: Text {
-      if messages_have(causes.layers_above(siblings[member]), value)
-          or has_detail(readings[member].lead, value) {
-        steps_have_detail(routes[member], value) or account_for(groups, readings, value)
-      }
-    }
-  }
-}
-
-// The context may have copied from any of the siblings.
-fn context_steps(
-  context: [Text],
-  siblings: [List<Text>],
-  readings: [Reading],
-  groups: [Group],
-  tables: Tables,
-) -> List<Step> {
-  proved require stand_for(groups, readings)
-  claim every value: Text {
-    if messages_have(context, value) {
-      steps_have_detail(result, value)
-        or layers_have(siblings, readings, value)
-        or account_for(groups, readings, value)
-    }
-  }
-
-  if context.is_empty() { return [] }
-  var beneath = Beneath()
-  for reading in readings {
-    beneath.add_cause(reading.cause, tables)
-    beneath.add_lead(reading, tables)
-  }
-
-  for group in groups {
-    if group.lists_subjects { beneath.add_cause(group.cause, tables) }
-    beneath.add_quotable(group.cause.text)
-  }
-
-  for messages in siblings {
-    invariant knows_only(beneath, siblings, readings, groups)
-
-    for message in causes.layers_above(messages) { beneath.add_layer(message, tables) }
-  }
-
-  beneath.read_layers(context, [], tables)
-}
-
-spec fn knows_only(
-  beneath: Beneath,
-  siblings: [List<Text>],
-  readings: [Reading],
-  groups: [Group],
-) -> Bool {
-  every value: Text {
-    if beneath.knows(value) {
-      layers_have(siblings, readings, value) or account_for(groups, readings, value)
-    }
   }
 }
 
