@@ -11,6 +11,7 @@ import ./readings { Reading }
 import ./routes { context_route, layers_have, sibling_routes }
 import ./steps { Step, routes_have_detail, routes_have_value, steps_have_detail, steps_have_value }
 import ./tokens { Token }
+import ./trunks
 import ./values { has_detail, has_value, messages_have }
 
 // The `trunk` leads to every failure, and each group has a branch from there to its cause.
@@ -55,15 +56,14 @@ pub fn plan(
     }
   }
 
-  var routes = sibling_routes(siblings, readings, groups, tables)
-  do_siblings_differ = forks.do_routes_fork(routes, readings)
-  var wrapping = context_route(context, siblings, readings, groups, tables)
-  if do_siblings_differ { forks.mark_last_as_fork(edit wrapping) }
-  outer = wrapping + take_common_start(edit routes, tables)
-  do_routes_differ = do_siblings_differ and forks.do_routes_fork(routes, readings)
-  trunk = steps.without_repeats(outer, Set(), tables)
-  in_trunk = Set.of(forks.without_picks(trunk, do_siblings_differ).map(step => step.key(tables)))
-  for edit route in routes { route = steps.without_repeats(route, in_trunk, tables) }
+  tree = trunks.choose(
+    context_route(context, siblings, readings, groups, tables),
+    sibling_routes(siblings, readings, groups, tables),
+    readings,
+    tables,
+  )
+
+  (trunk, routes) = (tree.trunk, tree.routes)
   prove every value: Text {
     if messages_have(context, value) or layers_have(siblings, readings, value) {
       steps_have_detail(trunk, value)
@@ -77,7 +77,9 @@ pub fn plan(
   is_direct = routes.all(route => route.is_empty())
   full_trunk =
     tidied(trunk, mentions.no_antecedents, if is_direct { sole_cause } else { [] }, tables)
-  antecedents = if do_routes_differ {
+
+  // The routes are asked again, since they may have left all but one thing to the trunk.
+  antecedents = if forks.do_routes_fork(routes, readings) {
     mentions.no_antecedents
   } else {
     mentions.antecedents_in(full_trunk, tables)
@@ -98,32 +100,6 @@ pub fn plan(
     headline: tidied(headline(trunk), mentions.no_antecedents, sole_cause, tables).first(),
     full: Outline { trunk: full_trunk, branches },
   }
-}
-
-// Removes the steps that every route starts with, and returns them.
-fn take_common_start(edit routes: List<List<Step>>, tables: Tables) -> List<Step> {
-  claim routes.size == old routes.size
-  claim every value: Text {
-    if routes_have_detail(old routes, value) {
-      routes_have_detail(routes, value) or steps_have_detail(result, value)
-    }
-  }
-
-  var common = List<Step>()
-  for at, step in routes.first() else [] {
-    invariant every route in routes {
-      at <= route.size and every value: Text {
-        if steps_have_detail(route[..at], value) { steps_have_detail(common, value) }
-      }
-    }
-
-    key = step.key(tables)
-    if not routes.all(route => route.get(at)?.key(tables) == key) { break }
-    common.push(step)
-  }
-
-  for edit route in routes { route.remove_range(0, common.size) }
-  common
 }
 
 // Returns what each member's subject adds to its route, which is nothing if the cause shows it.
