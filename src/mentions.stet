@@ -53,8 +53,21 @@ pub fn antecedents_in(steps: [Step], tables: Tables) -> Antecedents {
   }
 }
 
+// Cuts the mentions that a route doesn't need, and merges its neighbors that start alike. The merge
+// comes second, since a cut can leave two that do, as in "open /a: open".
+pub fn cut_and_merge(
+  route: [Step],
+  before: Antecedents,
+  cause: [Token],
+  tables: Tables,
+) -> List<Step> {
+  claim keeps_values(route, result, before, cause)
+
+  steps.merge_neighbors(keep_best(route, before, cause, tables), tables)
+}
+
 // The mentions `before` the steps and in the `cause` after them always stay.
-pub fn keep_best(
+fn keep_best(
   take steps: List<Step>,
   before: Antecedents,
   cause: [Token],
@@ -89,7 +102,7 @@ pub fn keep_best(
   steps.filter(step => not step.body.is_empty())
 }
 
-pub spec fn keeps_values(given: [Step], kept: [Step], before: Antecedents, cause: [Token]) -> Bool {
+spec fn keeps_values(given: [Step], kept: [Step], before: Antecedents, cause: [Token]) -> Bool {
   every value: Text {
     if steps_have_value(given, value) {
       steps_have_value(kept, value) or before.has(value) or has_value(cause, value)

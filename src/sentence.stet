@@ -1,11 +1,12 @@
 // Writes an outline as one sentence, such as
 // "Failed to sync: connect: timeout (2 failures: upload a; delete b); upload c: disk full."
 
+import ./branches { Branch }
 import ./causes
 import ./fitting { Short }
 import ./groups { Group, causes_cover }
 import ./listing
-import ./outline { Branch, Outline }
+import ./outline { Outline }
 import ./phrases { Tables, capitalized }
 import ./spacing { line_of, spell, with_colons, with_semicolons }
 import ./steps { Step, routes_have_value, steps_have_value }
