@@ -1,6 +1,7 @@
 // Finds the text that a layer copied from the layers beneath it, and cuts it out.
 
 import ./clauses
+import ./gaps { Fate }
 import ./items { Repeat }
 import ./keys { Spelling, spelling }
 import ./phrases { Tables }
@@ -80,55 +81,54 @@ pub fn Originals.cut_from(self, message: [Token], tables: Tables) -> List<Token>
   }
 
   found = @copies_in(message, tables)
-  listed = items.to_keep(message, found, tables)
-  cuts = @cuts_in(message, found, listed, tables)
-  var kept = List<Token>(), at = 0, cut_end = 0
-  while at < message.size {
-    decreases message.size - at
-
-    size = cuts.get(at) else 0
-    is_wrapped = message[at].is_line_break() and kept.last()?.is_comma() == true
-    if size == 0 and is_wrapped and not listed.is_empty() {
-      // Each line of the list would be a step of its own.
-      at += 1
-    } else if size == 0 {
-      is_newly_first = at == cut_end and kept.last()?.kind == :open
-      kept.push(if is_newly_first { Token { ..message[at], gap: "" } } else { message[at] })
-      at += 1
-    } else {
-      at += size
-      at += close_gap(edit kept, message[at..], tables)
-      cut_end = at
-    }
-  }
-
-  kept
+  gaps.close_all(message, @fates_of(message, found, tables), tables)
 }
 
-// Returns the size of each stretch that goes, by where it starts. That's what was `found`, less
-// the names that are `listed`.
-fn Originals.cuts_in(
+// Every copy that was `found` goes, except for the names that a list needs.
+fn Originals.fates_of(
   self,
   message: [Token],
   found: Map<Size, Repeat>,
-  listed: Map<Size, Size>,
   tables: Tables,
-) -> Map<Size, Size> {
+) -> List<Fate> {
   proved require every start, repeat in found { @knows_stretch(message, start, repeat.size) }
-  claim every start, size in result { @knows_stretch(message, start, size) }
+  claim gaps.are_fates_of(result, message)
+  claim every at, fate in result {
+    if fate is :starts_cut(size) { @knows_stretch(message, at, size) }
+  }
 
-  var cuts = Map<Size, Size>()
+  listed = items.to_keep(message, found, tables)
+  var fates = if listed.is_empty() {
+    List.filled(message.size, Fate.stays)
+  } else {
+    on_one_line(message)
+  }
+
   for start, repeat in found {
     kept = min(listed.get(start) else 0, repeat.size)
-    if kept < repeat.size { cuts[start + kept] = repeat.size - kept }
+    if kept < repeat.size { fates[start + kept] = :starts_cut(repeat.size - kept) }
 
     // A copy such as "db, timeout" has several items, and one of them may be a cause.
     for at in start..start + kept {
-      if @is_lone_cause(message, at, tables) { cuts[at] = 1 }
+      if @is_lone_cause(message, at, tables) { fates[at] = :starts_cut(1) }
     }
   }
 
-  cuts
+  fates
+}
+
+// Unwraps the line breaks after each comma, since every line of a list would be a step of its own.
+fn on_one_line(message: [Token]) -> List<Fate> {
+  claim gaps.are_fates_of(result, message)
+  claim every fate in result { fate is not :starts_cut(_) }
+
+  var fates = List<Fate>(), is_after_comma = false
+  for token in message {
+    fates.push(if is_after_comma and token.is_line_break() { :unwrapped } else { :stays })
+    if not token.is_line_break() { is_after_comma = token.is_comma() }
+  }
+
+  fates
 }
 
 fn Originals.is_lone_cause(self, message: [Token], at: Size, tables: Tables) -> Bool {
@@ -244,34 +244,4 @@ fn is_prefix_in_path(tokens: [Token], tables: Tables) -> Bool {
 fn may_end_copy(after: [Token], tables: Tables) -> Bool {
   next = after.first() else return true
   next.kind.is_punctuation or tables.connectors.size_at_start(after) > 0
-}
-
-// Joins the two sides of a cut. Returns how many of the tokens after it have to go too.
-fn close_gap(edit before: List<Token>, after: [Token], tables: Tables) -> Size {
-  claim result <= after.size
-  claim every at in 0..result { not after[at].kind.is_detail }
-  claim every value: Text {
-    if has_detail(old before, value) { has_detail(before, value) }
-  }
-
-  var skipped = 0
-  loop {
-    decreases before.size + after.size - skipped
-
-    last = before.last()?.kind
-    next = after.get(skipped)?.kind
-    connector_size = tables.connectors.size_at_end(before)
-    if last is some(:separator | :pause) {
-      _ = before.pop()
-    } else if connector_size > 0 {
-      before.truncate(before.size - connector_size)
-    } else if last == :open and next == :close {
-      _ = before.pop()
-      skipped += 1
-    } else if last is none | some(:open) and next is some(:separator | :pause) {
-      skipped += 1
-    } else {
-      return skipped
-    }
-  }
 }
