@@ -1,3 +1,4 @@
+import ./originals { Source }
 import ./phrases { Phrases }
 import ./spacing { spell }
 import ./tokens { tokenize }
@@ -7,7 +8,7 @@ fn cut(message: Str, inner: Str, source: Source) -> Text {
   var originals = Originals()
   originals.add(tokenize(inner), source, tables)
   if source == :cause { originals.add_quotable(inner) }
-  spell(originals.cut_from(tokenize(message), tables))
+  spell(cut_from(tokenize(message), originals, tables))
 }
 
 fn cut_cause(message: Str, cause: Str) -> Text { cut(message, cause, :cause) }

@@ -2,64 +2,85 @@
 //
 // Only those that failed are repeated further in, so a list that lost them would blame the others.
 
+import ./originals { Copied }
 import ./phrases { Tables }
 import ./spans
 import ./tokens { Token }
 
-// A stretch of a message that repeats an inner one.
-pub data Repeat { size: Size, is_cause: Bool }
+// The tokens at the start of a copy that name an item, such as the db of "db: 503".
+pub data Name { start: Size, size: Size }
 
-// What a list is made of. A name is a repeat that may have to stay, and is known by its start.
-type Piece = nothing | comma | own_text | repeat | name(Size, Size)
+// What a list is made of. A copy is either a `name`, which may have to stay, or an `other_copy`.
+type Piece = nothing | comma | own_text | other_copy | name(Name)
 
-// What's been read of one list. `names` has the start and size of each that's beside a comma.
-type Row { last: Piece = :nothing, names: List<(Size, Size)> = [], has_own_item: Bool = false }
+// What's been read of one list. `names` has those that are beside a comma.
+type Row { last: Piece = :nothing, names: List<Name> = [], has_own_item: Bool = false }
 
 fn Row.add(edit self, piece: Piece) {
   item: Piece = if piece == :comma { @last } else if @last == :comma { piece } else { :nothing }
   if item == :own_text { @has_own_item = true }
-  if item is :name(start, size) { @names.push((start, size)) }
+  if item is :name(name) { @names.push(name) }
   @last = piece
 }
 
-// A list goes on past a line break after a comma, and past the colon of "web, db: busy, cache".
-fn Row.is_ended_by(self, joint: Token, is_before_repeat: Bool) -> Bool {
-  if @last == :comma { return not joint.is_line_break() }
-  not (joint.text == ":" and @has_own_item and @last != :own_text and is_before_repeat)
+// Returns what a copy would be as the next piece of this list. `rest` is the message from its
+// start.
+fn Row.piece_for(self, rest: [Token], start: Size, copied: Copied, tables: Tables) -> Piece {
+  if copied.is_cause { return :other_copy }
+  all = rest.first_items(copied.size)
+  item = if @last == :comma { before_colon(all) } else { all }
+
+  // The first name may come with the words that lead up to its list, as in "deploy web".
+  opens_list = @last != :comma and lists_another(rest[all.size..], tables)
+  if opens_list or are_names(item, tables) {
+    :name(Name { start, size: item.size })
+  } else {
+    :other_copy
+  }
 }
 
-// Returns how many tokens have to stay at the start of a repeat, for each that's a name in a list
-// with an item of the layer's own. Both maps go by where a repeat starts.
-pub fn to_keep(message: [Token], repeats: Map<Size, Repeat>, tables: Tables) -> Map<Size, Size> {
-  var row = Row {}, outer = List<Row>(), ended = List<Row>(), repeat_end = 0
-  for at, token in message {
-    if at < repeat_end { continue }
-    is_before_repeat = repeats.has(at + 1)
-    if repeats.get(at) is some(repeat) {
-      repeat_end = at + repeat.size
-      all = message[at..].first_items(repeat.size)
-      item = if row.last == :comma { before_colon(all) } else { all }
+// A list goes on past a line break after a comma, and past the colon of "web, db: busy, cache".
+fn Row.is_ended_by(self, joint: Token, is_before_copy: Bool) -> Bool {
+  if @last == :comma { return not joint.is_line_break() }
+  not (joint.text == ":" and @has_own_item and @last != :own_text and is_before_copy)
+}
 
-      // The first name may come with the words that lead up to its list, as in "deploy web".
-      opens_list = row.last != :comma and lists_another(message[at..][all.size..], tables)
-      is_name = not repeat.is_cause and (opens_list or are_names(item, tables))
-      row.add(if is_name { :name(at, item.size) } else { :repeat })
+// Returns the copied names that have to stay, since their list has an item of the layer's own. Like
+// the copies, they go by where they start.
+pub fn names_to_keep(
+  message: [Token],
+  copies: Map<Size, Copied>,
+  tables: Tables,
+) -> Map<Size, Name> {
+  needed = rows_in(message, copies, tables).filter(row => row.has_own_item)
+  Map.of(needed.flat_map(row => copy row.names), name => (name.start, name))
+}
+
+// Reads all of the message as lists, though most have just one item. A list in brackets is apart
+// from the one around it.
+fn rows_in(message: [Token], copies: Map<Size, Copied>, tables: Tables) -> List<Row> {
+  var row = Row {}, outer = List<Row>(), ended = List<Row>(), copy_end = 0
+  for at, token in message {
+    if at < copy_end { continue }
+    is_before_copy = copies.has(at + 1)
+    if copies.get(at) is some(copied) {
+      copy_end = at + copied.size
+      row.add(row.piece_for(message[at..], at, copied, tables))
     } else if token.is_comma() {
       row.add(:comma)
     } else if token.kind == :open {
-      if row.last is :nothing | :comma and not is_before_repeat { row.add(:own_text) }
+      if row.last is :nothing | :comma and not is_before_copy { row.add(:own_text) }
       outer.push(replace(edit row, Row {}))
     } else if token.kind == :close and outer.pop() is some(around) {
       ended.push(replace(edit row, around))
     } else if not token.is_joint() {
       row.add(:own_text)
-    } else if row.is_ended_by(token, is_before_repeat) {
+    } else if row.is_ended_by(token, is_before_copy) {
       ended.push(replace(edit row, Row {}))
     }
   }
 
-  rows = (ended + outer + [row]).filter(list => list.has_own_item)
-  Map.of_pairs(rows.flat_map(list => copy list.names))
+  ended + outer + [row]
 }
 
 // Whether the token at `at` comes right after a comma or an "and", or a name is listed after it.

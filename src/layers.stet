@@ -2,8 +2,9 @@
 
 import ./causes { Cause }
 import ./clauses
-import ./copies { Originals }
+import ./copies
 import ./keys { Key, keys_have_detail }
+import ./originals { Originals }
 import ./parts
 import ./phrases { Tables }
 import ./readings { Reading }
@@ -142,7 +143,7 @@ fn Beneath.read(edit self, message: [Token], following: [Token], tables: Tables)
     if has_detail(message, value) { steps_have_detail(result, value) or (old self).knows(value) }
   }
 
-  own = steps.steps_of(@originals.cut_from(message, tables), tables, following)
+  own = steps.steps_of(copies.cut_from(message, @originals, tables), tables, following)
   @originals.add(message, :step, tables)
   own
 }
