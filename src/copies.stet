@@ -2,7 +2,7 @@
 // this module decides what stays of each, and `gaps` takes out the rest.
 
 import ./gaps { Fate }
-import ./items
+import ./list_reader
 import ./originals { Copied, Originals }
 import ./phrases { Tables }
 import ./tokens { Token }
@@ -25,7 +25,7 @@ fn fates_of(message: [Token], originals: Originals, tables: Tables) -> List<Fate
   }
 
   found = originals.copies_in(message, tables)
-  names = items.names_to_keep(message, found, tables)
+  names = list_reader.names_to_keep(message, found, tables)
   var fates = if names.is_empty() {
     List.filled(message.size, Fate.stays)
   } else {

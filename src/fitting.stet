@@ -78,16 +78,16 @@ pub spec fn only_shortens(uncut: [u8], fitted: [u8], width: Int) -> Bool {
 spec fn is_best_cut(wording: [u8], opening: Line, ending: [u8], width: Int) -> Bool {
   text = opening.text.bytes
   is_between_words = wording == ending or any end in opening.token_ends {
-    ends_word(text, end) and wording == text[..end] + "…: " + ending
+    is_cut_point(text, end) and wording == text[..end] + "…: " + ending
   }
 
   is_between_words and every end in opening.token_ends {
     size = text[..end].char_count() + 3 + ending.char_count()
-    if ends_word(text, end) and size <= width { size <= wording.char_count() }
+    if is_cut_point(text, end) and size <= width { size <= wording.char_count() }
   }
 }
 
-spec fn ends_word(text: [u8], end: Int) -> Bool {
+spec fn is_cut_point(text: [u8], end: Int) -> Bool {
   0 < end < text.size
     and text[end] is ' ' | '\t' | '\r' | '\n'
     and text[end - 1] is not (' ' | '\t' | '\r' | '\n')

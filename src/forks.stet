@@ -16,7 +16,7 @@
 // - Cutting repeated mentions. `mentions` never leaves one to a fork before it, so it keeps one
 //   after each `Step.is_fork`.
 
-import ./items
+import ./list_reader
 import ./phrases { Tables }
 import ./readings { Reading }
 import ./steps { Step, steps_have_detail }
@@ -27,7 +27,7 @@ import ./tokens { Token }
 // of two, though web is only a word.
 pub fn is_fork(body: [Token], tables: Tables) -> Bool {
   first = body.find_where(token => is_thing(token)) else return false
-  named_in(body) == :several or items.is_listed(body, first, tables)
+  named_in(body) == :several or list_reader.is_listed(body, first, tables)
 }
 
 // Whether there are siblings that name several things among them, in these routes or their causes.
@@ -101,6 +101,6 @@ pub fn is_pick_after(earlier: Step, step: Step, tables: Tables) -> Bool {
   if earlier.is_fork and step.names_something() and named_in(rest) != :nothing { return true }
   step.filler.is_empty()
     and earlier.filler.is_empty()
-    and items.are_names(step.body, tables)
+    and list_reader.are_names(step.body, tables)
     and rest[0].is_comma()
 }

@@ -6,7 +6,7 @@
 // as forks.stet explains.
 
 import ./clauses
-import ./items
+import ./list_reader
 import ./phrases { Tables }
 import ./spans
 import ./steps { Step, steps_have_value }
@@ -201,7 +201,7 @@ fn without_mention(clause: [Token], at: Size, tables: Tables) -> List<Token>? {
     }
   }
 
-  if items.is_listed(clause, at, tables) { return none }
+  if list_reader.is_listed(clause, at, tables) { return none }
   is_bracketed = clause[..at].last()?.kind == :open and clause.get(at + 1)?.kind == :close
   (before, after) = if is_bracketed {
     (clause[..at - 1], clause[at + 2..])

@@ -35,7 +35,9 @@ pub data Phrases {
   // Follows the count of merged siblings, which is always 2 or more.
   failures: Text = "failures",
 
-  // Goes before the last item of a list.
+  // Goes before the last item of the list after a count. Lists in the messages are read by it too,
+  // so the db_1 of "stop db_1 and web" is known for an item, and stays. It's matched as one word,
+  // in exactly this case.
   last_joiner: Text = "and",
 
   // Stands in for the cause of a failure whose messages are all blank.
@@ -178,7 +180,7 @@ pub spec fn Table.has_word(self, token: Token) -> Bool {
   claim not (result and token.kind.is_detail)
 
   any phrase in @phrases {
-    any word in phrase { is_word(token, word) }
+    any word in phrase { matches_word(token, word) }
   }
 }
 
@@ -241,18 +243,18 @@ fn is_phrase(tokens: [Token], phrase: [Token]) -> Bool {
   require tokens.size == phrase.size
 
   claim if result {
-    every at, token in tokens { is_word(token, phrase[at]) }
+    every at, token in tokens { matches_word(token, phrase[at]) }
   }
 
   for at, token in tokens {
-    if not is_word(token, phrase[at]) { return false }
+    if not matches_word(token, phrase[at]) { return false }
   }
 
   true
 }
 
 // No table can make a detail disappear.
-fn is_word(token: Token, word: Token) -> Bool {
+fn matches_word(token: Token, word: Token) -> Bool {
   not token.kind.is_detail and unicode.equals_no_case(token.text, word.text)
 }
 

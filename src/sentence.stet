@@ -5,7 +5,7 @@ import ./branches { Branch }
 import ./causes
 import ./fitting { Short }
 import ./groups { Group, causes_cover }
-import ./listing
+import ./list_writer
 import ./outline { Outline }
 import ./phrases { Tables, capitalized }
 import ./spacing { line_of, spell, with_colons, with_semicolons }
@@ -138,7 +138,7 @@ fn counted_cause(group: Group, routes: [List<Step>], tables: Tables) -> Text {
 
   proof causes.shows_its_values(group.cause)
   if group.members.size <= 1 { return group.cause.text }
-  members = listing.write(routes, tables)
+  members = list_writer.write(routes, tables)
   colon = if routes.is_empty() { "" } else { ": " }
   text = "{group.cause.text} ({group.members.size} {tables.failures}{colon}{members})"
   proof {

@@ -1,4 +1,4 @@
-// Finds the names that are items of a list, as in "failed to deploy web, db, cache".
+// Reads the lists in a message, as in "failed to deploy web, db, cache", to find their names.
 //
 // Only those that failed are repeated further in, so a list that lost them would blame the others.
 

@@ -1,4 +1,4 @@
-// Says what each member of a group was doing.
+// Writes the list after a count, which says what each member of the group was doing.
 
 import ./keys { key_of }
 import ./phrases { Tables }
