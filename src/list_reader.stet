@@ -2,6 +2,7 @@
 //
 // Only those that failed are repeated further in, so a list that lost them would blame the others.
 
+import ./english
 import ./originals { Copied }
 import ./phrases { Tables }
 import ./spans
@@ -116,7 +117,7 @@ fn after_name(tokens: [Token]) -> [Token] {
 }
 
 fn parts_items(token: Token, tables: Tables) -> Bool {
-  token.is_comma() or token.text == tables.last_joiner or token.text == "or"
+  token.is_comma() or token.text == tables.last_joiner or english.is_or(token)
 }
 
 fn before_colon(tokens: [Token]) -> [Token] {

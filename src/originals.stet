@@ -1,6 +1,7 @@
 // Remembers the inner messages, and finds where an outer one copied them.
 
 import ./clauses
+import ./english
 import ./keys { Spelling, spelling }
 import ./phrases { Tables }
 import ./quotes
@@ -188,9 +189,7 @@ fn Originals.goes_on(self, node: Int, after: [Token], tables: Tables) -> Bool {
 fn may_start_copy(before: [Token], size: Size, tables: Tables) -> Bool {
   last = before.last() else return true
   if last.kind.is_punctuation or tables.connectors.size_at_end(before) > 0 { return true }
-  size > 1
-    and tables.fillers.size_at_end(before) == 0
-    and last.text.lower_ascii() is not ("cannot" | "can't")
+  size > 1 and tables.fillers.size_at_end(before) == 0 and not english.is_cannot(last)
 }
 
 // An inner message that only says "Error" mustn't take that word from /u/Notes - Error - 2024.txt.

@@ -1,6 +1,7 @@
 // A step is a clause from a layer above the cause. It says what was being done.
 
 import ./clauses
+import ./english
 import ./forks { Trail }
 import ./keys { Key, key_has_detail, key_has_value, key_of, keys_have_detail }
 import ./phrases { Tables }
@@ -78,15 +79,12 @@ fn step_of(clause: [Token], next_clause: [Token], tables: Tables) -> Step {
 fn is_filler(phrase: [Token], after: [Token], next_clause: [Token]) -> Bool {
   next = after.first() else return phrase.size > 1 and not starts_with_be(next_clause)
   if phrase.is_empty() or next.is_joint() or next.kind == :number { return false }
-  if phrase is [word] and word.text.equals_no_case_ascii("error") {
-    return next.kind == :word and next.text.lower_ascii().ends_with("ing")
-  }
-
+  if phrase is [word] and english.is_error(word) { return english.is_ing_word(next) }
   not starts_with_be(after)
 }
 
 fn starts_with_be(tokens: [Token]) -> Bool {
-  tokens.first() is some(first) and first.text.equals_no_case_ascii("be")
+  tokens.first() is some(first) and english.is_be(first)
 }
 
 // Keeps the first of each step, unless it's among those that are `said` elsewhere. A repeat stays
