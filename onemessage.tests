@@ -1,4 +1,4 @@
-fn full(messages: List<Text>) -> Text { condense(messages).full }
+import ./tests/helpers/wordings { full }
 
 test "stacked prefixes and fillers are said once" {
   wording = condense([

@@ -1,7 +1,8 @@
 // Mentions that say which of several things failed.
 
 import onemessage { condense, condense_siblings }
-import random { Rng }
+import random
+import ./helpers/generators { pick }
 
 fn cleaning(siblings: List<List<Text>>) -> Text {
   condense_siblings(["failed to clean /tmp/cache"], siblings).full
@@ -23,8 +24,6 @@ test "siblings that name just one thing leave it to the context" {
     ["remove /tmp/cache", "directory not empty"],
   ]) == "Failed to clean /tmp/cache: read: permission denied; remove: directory not empty."
 }
-
-fn pick(edit rng: Rng, choices: [Text]) -> Text { choices[rng.below(choices.size)] }
 
 // None of these is a part of another.
 const things: List<Text> = ["/srv/a", "b.txt", "'/mnt/c'", "job_4", "user_id", "'my photos'"]

@@ -1,8 +1,7 @@
 // Mentions that their step can't do without.
 
 import onemessage { Phrases, condense, condense_siblings }
-
-fn full(messages: List<Text>) -> Text { condense(messages).full }
+import ./helpers/wordings { full }
 
 test "a step isn't left dangling, or naming another action" {
   for (step, cause) in [

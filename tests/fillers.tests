@@ -2,8 +2,8 @@
 
 import onemessage { Phrases, condense, condense_siblings, english_fillers }
 import random { Rng }
-
-fn full(messages: List<Text>) -> Text { condense(messages).full }
+import ./helpers/generators { pick }
+import ./helpers/wordings { full }
 
 test "a step keeps its cannot or can't" {
   expect full(["failed to save user", "name: can't be blank", "validation failed"])
@@ -35,8 +35,6 @@ test "words that stay aren't the sentence's first filler" {
   expect full(["error rate above 5%", "failed to reach db", "timeout"])
     == "Error rate above 5%: failed to reach db: timeout."
 }
-
-fn pick(edit rng: Rng, choices: [Text]) -> Text { choices[rng.below(choices.size)] }
 
 // `bare` is the text without its filler, so it's all of the text if there's none.
 data Drawn { text: Text, bare: Text }

@@ -1,10 +1,9 @@
 // Finding the cause inside a message.
 
 import onemessage { Phrases, condense, condense_siblings, english_fillers }
+import ./helpers/wordings { full_inside }
 
-fn cause(message: Text) -> Text { condense([message], look_inside: true).cause }
-
-fn full(messages: List<Text>) -> Text { condense(messages, look_inside: true).full }
+fn cause_inside(message: Text) -> Text { condense([message], look_inside: true).cause }
 
 test "one printed string is condensed, but only with the setting on" {
   message = "Error: failed to start: failed to load config /etc/app.yml: "
@@ -38,17 +37,17 @@ test "a part ends at a line break or a spaced colon, outside quotes and brackets
     "bad reply status:not ready",
     "bad reply from fe80:: not ready",
   ] {
-    expect cause("failed to call: {inner}") == inner
+    expect cause_inside("failed to call: {inner}") == inner
   }
 
   for outer in ["call f(x)", "call f(x y)", "read '('", "read a='('", "1) call", "dial [::1]:80"] {
     for joint in [": ", " : ", ":\t", ":\n", "\n", "\r\n\r\n  "] {
-      expect cause("{outer}{joint}not ready") == "not ready"
+      expect cause_inside("{outer}{joint}not ready") == "not ready"
     }
   }
 }
 
-test cause {
+test cause_inside {
   "failed to query: no such table: users"  => "no such table: users"
   "KeyError: 'email'"                      => "KeyError: 'email'"
   "Error: KeyError: 'email'."              => "KeyError: 'email'"
@@ -96,32 +95,32 @@ test "the caller's tables apply to the parts" {
 }
 
 test "a part loses a prefix that ends it, and a blank part is left out" {
-  expect full(["Could not load. Error: no room"]) == "Could not load: no room."
-  expect full(["open /u/Notes - Error - 2024.txt: no room"])
+  expect full_inside(["Could not load. Error: no room"]) == "Could not load: no room."
+  expect full_inside(["open /u/Notes - Error - 2024.txt: no room"])
     == "Open /u/Notes - Error - 2024.txt: no room."
-  expect full(["run it\n\u{a0}\nno room"]) == "run it: no room."
+  expect full_inside(["run it\n\u{a0}\nno room"]) == "run it: no room."
 }
 
 test "the limits that README.md gives" {
-  expect full(["failed to run\n\nCaused by:\n  0: failed to read config\n  1: no room"])
+  expect full_inside(["failed to run\n\nCaused by:\n  0: failed to read config\n  1: no room"])
     == "Failed to run: 0: read config: 1: no room."
-  expect full(["retries: 3: exit code: 3: no room"]) == "retries: exit code: 3: no room."
-  expect cause("fatal: bad revision\nTry again later") == "Try again later"
+  expect full_inside(["retries: 3: exit code: 3: no room"]) == "retries: exit code: 3: no room."
+  expect cause_inside("fatal: bad revision\nTry again later") == "Try again later"
 }
 
 test "a layer or a context loses its copy of the whole message" {
   for inner in ["open /a: no room", "tries: 3: open /a\nno room", "open /a. Error: no room."] {
-    alone = full(["failed to sync", inner])
+    alone = full_inside(["failed to sync", inner])
     for outer in ["failed to sync: {inner}", "failed to sync ({inner})", "failed to sync {inner}"] {
-      expect full([outer, inner]) == alone
+      expect full_inside([outer, inner]) == alone
       expect condense_siblings([outer], [[inner]], look_inside: true).full == alone
     }
   }
 }
 
 test "a quoted copy only goes if it's exactly the cause" {
-  expect full([`run: "no room"`, "open /a: no room"]) == "run: open /a: no room."
-  expect full([`run: "open /a: no room"`, "open /a: no room"])
+  expect full_inside([`run: "no room"`, "open /a: no room"]) == "run: open /a: no room."
+  expect full_inside([`run: "open /a: no room"`, "open /a: no room"])
     == `run: "open /a: no room": open /a: no room.`
 }
 
@@ -136,9 +135,9 @@ test "siblings are merged by the causes inside their messages" {
 }
 
 test "the words that carry a part's meaning stay" {
-  expect full(["failed to save: name: can't be blank: error rate above 5%: rolled back"])
+  expect full_inside(["failed to save: name: can't be blank: error rate above 5%: rolled back"])
     == "Failed to save: name: can't be blank: error rate above 5%: rolled back."
-  expect full(["failed to save: cannot exceed the limit: exceed the limit"])
+  expect full_inside(["failed to save: cannot exceed the limit: exceed the limit"])
     == "Failed to save: cannot exceed the limit: exceed the limit."
 }
 
@@ -146,11 +145,11 @@ test "no filler goes before a be that starts the next part" {
   for filler in english_fillers.filter(filler => filler != "error") {
     for joint in ["\n", ": ", "\nError:\n"] {
       for rest in ["be reached", "be reached: timeout"] {
-        expect full(["failed to send: {filler}{joint}{rest}"])
+        expect full_inside(["failed to send: {filler}{joint}{rest}"])
           == "Failed to send: {filler}: {rest}."
       }
     }
   }
 
-  expect full(["failed to send: could not\nreach db"]) == "Failed to send: reach db."
+  expect full_inside(["failed to send: could not\nreach db"]) == "Failed to send: reach db."
 }

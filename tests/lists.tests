@@ -2,8 +2,8 @@
 
 import onemessage { condense, condense_siblings }
 import random { Rng }
-
-fn full(messages: List<Text>) -> Text { condense(messages).full }
+import ./helpers/generators { pick }
+import ./helpers/wordings { full }
 
 test "a context's list keeps the siblings that failed" {
   report = condense_siblings(
@@ -95,8 +95,6 @@ test "a list may have a line for each item" {
   expect wording.short == "Failed to deploy web, db, cache: timeout."
   expect wording.full == "Failed to deploy web, db, cache: db: timeout."
 }
-
-fn pick(edit rng: Rng, choices: [Text]) -> Text { choices[rng.below(choices.size)] }
 
 // Most are plain words, so that a path or an identifier is often the only one in its list.
 fn drawn_names(edit rng: Rng) -> List<Text> {

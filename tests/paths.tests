@@ -2,12 +2,8 @@
 
 import onemessage { Phrases, condense, condense_siblings, english_prefixes }
 import random { Rng }
-
-fn full(messages: List<Text>) -> Text { condense(messages).full }
-
-fn listed(steps: List<Text>) -> Text {
-  condense_siblings([], steps.map(step => [step, "busy"])).full
-}
+import ./helpers/generators { pick }
+import ./helpers/wordings { full, merged_full }
 
 test "a path with spaces isn't taken for a mention of another" {
   expect full(["rename Old Report.pdf", "open New Report.pdf", "busy"])
@@ -24,12 +20,10 @@ test "a step doesn't go because its path is the start of another" {
 }
 
 test "a list doesn't split a path or a number" {
-  expect listed(["upload Screenshot 1.png", "upload Screenshot 2.png"])
+  expect merged_full(["upload Screenshot 1.png", "upload Screenshot 2.png"])
     == "busy (2 failures: upload Screenshot 1.png; upload Screenshot 2.png)."
-  expect listed(["read 1 000", "read 2 000"]) == "busy (2 failures: read 1 000; read 2 000)."
+  expect merged_full(["read 1 000", "read 2 000"]) == "busy (2 failures: read 1 000; read 2 000)."
 }
-
-fn pick(edit rng: Rng, choices: [Text]) -> Text { choices[rng.below(choices.size)] }
 
 // There are few words, so that paths often share a start or an end.
 fn spaced_path(edit rng: Rng) -> Text {
@@ -58,7 +52,7 @@ test "every path is whole, though it has spaces" (seed: u32) {
   for _ in 0..20 {
     paths = List.filled_by(2 + rng.below(2), _ => spaced_path(edit rng))
     steps = paths.map(path => "{pick(edit rng, ["open", "open", "read"])} {path}")
-    for wording in [full(steps + ["busy"]), listed(steps)] {
+    for wording in [full(steps + ["busy"]), merged_full(steps)] {
       expect paths.filter(path => not has_path(wording, path)).map(path => "{path} | {wording}")
         == []
     }
@@ -157,9 +151,9 @@ test "a prefix after a path's dash stays, though it's all that a copy leaves" {
 }
 
 test "a path that looks like prose needs its quotes" {
-  expect listed(["upload my photo.jpg", "upload my scan.jpg"])
+  expect merged_full(["upload my photo.jpg", "upload my scan.jpg"])
     == "busy (2 failures: upload my photo.jpg and scan.jpg)."
-  expect listed(["upload 'my photo.jpg'", "upload 'my scan.jpg'"])
+  expect merged_full(["upload 'my photo.jpg'", "upload 'my scan.jpg'"])
     == "busy (2 failures: upload 'my photo.jpg' and 'my scan.jpg')."
 }
 

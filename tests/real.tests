@@ -1,8 +1,6 @@
 // Messages in the styles of real tools and runtimes.
 
-import onemessage { condense }
-
-fn full(messages: List<Text>) -> Text { condense(messages).full }
+import ./helpers/wordings { full }
 
 test "Go" {
   expect full([

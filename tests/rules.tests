@@ -4,6 +4,7 @@
 import onemessage { Phrases, Report, condense, condense_siblings }
 import random { Rng }
 import unicode
+import ./helpers/generators { pick }
 
 // Many of these are a part of another, or would be another with a mark after them.
 const values: List<Text> = paths + addresses + numbers + ["E40", "job_4", "job_40"]
@@ -52,8 +53,6 @@ const causes: List<List<Text>> = [
   [`no key "one  two"`, `error: No key "one  two".`],
   [`no key "One  two"`],
 ]
-
-fn pick(edit rng: Rng, choices: [Text]) -> Text { choices[rng.below(choices.size)] }
 
 fn clause(edit rng: Rng) -> Text {
   var parts = List<Text>()

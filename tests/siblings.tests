@@ -1,8 +1,5 @@
 import onemessage { Group, Phrases, condense_siblings }
-
-fn full(context: List<Text>, siblings: List<List<Text>>) -> Text {
-  condense_siblings(context, siblings).full
-}
+import ./helpers/wordings { merged_full, siblings_full }
 
 test "siblings with a common cause are merged and counted" {
   report = condense_siblings(
@@ -43,11 +40,11 @@ test are_merged {
 }
 
 test "a name that differs in its case is shown, whichever layer it's in" {
-  expect full([], [["Makefile: denied"], ["makefile: denied"]])
+  expect siblings_full([], [["Makefile: denied"], ["makefile: denied"]])
     == "Makefile: denied; makefile: denied."
-  expect full([], [["Makefile: denied", "denied"], ["makefile: denied", "denied"]])
+  expect siblings_full([], [["Makefile: denied", "denied"], ["makefile: denied", "denied"]])
     == "denied (2 failures: Makefile and makefile)."
-  expect full(["link: makefile: exists"], [["Makefile: exists"]])
+  expect siblings_full(["link: makefile: exists"], [["Makefile: exists"]])
     == "link: makefile: Makefile: exists."
 }
 
@@ -60,10 +57,12 @@ test "the caller says which words are ordinary" {
 test "a context that lists the siblings' messages loses them" {
   siblings: List<List<Text>> = [["start web: no port", "no port"], ["stop db: busy", "busy"]]
   expected = "deploy failed: start web: no port; stop db: busy."
-  expect full(["deploy failed: start web: no port\nstop db: busy"], siblings) == expected
-  expect full(["deploy failed: [start web: no port, stop db: busy]"], siblings) == expected
-  expect full(["deploy failed:\n\t* start web: no port\n\t* stop db: busy\n"], siblings) == expected
-  expect full(["deploy failed: * start web: no port * stop db: busy"], siblings) == expected
+  expect siblings_full(["deploy failed: start web: no port\nstop db: busy"], siblings) == expected
+  expect siblings_full(["deploy failed: [start web: no port, stop db: busy]"], siblings) == expected
+  expect siblings_full(["deploy failed:\n\t* start web: no port\n\t* stop db: busy\n"], siblings)
+    == expected
+  expect siblings_full(["deploy failed: * start web: no port * stop db: busy"], siblings)
+    == expected
 }
 
 test "what all the siblings start with is said once, and is the headline" {
@@ -74,7 +73,7 @@ test "what all the siblings start with is said once, and is the headline" {
 }
 
 test "a step that a whole group went through is said once" {
-  expect full(
+  expect siblings_full(
     [],
     [
       ["failed to upload a.jpg", "open a.jpg", "denied"],
@@ -84,12 +83,15 @@ test "a step that a whole group went through is said once" {
 }
 
 test "siblings don't repeat what the context mentions" {
-  expect full(["failed to check db_1"], [["read from db_1", "timeout"], ["lock db_1", "busy"]])
-    == "Failed to check db_1: read: timeout; lock: busy."
+  expect siblings_full(
+    ["failed to check db_1"],
+    [["read from db_1", "timeout"], ["lock db_1", "busy"]],
+  ) == "Failed to check db_1: read: timeout; lock: busy."
 }
 
 test "a quoted copy stays if its group shows the cause in another spelling" {
-  expect full([], [["busy"], [`lock: "Busy"`, "Busy"]]) == `busy (2 failures: lock: "Busy").`
+  expect siblings_full([], [["busy"], [`lock: "Busy"`, "Busy"]])
+    == `busy (2 failures: lock: "Busy").`
 }
 
 test "a copy goes even if its group's cause breaks its lines elsewhere" {
@@ -97,13 +99,13 @@ test "a copy goes even if its group's cause breaks its lines elsewhere" {
     ["upload a: disk full", "disk full"],
     ["upload b: disk\nfull", "disk\nfull"],
   ]
-  expect full([], siblings) == "disk full (2 failures: upload a and b)."
+  expect siblings_full([], siblings) == "disk full (2 failures: upload a and b)."
 }
 
 test "identical and blank siblings all count" {
-  expect full(["failed to fetch"], List.filled(3, ["dial", "timeout"]))
+  expect siblings_full(["failed to fetch"], List.filled(3, ["dial", "timeout"]))
     == "Failed to fetch: dial: timeout (3 failures)."
-  expect full([], [[], ["busy"], [" "]]) == "unknown error (2 failures); busy."
+  expect siblings_full([], [[], ["busy"], [" "]]) == "unknown error (2 failures); busy."
 }
 
 test "with no siblings, the context is the whole chain" {
@@ -118,12 +120,11 @@ test "the count can be in another language" {
   expect condense_siblings([], [[], []], phrases).short == "erreur inconnue (2 échecs)."
 }
 
-fn listed(steps: List<Text>) -> Text {
-  text = full([], steps.map(step => [step, "busy"]))
-  text.trim_prefix("busy ({steps.size} failures: ").trim_suffix(").")
+fn list_after_count(steps: List<Text>) -> Text {
+  merged_full(steps).trim_prefix("busy ({steps.size} failures: ").trim_suffix(").")
 }
 
-test listed {
+test list_after_count {
   ["failed to start web", "could not start db"]       => "start web and db"
   ["copy /a to s3", "copy /b to s3", "copy /c to s3"] => "copy /a, /b and /c to s3"
   ["read 1", "read 2", "read 1"]                      => "read 1 and 2"

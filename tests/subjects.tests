@@ -1,13 +1,10 @@
 // Siblings whose causes differ in their subjects.
 
 import onemessage { Group, Phrases, Report, condense, condense_siblings }
+import ./helpers/wordings { siblings_full_inside }
 
 fn copying(messages: List<Text>) -> Report {
   condense_siblings(["failed to copy"], messages.map(message => [message]), look_inside: true)
-}
-
-fn full(context: List<Text>, siblings: List<List<Text>>) -> Text {
-  condense_siblings(context, siblings, look_inside: true).full
 }
 
 test "siblings are merged by their reasons, and a lone one keeps its subject" {
@@ -60,17 +57,22 @@ test "a layer or a context loses its copy of a cause that has lost its subject" 
   report = condense_siblings(["failed to import"], siblings, look_inside: true)
   expect report.short == "Failed to import: invalid date (2 failures)."
   expect report.full == "Failed to import: invalid date (2 failures: row 4: '31/2'; row 9: '0/13')."
-  expect full(["failed to import: {siblings[0][0]}\n{siblings[1][0]}"], siblings) == report.full
+  expect siblings_full_inside(["failed to import: {siblings[0][0]}\n{siblings[1][0]}"], siblings)
+    == report.full
 }
 
 test "a layer or a context loses its copy of the reason" {
-  expect full(["failed to copy: no room"], [["send: no room", "no room: /a"], ["no room: /b"]])
-    == "Failed to copy: no room (2 failures: send: /a; /b)."
+  expect siblings_full_inside(
+    ["failed to copy: no room"],
+    [["send: no room", "no room: /a"], ["no room: /b"]],
+  ) == "Failed to copy: no room (2 failures: send: /a; /b)."
 }
 
 test "a quoted copy stays unless the wording shows it as the cause" {
-  expect full([], [[`send: "no room: /a"`, "no room: /a"], [`put: "no room"`, "no room: /b"]])
-    == `no room (2 failures: send: "no room: /a": /a; put: /b).`
+  expect siblings_full_inside(
+    [],
+    [[`send: "no room: /a"`, "no room: /a"], [`put: "no room"`, "no room: /b"]],
+  ) == `no room (2 failures: send: "no room: /a": /a; put: /b).`
 }
 
 test "a cause isn't merged with a reason that only looks like it" {
@@ -89,7 +91,7 @@ test "with the setting off, a subject keeps siblings apart" {
 }
 
 test "a subject is listed after the count, though the context or every member has it" {
-  expect full(["failed to copy /a"], [["no room: /a"], ["no room: /b"]])
+  expect siblings_full_inside(["failed to copy /a"], [["no room: /a"], ["no room: /b"]])
     == "Failed to copy /a: no room (2 failures: /a and /b)."
   expect copying(["no room: /a", "/a (no room)"]).full
     == "Failed to copy: no room (2 failures: /a)."
@@ -102,8 +104,10 @@ test "a member names its subject once" {
     == "Failed to copy: no room (2 failures: send '/a' and '/b')."
   expect copying(["open '/a': EIO: no room, open '/a'", "EIO: no room, open '/b'"]).full
     == "Failed to copy: EIO: no room (2 failures: open '/a' and '/b')."
-  expect full(["failed to load a.csv"], [["row 4 of a.csv: bad date 'x'"], ["row 9: bad date 'y'"]])
-    == "Failed to load a.csv: bad date (2 failures: row 4 of a.csv: 'x'; row 9: 'y')."
+  expect siblings_full_inside(
+    ["failed to load a.csv"],
+    [["row 4 of a.csv: bad date 'x'"], ["row 9: bad date 'y'"]],
+  ) == "Failed to load a.csv: bad date (2 failures: row 4 of a.csv: 'x'; row 9: 'y')."
 }
 
 test "the caller's fillers apply to a subject" {

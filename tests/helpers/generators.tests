@@ -1,0 +1,5 @@
+// Draws the inputs of generated tests.
+
+import random { Rng }
+
+pub fn pick(edit rng: Rng, choices: [Text]) -> Text { choices[rng.below(choices.size)] }
