@@ -4,41 +4,14 @@
 import onemessage { Phrases, Report, condense, condense_siblings }
 import random { Rng }
 import unicode
-import ./helpers/generators { pick }
-
-// Many of these are a part of another, or would be another with a mark after them.
-const values: List<Text> = paths + addresses + numbers + ["E40", "job_4", "job_40"]
-
-const paths: List<Text> = [
-  "/etc/a.yml",
-  "/etc/A.yml",
-  "/etc/a",
-  "/etc/",
-  "etc/a",
-  "a.yml",
-  `C:\tmp\x`,
-  `C:\tmp\`,
-  "../up",
-  "..",
-  ".",
-]
-
-const addresses: List<Text> = [
-  "10.0.0.1:80", "10.0.0.1", "fe80::", "fe80::1", "https://h/p?q=z", "https://h/p",
-]
-
-const numbers: List<Text> = ["404", "40", "4", "-4", "4,040", "40.4", "40.4s"]
-
-const quoted_values: List<Text> = [
-  "Error: odd", "odd", "failed to fly", "one  two", "One  two", "one two", "p (q", "",
-]
-
-const words: List<Text> = ["load", "Load", "open", "config", "from", "to", "with", "while", "busy"]
-const openings: List<Text> = ["", "", "failed to ", "Could not ", "Error: ", "[FATAL] error: "]
-const joints: List<Text> = [": ", ": ", ": ", "\n", ", ", "; ", " - ", " because ", " ", ". ", "! "]
+import ./helpers/generators {
+  clause_openings, drawn_chain, drawn_clause, drawn_tables, drawn_wrapper, inner_causes,
+  known_values, pick,
+}
+import ./helpers/value_reader { bare_word, expect_every_value }
 
 // Causes that are different, each with the spellings that are the same after cleanup.
-const causes: List<List<Text>> = [
+const cause_spellings: List<List<Text>> = [
   ["busy", "Busy.", "Error: busy"],
   ["load config", "Load  config!"],
   ["status 404", "fatal: Status 404"],
@@ -54,115 +27,12 @@ const causes: List<List<Text>> = [
   [`no key "One  two"`],
 ]
 
-fn clause(edit rng: Rng) -> Text {
-  var parts = List<Text>()
-  for _ in 0..=rng.below(3) {
-    // Half of the values are the same one, so that mentions repeat.
-    value = if rng.below(2) == 0 { values[0] } else { pick(edit rng, values) }
-    parts.push(match rng.below(10) {
-      0 | 1 => value
-      2 => "'{value}'"
-      3 => "({value})"
-      4 => "\"{pick(edit rng, quoted_values)}\""
-      else => pick(edit rng, words)
-    })
-  }
-
-  pick(edit rng, openings) + parts.join(" ")
-}
-
-fn wrap(edit rng: Rng, inner: Str) -> Text {
-  own = clause(edit rng)
-  joint = pick(edit rng, joints)
-  match rng.below(7) {
-    0 | 1 => own
-    2 => "{own} ({inner}){joint}{clause(edit rng)}"
-    3 => "{inner}{joint}{own}"
-    else => "{own}{joint}{inner}"
-  }
-}
-
-fn chain(edit rng: Rng, cause: Str) -> List<Text> {
-  var messages: List<Text> = [cause]
-  for _ in 0..rng.below(5) { messages.insert(0, wrap(edit rng, messages[0])) }
-  messages
-}
-
-// Half of the time, the tables ask for values and ordinary words to be removed.
-fn tables(edit rng: Rng) -> Phrases {
-  if rng.below(2) == 0 { return Phrases {} }
-  hostile = values + quoted_values.map(value => "\"{value}\"") + [clause(edit rng), "", ":", "("]
-  Phrases {
-    fillers: hostile + [pick(edit rng, words)],
-    prefixes: hostile + onemessage.english_prefixes,
-    connectors: hostile + [pick(edit rng, words)],
-    ordinary_words: hostile + onemessage.english_ordinary_words,
-    prepositions: hostile + [pick(edit rng, words)],
-    particles: hostile,
-    dangling_words: hostile,
-  }
-}
-
-// Reads whole values out of generated text, without the package's tokenizer.
-fn values_in(text: Str) -> List<Text> {
-  var quoted = List<Text>(), unquoted = List<Text>()
-  for at, part in text.split('"').list() {
-    if at % 2 == 1 { quoted.push("\"{part}\"") } else { unquoted.push(part) }
-  }
-
-  rest = unquoted.join("quote")
-  quoted + rest.words().map(word => bare(word)).filter(word => values.has(word))
-}
-
-// A mark isn't punctuation where a reader would take it for more of a path or an address.
-fn bare(word: Str) -> Text {
-  var rest = word.trim_start_chars(ascii_set("('"))
-  while rest.bytes.last() is some(mark) {
-    before = rest.first_bytes(rest.size - 1)
-    is_punctuation = match mark {
-      ')' | '\'' | ',' | ';' => true
-      '.' => before.trim_end_chars(".").bytes.last() is not (none | some('/' | '\\'))
-      ':' => not before.ends_with(":")
-      '!' => before.has(')') or before.has('\'') or not (before.has('/') or before.has('\\'))
-      else => false
-    }
-
-    if not is_punctuation { break }
-    rest = before
-  }
-
-  rest
-}
-
-fn lost_values(messages: [Text], wording: Str) -> List<Text> {
-  // A count of failures mustn't pass for a number from a message.
-  shown = values_in(wording.replace("(4 failures", "("))
-  messages.flat_map(message => values_in(message)).filter(value => not shown.has(value))
-}
-
-test lost_values {
-  ["got 40", "got 404"], "got 404 and 40.4"    => ["40"]
-  ["read /etc/a"], "read /etc/a.yml"           => ["/etc/a"]
-  ["read /etc/ 4"], "read /etc/. (4 failures)" => ["/etc/", "4"]
-  ["read /etc/a"], "read (/etc/a)!!"           => []
-  ["read /etc/a"], "read /etc/a!!"             => ["/etc/a"]
-  ["got 40", "read ."], "got 40... read .."    => ["."]
-  ["got 40"], "got40"                          => ["40"]
-  [`got "odd"`], `got "Error: odd"`            => [`"odd"`]
-  ["read '/etc/a', 40."], "(/etc/a): 40"       => []
-}
-
-fn expect_every_value(messages: [Text], wording: Str) {
-  lost = lost_values(messages, wording).first_items(1)
-  expect lost.map(value => "{value} is in {messages}, but not in: {wording}") == []
-}
-
 test "a chain keeps its cause and every value" (seed: u32) {
   var rng = random.new(seed)
   for _ in 0..10 {
-    cause = "got {clause(edit rng)}"
-    messages = chain(edit rng, cause)
-    phrases = tables(edit rng)
+    cause = "got {drawn_clause(edit rng)}"
+    messages = drawn_chain(edit rng, cause)
+    phrases = drawn_tables(edit rng)
     wording = condense(messages, phrases)
     expect wording.cause == cause
     expect wording.short.contains(cause) and wording.full.contains(cause)
@@ -177,16 +47,19 @@ test "siblings are merged by their causes, counted, and keep every value" (seed:
   var rng = random.new(seed)
   for _ in 0..5 {
     var siblings = List<List<Text>>(), expected = Map<Int, List<Size>>()
-    choices = 1 + rng.below(causes.size)
+    choices = 1 + rng.below(cause_spellings.size)
     for at in 0..=rng.below(6) {
       cause = rng.below(choices)
       expected.get_or_insert(cause, []).push(at)
-      siblings.push(chain(edit rng, pick(edit rng, causes[cause])))
+      siblings.push(drawn_chain(edit rng, pick(edit rng, cause_spellings[cause])))
     }
 
-    context = chain(edit rng, wrap(edit rng, siblings.map(messages => messages[0]).join("\n")))
+    context = drawn_chain(
+      edit rng,
+      drawn_wrapper(edit rng, siblings.map(messages => messages[0]).join("\n")),
+    )
     report = condense_siblings(context, siblings, Phrases {
-      ..tables(edit rng),
+      ..drawn_tables(edit rng),
       prefixes: onemessage.english_prefixes,
     })
 
@@ -227,8 +100,8 @@ test "a merged cause is said once, however each sibling spells it" (seed: u32) {
 }
 
 test "no value passes for another, in a cause, a copy or a step" {
-  for a in values {
-    for b in values {
+  for a in known_values {
+    for b in known_values {
       siblings: List<List<Text>> = [["got {a} here"], ["got {b} here"]]
       expect condense_siblings([], siblings).groups.size == if a == b { 1 } else { 2 }
 
@@ -245,12 +118,12 @@ test "a word that isn't in the tables is never respelled" (seed: u32) {
   names: List<Text> = ["makefile", "deadbeef", "Gemfile", "écran", "rsync"]
   for _ in 0..10 {
     siblings = List.filled_by(1 + rng.below(3), _ => {
-      own = "{pick(edit rng, openings)}{pick(edit rng, names)} {clause(edit rng)}"
-      [own] + chain(edit rng, "{pick(edit rng, names)} broke")
+      own = "{pick(edit rng, clause_openings)}{pick(edit rng, names)} {drawn_clause(edit rng)}"
+      [own] + drawn_chain(edit rng, "{pick(edit rng, names)} broke")
     })
 
     report = condense_siblings([], siblings)
-    for word in "{report.short} {report.full}".words().map(word => bare(word)) {
+    for word in "{report.short} {report.full}".words().map(word => bare_word(word)) {
       expect names.has(word) == names.any(name => unicode.equals_no_case(name, word))
     }
   }
@@ -325,7 +198,7 @@ test "any text and any tables give a wording" (
   }
 }
 
-const scraps: List<Text> = [
+const jumble_pieces: List<Text> = [
   " ", " ", " ", ": ", ":", "\n", ".", ",", "!", "-", "(", ")", "[", "]", "\"", "'", "`", "“", "”",
   "\\", "/", "é", "a", "b", "error", "failed to", "with", "to", "7",
 ]
@@ -335,7 +208,7 @@ test "a jumble of punctuation gives a wording, and keeps its number" (seed: u32)
   for _ in 0..10 {
     var messages = List<Text>()
     for _ in 0..4 {
-      messages.push(List.filled_by(rng.below(9), _ => pick(edit rng, scraps)).join(""))
+      messages.push(List.filled_by(rng.below(9), _ => pick(edit rng, jumble_pieces)).join(""))
     }
 
     messages[0] += messages[3]
@@ -356,16 +229,6 @@ test "a jumble of punctuation gives a wording, and keeps its number" (seed: u32)
   }
 }
 
-// Each has a part that can start a cause, and none that could start a later one.
-const inner_causes: List<Text> = [
-  "timeout",
-  "no room",
-  "exit status 40",
-  "no such table: users",
-  "bad reply (status: not ready)",
-  "bad key 'Error: not there'\n404",
-]
-
 test "looking inside a message is like passing its parts as layers" (seed: u32) {
   var rng = random.new(seed)
   for _ in 0..5 {
@@ -375,24 +238,24 @@ test "looking inside a message is like passing its parts as layers" (seed: u32) 
       var message = copy layers[0]
       for _ in 0..rng.below(5) {
         // A colon after fe80:: would be a part of the address.
-        part = clause(edit rng).replace("fe80::", "fe80::2")
+        part = drawn_clause(edit rng).replace("fe80::", "fe80::2")
         message = part + pick(edit rng, [": ", "\n", ":\n  ", "\nCaused by:\n"]) + message
         layers.insert(0, part)
       }
 
-      outer = List.filled_by(rng.below(2), _ => clause(edit rng))
+      outer = List.filled_by(rng.below(2), _ => drawn_clause(edit rng))
       joined.push(outer + [message])
       layered.push(outer + layers)
     }
 
-    context = List.filled_by(rng.below(2), _ => clause(edit rng))
+    context = List.filled_by(rng.below(2), _ => drawn_clause(edit rng))
     expect condense_siblings(context, joined, look_inside: true)
       == condense_siblings(context, layered)
   }
 }
 
 // Reasons that are different, each with the spellings that match.
-const reasons: List<List<Text>> = [
+const reason_spellings: List<List<Text>> = [
   ["permission denied", "Permission  denied"],
   ["exit status 40"],
   ["exit status 404"],
@@ -404,7 +267,7 @@ const reasons: List<List<Text>> = [
 // Two causes with one reason match if they have the same `rest`.
 data Failure { reason: Text, cause: Text, rest: Text, messages: List<Text> }
 
-fn failure(edit rng: Rng, reason: Str) -> Failure {
+fn drawn_failure(edit rng: Rng, reason: Str) -> Failure {
   path = pick(edit rng, ["/etc/a", "/etc/a.yml", "a.yml"])
 
   // A capital only goes unseen on the cause's first word, so it counts after a path.
@@ -418,26 +281,29 @@ fn failure(edit rng: Rng, reason: Str) -> Failure {
 
   var message = copy cause
   for _ in 0..rng.below(3) {
-    message = "{clause(edit rng)}{pick(edit rng, [" : ", "\n"])}{message}"
+    message = "{drawn_clause(edit rng)}{pick(edit rng, [" : ", "\n"])}{message}"
   }
 
-  Failure { reason, cause, rest, messages: chain(edit rng, message) }
+  Failure { reason, cause, rest, messages: drawn_chain(edit rng, message) }
 }
 
 test "siblings are merged by their reasons, counted, and keep every value" (seed: u32) {
   var rng = random.new(seed)
   for _ in 0..5 {
     var failures = List<Failure>(), expected = Map<Int, List<Size>>()
-    choices = 1 + rng.below(reasons.size)
+    choices = 1 + rng.below(reason_spellings.size)
     for at in 0..=rng.below(6) {
       reason = rng.below(choices)
       expected.get_or_insert(reason, []).push(at)
-      failures.push(failure(edit rng, pick(edit rng, reasons[reason])))
+      failures.push(drawn_failure(edit rng, pick(edit rng, reason_spellings[reason])))
     }
 
     siblings = failures.map(drawn => drawn.messages)
-    context = chain(edit rng, wrap(edit rng, siblings.map(messages => messages[0]).join("\n")))
-    phrases = Phrases { ..tables(edit rng), prefixes: onemessage.english_prefixes }
+    context = drawn_chain(
+      edit rng,
+      drawn_wrapper(edit rng, siblings.map(messages => messages[0]).join("\n")),
+    )
+    phrases = Phrases { ..drawn_tables(edit rng), prefixes: onemessage.english_prefixes }
     report = condense_siblings(context, siblings, phrases, look_inside: true)
     expect report.groups.map(group => group.siblings) == expected.values()
     for group in report.groups {
@@ -479,11 +345,12 @@ fn shortenings(report: Report) -> List<Text> {
 test "a width gives the longest wording that fits, and changes nothing else" (seed: u32) {
   var rng = random.new(seed)
   siblings = List.filled_by(1 + rng.below(3), _ => {
-    chain(edit rng, pick(edit rng, inner_causes + ["délai dépassé"]))
+    drawn_chain(edit rng, pick(edit rng, inner_causes + ["délai dépassé"]))
   })
 
-  context = List.filled_by(rng.below(2), _ => wrap(edit rng, "écran {clause(edit rng)}"))
-  phrases = tables(edit rng)
+  context =
+    List.filled_by(rng.below(2), _ => drawn_wrapper(edit rng, "écran {drawn_clause(edit rng)}"))
+  phrases = drawn_tables(edit rng)
   look_inside = rng.below(2) == 0
   uncut = condense_siblings(context, siblings, phrases, look_inside)
   choices = shortenings(uncut)
