@@ -1,6 +1,6 @@
 // Mentions that their step can't do without.
 
-import onemessage { Phrases, condense, condense_siblings }
+import onemessage { condense, condense_siblings }
 import ./helpers/wordings { full }
 
 test "a step isn't left dangling, or naming another action" {
@@ -70,18 +70,6 @@ test "a phrase that needs a mention keeps it, wherever else it's mentioned" {
         expect wording.contains("{step}: ")
       }
     }
-  }
-}
-
-test "the caller can replace the words that need a mention" {
-  phrases = Phrases { particles: ["off"], dangling_words: ["en tant que"] }
-  for (step, shown) in [
-    ("turn off job_7", "turn off job_7"),
-    ("lancer en tant que job_7", "lancer en tant que job_7"),
-    ("turn on job_7", "turn"),
-    ("run as job_7", "run as"),
-  ] {
-    expect condense([step, "job_7 died"], phrases).full == "{shown}: job_7 died."
   }
 }
 

@@ -178,3 +178,8 @@ test "only capitals tell a file's name from a filler" {
   expect full(["failed to print", "Error handling guide.pdf", "busy"])
     == "Failed to print: handling guide.pdf: busy."
 }
+
+test "the first filler stays, wherever it is" {
+  expect full(["checkout rejected", "could not charge card", "failed to call bank", "timeout"])
+    == "checkout rejected: could not charge card: call bank: timeout."
+}

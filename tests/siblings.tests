@@ -1,4 +1,6 @@
-import onemessage { Group, Phrases, condense_siblings }
+// Several failures from one job, and how they're merged, counted and listed.
+
+import onemessage { Group, condense_siblings }
 import ./helpers/wordings { merged_full, siblings_full }
 
 test "siblings with a common cause are merged and counted" {
@@ -46,12 +48,6 @@ test "a name that differs in its case is shown, whichever layer it's in" {
     == "denied (2 failures: Makefile and makefile)."
   expect siblings_full(["link: makefile: exists"], [["Makefile: exists"]])
     == "link: makefile: Makefile: exists."
-}
-
-test "the caller says which words are ordinary" {
-  siblings: List<List<Text>> = [["échec total"], ["Échec total"], ["disk full"], ["Disk full"]]
-  expect condense_siblings([], siblings, Phrases { ordinary_words: ["échec"] }).short
-    == "échec total (2 failures); disk full; Disk full."
 }
 
 test "a context that lists the siblings' messages loses them" {
@@ -115,11 +111,6 @@ test "with no siblings, the context is the whole chain" {
   expect condense_siblings([], []).short == "unknown error."
 }
 
-test "the count can be in another language" {
-  phrases = Phrases { failures: "échecs", no_message: "erreur inconnue" }
-  expect condense_siblings([], [[], []], phrases).short == "erreur inconnue (2 échecs)."
-}
-
 fn list_after_count(steps: List<Text>) -> Text {
   merged_full(steps).trim_prefix("busy ({steps.size} failures: ").trim_suffix(").")
 }
@@ -132,16 +123,4 @@ test list_after_count {
   ["read a", "read b again"]                          => "read a; read b again"
   ["open /u/My Files", "open /u/My Disk"]             => "open /u/My Files; open /u/My Disk"
   ["open /u/My Files", "open /v/My Files"]            => "open /u/My Files; open /v/My Files"
-}
-
-test "the list after a count can be in another language" {
-  phrases = Phrases { failures: "échecs", last_joiner: "et" }
-  siblings: List<List<Text>> = [
-    ["lire a.txt", "refusé"],
-    ["lire b.txt", "refusé"],
-    ["lire c.txt", "refusé"],
-  ]
-
-  expect condense_siblings([], siblings, phrases).full
-    == "refusé (3 échecs: lire a.txt, b.txt et c.txt)."
 }
