@@ -1,6 +1,8 @@
 // Finding the cause inside a message.
 
 import onemessage { Phrases, condense, condense_siblings, english_fillers }
+import random
+import ./helpers/generators { drawn_clause, inner_causes, pick }
 import ./helpers/wordings { full_inside }
 
 fn cause_inside(message: Text) -> Text { condense([message], look_inside: true).cause }
@@ -152,4 +154,29 @@ test "no filler goes before a be that starts the next part" {
   }
 
   expect full_inside(["failed to send: could not\nreach db"]) == "Failed to send: reach db."
+}
+
+test "looking inside a message is like passing its parts as layers" (seed: u32) {
+  var rng = random.new(seed)
+  for _ in 0..5 {
+    var joined = List<List<Text>>(), layered = List<List<Text>>()
+    for _ in 0..=rng.below(3) {
+      var layers: List<Text> = [pick(edit rng, inner_causes)]
+      var message = copy layers[0]
+      for _ in 0..rng.below(5) {
+        // A colon after fe80:: would be a part of the address.
+        part = drawn_clause(edit rng).replace("fe80::", "fe80::2")
+        message = part + pick(edit rng, [": ", "\n", ":\n  ", "\nCaused by:\n"]) + message
+        layers.insert(0, part)
+      }
+
+      outer = List.filled_by(rng.below(2), _ => drawn_clause(edit rng))
+      joined.push(outer + [message])
+      layered.push(outer + layers)
+    }
+
+    context = List.filled_by(rng.below(2), _ => drawn_clause(edit rng))
+    expect condense_siblings(context, joined, look_inside: true)
+      == condense_siblings(context, layered)
+  }
 }

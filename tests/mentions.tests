@@ -61,3 +61,22 @@ test "a mention doesn't leave half a phrase behind" {
     expect full([outer, "job_7 was killed"]) == "{kept}: job_7 was killed."
   }
 }
+
+test "a mention goes with all that leads up to it, or stays" {
+  mention = "job_7"
+  for lead in onemessage.english_connectors + onemessage.english_prepositions {
+    for phrase in [
+      "{lead} {mention}",
+      "{lead} ({mention})",
+      "({lead} {mention})",
+      "(({mention}))",
+    ] {
+      for (before, after) in [("halted ", ""), ("halted ", ", twice"), ("halted (once, ", ")")] {
+        outer = "{before}{phrase}{after}"
+        without = before.trim_end_chars(ascii_set(", ")) + after
+        step = condense([outer, "{mention} died"]).full.trim_suffix(": {mention} died.")
+        expect step == if step.contains(mention) { outer } else { without }
+      }
+    }
+  }
+}

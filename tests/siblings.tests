@@ -1,6 +1,9 @@
 // Several failures from one job, and how they're merged, counted and listed.
 
-import onemessage { Group, condense_siblings }
+import onemessage { Group, Phrases, condense_siblings }
+import random
+import ./helpers/generators { drawn_chain, drawn_tables, drawn_wrapper, pick }
+import ./helpers/value_reader { expect_every_value }
 import ./helpers/wordings { merged_full, siblings_full }
 
 test "siblings with a common cause are merged and counted" {
@@ -123,4 +126,77 @@ test list_after_count {
   ["read a", "read b again"]                          => "read a; read b again"
   ["open /u/My Files", "open /u/My Disk"]             => "open /u/My Files; open /u/My Disk"
   ["open /u/My Files", "open /v/My Files"]            => "open /u/My Files; open /v/My Files"
+}
+
+// Causes that are different, each with the spellings that are the same after cleanup.
+const cause_spellings: List<List<Text>> = [
+  ["busy", "Busy.", "Error: busy"],
+  ["load config", "Load  config!"],
+  ["status 404", "fatal: Status 404"],
+  ["status -7"],
+  ["status 40"],
+  ["Makefile: denied"],
+  ["makefile: denied"],
+  ["STATUS 404"],
+  ["open /etc/a: denied"],
+  ["open /etc/a.yml: denied", "Open /etc/a.yml:\n denied."],
+  ["open /etc/A.yml: denied"],
+  [`no key "one  two"`, `error: No key "one  two".`],
+  [`no key "One  two"`],
+]
+
+test "siblings are merged by their causes, counted, and keep every value" (seed: u32) {
+  var rng = random.new(seed)
+  for _ in 0..5 {
+    var siblings = List<List<Text>>(), expected = Map<Int, List<Size>>()
+    choices = 1 + rng.below(cause_spellings.size)
+    for at in 0..=rng.below(6) {
+      cause = rng.below(choices)
+      expected.get_or_insert(cause, []).push(at)
+      siblings.push(drawn_chain(edit rng, pick(edit rng, cause_spellings[cause])))
+    }
+
+    context = drawn_chain(
+      edit rng,
+      drawn_wrapper(edit rng, siblings.map(messages => messages[0]).join("\n")),
+    )
+    report = condense_siblings(context, siblings, Phrases {
+      ..drawn_tables(edit rng),
+      prefixes: onemessage.english_prefixes,
+    })
+
+    expect report.groups.map(group => group.siblings) == expected.values()
+    for wording in [report.short, report.full] {
+      expect wording.count(" failures") == report.groups.count(group => group.siblings.size > 1)
+      for group in report.groups {
+        count = group.siblings.size
+        expect wording.contains(group.cause + if count > 1 { " ({count} failures" } else { "" })
+      }
+    }
+
+    all = context + siblings.flat_map(messages => copy messages)
+    expect_every_value(all, report.full)
+  }
+}
+
+test "a merged cause is said once, however each sibling spells it" (seed: u32) {
+  var rng = random.new(seed)
+  siblings = List.filled_by(2 + rng.below(3), at => {
+    var cause = pick(edit rng, ["", "Error: "]) + pick(edit rng, ["disk", "Disk"])
+    for word in ["is", "full", "again"] {
+      cause += pick(edit rng, [" ", "  ", "\n", "\r\n "]) + word
+    }
+
+    cause += pick(edit rng, ["", ".", "!"])
+    joint = pick(edit rng, [": ", ", ", " because ", "\n"])
+    messages: List<Text> = ["upload {at}{joint}{cause}", cause]
+    messages
+  })
+
+  context = "failed to sync: " + siblings.map(messages => messages[0]).join("\n")
+  report = condense_siblings([context], siblings)
+  expect report.full.starts_with("Failed to sync: {report.groups[0].cause} ({siblings.size} fail")
+  expect ["isk", " is", "full", "again"].all(word => {
+    report.full.count(word) == report.groups[0].cause.count(word)
+  })
 }

@@ -1,6 +1,9 @@
 // Siblings whose causes differ in their subjects.
 
 import onemessage { Group, Phrases, Report, condense, condense_siblings }
+import random { Rng }
+import ./helpers/generators { drawn_chain, drawn_clause, drawn_tables, drawn_wrapper, pick }
+import ./helpers/value_reader { expect_every_value }
 import ./helpers/wordings { siblings_full_inside }
 
 fn copying(messages: List<Text>) -> Report {
@@ -114,4 +117,70 @@ test "the caller's fillers apply to a subject" {
   siblings: List<List<Text>> = [["no room, oops 'a'"], ["no room, open 'b'"]]
   expect condense_siblings([], siblings, Phrases { fillers: ["oops"] }, look_inside: true).full
     == "no room (2 failures: 'a'; open 'b')."
+}
+
+// Reasons that are different, each with the spellings that match.
+const reason_spellings: List<List<Text>> = [
+  ["permission denied", "Permission  denied"],
+  ["exit status 40"],
+  ["exit status 404"],
+  ["no such table: users", "No such table:\n users"],
+  ["Makefile is busy"],
+  ["makefile is busy"],
+]
+
+// Two causes with one reason match if they have the same `rest`.
+data Failure { reason: Text, cause: Text, rest: Text, messages: List<Text> }
+
+fn drawn_failure(edit rng: Rng, reason: Str) -> Failure {
+  path = pick(edit rng, ["/etc/a", "/etc/a.yml", "a.yml"])
+
+  // A capital only goes unseen on the cause's first word, so it counts after a path.
+  (cause, rest) = match rng.below(5) {
+    0 => ("{reason}", "")
+    1 => ("{reason} '{path}'", "quoted {path}")
+    2 => ("{reason}, '{path}' -> '../up'", "moved {path}")
+    3 => ("{reason}: {path}", "last {path}")
+    else => ("{path} ({reason})", "{path} before {reason.first_bytes(1)}")
+  }
+
+  var message = copy cause
+  for _ in 0..rng.below(3) {
+    message = "{drawn_clause(edit rng)}{pick(edit rng, [" : ", "\n"])}{message}"
+  }
+
+  Failure { reason, cause, rest, messages: drawn_chain(edit rng, message) }
+}
+
+test "siblings are merged by their reasons, counted, and keep every value" (seed: u32) {
+  var rng = random.new(seed)
+  for _ in 0..5 {
+    var failures = List<Failure>(), expected = Map<Int, List<Size>>()
+    choices = 1 + rng.below(reason_spellings.size)
+    for at in 0..=rng.below(6) {
+      reason = rng.below(choices)
+      expected.get_or_insert(reason, []).push(at)
+      failures.push(drawn_failure(edit rng, pick(edit rng, reason_spellings[reason])))
+    }
+
+    siblings = failures.map(drawn => drawn.messages)
+    context = drawn_chain(
+      edit rng,
+      drawn_wrapper(edit rng, siblings.map(messages => messages[0]).join("\n")),
+    )
+    phrases = Phrases { ..drawn_tables(edit rng), prefixes: onemessage.english_prefixes }
+    report = condense_siblings(context, siblings, phrases, look_inside: true)
+    expect report.groups.map(group => group.siblings) == expected.values()
+    for group in report.groups {
+      first = failures[group.siblings[0]]
+      are_alike = group.siblings.all(at => failures[at].rest == first.rest)
+      expect group.cause == if are_alike { first.cause } else { first.reason }
+      count = group.siblings.size
+      told = group.cause + if count > 1 { " ({count} failures" } else { "" }
+      expect report.short.contains(told) and report.full.contains(told)
+    }
+
+    expect report.full.count(" failures") == report.groups.count(group => group.siblings.size > 1)
+    expect_every_value(context + siblings.flat_map(messages => copy messages), report.full)
+  }
 }

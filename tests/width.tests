@@ -1,6 +1,10 @@
 // Fitting the short wording to a width.
 
-import onemessage { Phrases, condense, condense_siblings }
+import onemessage { Phrases, Report, condense, condense_siblings }
+import random
+import ./helpers/generators {
+  drawn_chain, drawn_clause, drawn_tables, drawn_wrapper, inner_causes, pick,
+}
 
 const settings: List<Text> = [
   "failed to load settings from /etc/app/settings.yml",
@@ -132,4 +136,47 @@ test "siblings that are merged by their reasons are fitted too" {
   expect report.full
     == "Failed to copy the holiday photos: EACCES: permission denied "
       + "(2 failures: open '/d/1.txt' and '/d/3.txt')."
+}
+
+// Returns every way that a short wording may be written, from the longest to the shortest.
+fn shortenings(report: Report) -> List<Text> {
+  told = report.groups.map(group => {
+    group.cause + if group.siblings.size > 1 { " ({group.siblings.size} failures)" } else { "" }
+  })
+
+  var ending = told.join("; ")
+  if not report.short.ends_with(ending) { ending += "." }
+  if report.short == ending { return [ending] }
+  step = report.short.trim_suffix(": {ending}").trim_end()
+
+  var found: List<Text> = [report.short]
+  for at in reverse 1..step.size {
+    // Only double quotes have spaces in them here.
+    if step[at] == ' ' and step[at - 1] != ' ' and step[..at].count("\"") % 2 == 0 {
+      found.push("{step[..at]}…: {ending}")
+    }
+  }
+
+  found + [ending]
+}
+
+test "a width gives the longest wording that fits, and changes nothing else" (seed: u32) {
+  var rng = random.new(seed)
+  siblings = List.filled_by(1 + rng.below(3), _ => {
+    drawn_chain(edit rng, pick(edit rng, inner_causes + ["délai dépassé"]))
+  })
+
+  context =
+    List.filled_by(rng.below(2), _ => drawn_wrapper(edit rng, "écran {drawn_clause(edit rng)}"))
+  phrases = drawn_tables(edit rng)
+  look_inside = rng.below(2) == 0
+  uncut = condense_siblings(context, siblings, phrases, look_inside)
+  choices = shortenings(uncut)
+  for choice in choices {
+    for width in [choice.char_count(), choice.char_count() - 1] {
+      short = choices.first_where(text => text.char_count() <= width) else choices[choices.size - 1]
+      expect condense_siblings(context, siblings, phrases, look_inside, width)
+        == Report { ..uncut, short }
+    }
+  }
 }
