@@ -1,18 +1,7 @@
 // Runs the package on large and awkward inputs, where work that isn't linear would take hours.
 
 import onemessage { condense, condense_siblings }
-
-pub type WrongAnswer { input: Text }
-
-pub WrongAnswer is Shown {
-  fn text(self) -> Text { "wrong answer for {@input}" }
-}
-
-pub fn check(input: Str, is_right: fn() -> Bool) {
-  start = Clock.monotonic()
-  if not is_right() { fail WrongAnswer { input } }
-  Console.print("{input}: {(Clock.monotonic() - start).ms()} ms")
-}
+import ./checks { WrongAnswer, check, scraps }
 
 type TooSlow { input: Text }
 
@@ -46,23 +35,6 @@ fn check_sums() {
 
   check_sum("a large gap in the first cause", [], ["disk{" ".repeat(large.size)}full"])
 }
-
-pub const scraps: List<Text> = [
-  "a ",
-  "a, ",
-  "a: ",
-  "error: ",
-  "failed to ",
-  "with ",
-  "/a ",
-  "/a - error - ",
-  "error loading: ",
-  "(",
-  ")",
-  ".",
-  " 'a",
-  `\"`,
-]
 
 fn main() {
   check_sums()

@@ -1,7 +1,7 @@
 // Runs large and awkward inputs with `look_inside`.
 
 import onemessage { condense, condense_siblings }
-import ./large { check, scraps }
+import ./checks { check, scraps }
 
 fn main() {
   check("one message of 50,000 parts, and two copies of it", () => {

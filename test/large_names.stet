@@ -1,7 +1,7 @@
 // Runs large inputs through the rules that keep a name or a mention.
 
 import onemessage { condense, condense_siblings }
-import ./large { check }
+import ./checks { check }
 
 fn main() {
   check("a list of 50,000 names, all but one of which failed", () => {

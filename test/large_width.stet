@@ -1,7 +1,7 @@
 // Runs large and awkward inputs with a `width`.
 
 import onemessage { condense, condense_siblings }
-import ./large { check, scraps }
+import ./checks { check, scraps }
 
 fn main() {
   step = "failed to load" + " é".repeat(500_000)
