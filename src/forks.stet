@@ -93,8 +93,8 @@ pub fn without_picks(trunk: [Step], is_before_fork: Bool) -> List<read Step> {
   others
 }
 
-// Whether a step is a pick, given that the `earlier` one starts with its words. So "copy /a" is one
-// after "copy /a to /b". So is "web" after "web, db, cache", though it's only a word.
+// Whether a step is a pick, given that it and the `earlier` one start alike. "copy /a" is one after
+// "copy /a to /b". So is "web" after "web, db, cache", though it's only a word.
 pub fn is_pick_after(earlier: Step, step: Step, tables: Tables) -> Bool {
   if step.body.size >= earlier.body.size { return false }
   rest = earlier.body[step.body.size..]

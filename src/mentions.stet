@@ -83,6 +83,8 @@ fn keep_best(
       invariant is_run(run, steps) and every place in run { place.step < at }
 
       if not steps[at].names_something() { continue }
+
+      // A step with no sole mention in this family ends the run, and starts no other.
       mention = sole_mention(steps[at].body, family, tables)
       next: Thing? = if mention is some(only) { Frozen.of(only.value) } else { none }
       if next != thing {
@@ -146,8 +148,8 @@ fn cut_run(
   }
 }
 
-// Marks the mentions that the run needs: one in all, and a pick after each fork. Where a mention
-// that stays anyway doesn't fill a need, the best of those that could does.
+// A run needs one mention in all, and a pick after each fork. Wherever none would stay anyway, this
+// marks the best.
 fn mark_needed(edit stays: List<Bool>, steps: [Step], run: [Place], is_said_before: Bool) {
   proved require is_run(run, steps), stays.size == run.size
   claim stays.size == run.size
