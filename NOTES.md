@@ -15,7 +15,7 @@
 12. A list of one-word names never loses the ones that failed while it keeps the others.
 13. The full wording never drops the mention that says which of two named things failed.
 
-Rules 6, 7 and 12 are about words that go unmarked. A width may shorten any opening step, even one that's a list, since the `…` shows that names or words are gone. README.md says how lists and named things are recognized, and where the program falls short of a rule.
+Rules 6, 7 and 12 are about words that go unmarked. A width may shorten any opening step, even one that's a list, since the `…` shows that names or words are gone. README.md explains rules 12 and 13 under "Naming what failed", and says under "Limits" where the program falls short of a rule.
 
 ## Other rules
 ### The sentence
@@ -32,7 +32,6 @@ Rules 6, 7 and 12 are about words that go unmarked. A width may shorten any open
 ### Copies and repeated steps
 - Copies and repeated steps are matched by the same rule about capitals as causes are.
 - A clause is only cut as a copy if it ended the inner message, or is followed as it was there. The words right after a `cannot` or a `can't` aren't cut, so `cannot exceed the limit` stays whole above `exceed the limit`.
-- A copy that was cut short or reworded isn't recognized, and stays. So does one that starts inside a near miss of more than 32 words and marks.
 - An inner message that an outer one has in quotes is a quoted value, so it stays, unless it's exactly the cause that the wording shows.
 - A prefix that stays after a path's dash isn't cut as the copy of an inner message that says only that, such as `Error`. One that's also a connector, such as `caused by`, still goes with a copy that it leads up to.
 - A step that says which of two things failed stays, even if an earlier step has or starts with its words.
