@@ -3,7 +3,7 @@
 
 import ./gaps { Fate }
 import ./list_reader
-import ./originals { Copied, Originals }
+import ./originals { Originals }
 import ./phrases { Tables }
 import ./tokens { Token }
 import ./values { has_detail }
